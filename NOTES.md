@@ -1,0 +1,33 @@
+# Notes
+
+## Open questions
+- **May the cook see who gave which score?** The brief doesn't say. Cooks do, since "Ola gave it 2, three days after his last bowl" is what they learn from. The rating form says so.
+- **Does "once each" allow a change of mind?** We took it that it doesn't, so a rating is final.
+- **May a dinner that has been rated be deleted?** It may, as the only cure for logging the wrong dish. Its ratings go with it, so a cook could use that to erase a bad night.
+- **What is the gap before someone's first serving?** There is none, and the rating counts as fully rested.
+
+## Rules that must always hold
+Who may see and do what:
+- A visitor sees nothing. People get in only by invitation.
+- The crew see the dishes, the dinners, who ate them, who is aboard, and the advice. They tick themselves aboard or ashore, and rate what they ate.
+- Only a cook logs, corrects or deletes a dinner, changes the menu, or ticks someone else aboard. Cooks also invite crew and put them on a shift.
+- An admin can do all that a cook can, and gives out roles.
+- Only you and the cooks can read your rating and its note. Shipmates see averages, and never one of fewer than three ratings.
+
+Dinners and ratings:
+- Only people listed at a dinner can rate it, and only in their own name.
+- Nobody rates a dinner twice, and nobody changes a rating.
+- A rating stays for as long as its dinner does, and its author stays listed there.
+- A rating is never moved to another dish.
+- A dinner has a known dish and at least one diner. Each diner is one of the crew, and is listed once.
+- No dinner is logged for a day that hasn't come, and no dish is logged twice for one day.
+- No two dishes have the same name.
+
+Advice:
+- The gap before a repeat is counted from that person's own last serving, whether or not they rated it.
+- A dinner that you didn't eat never counts toward your boredom.
+- A dish is never suggested while it's too soon for someone aboard.
+- What someone ashore has eaten never holds a dish back.
+
+## Other rules
+- Days are Norway's, wherever the server or the phone is.
