@@ -1,0 +1,32 @@
+// The galley's menu, which only cooks can change.
+import calls
+import unicode
+import server/backend { Staff, Tx, User }
+import ./state { Dish, State }
+
+pub type DishName = state.DishName
+
+// The names of the dishes that are on the menu.
+export query names(_user: User, db: State) -> List<Text> {
+  db.dishes.all().values().filter(dish => not dish.is_retired).map(dish => Text(dish.name)).sorted()
+}
+
+export mutation add(_cook: Staff, edit db: State, edit tx: Tx, name: DishName) -> Text {
+  if find(db, name) is not none { fail name_taken() }
+  id = tx.new_id()
+  db.dishes.insert(id, Dish { name: trimmed(name) })
+  id
+}
+
+// Returns the id of the dish with this name, however it's capitalized.
+fn find(db: State, name: Str) -> Text? {
+  db.dishes.find(it => it.name, unicode.name_key(name)).map(((id, _)) => copy id)
+}
+
+fn trimmed(name: Str) -> DishName {
+  DishName.of(unicode.trim(name)) else fail calls.invalid("Enter the dish's name.")
+}
+
+fn name_taken() -> calls.CallError {
+  calls.invalid("There's already a dish with that name.", field: "name")
+}
