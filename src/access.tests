@@ -21,8 +21,8 @@ test "only cooks can tell what a member's email address is" with scenarios {
     _ = worlds.secretly_either(
       owner: admin,
       outsiders: [bo, anonymous()],
-      () => admin.post_call(Server.people.invite("Ann", "ann@example.com", :crew)),
-      () => admin.post_call(Server.people.invite("Ann", "amy@example.com", :crew)),
+      () => admin.post_call(Server.people.invite("Ann", "ann@example.com", :crew, :a)),
+      () => admin.post_call(Server.people.invite("Ann", "amy@example.com", :crew, :a)),
     )
   })
 }
@@ -43,7 +43,10 @@ fn set_up_users(name: Str) -> Customer {
   Customer {
     people: [user],
     staff: [copy admin, copy clerk],  // They may see every user's data.
-    staff_only: ["/_calls/people/*", "/_calls/dishes/add"],
+    staff_only: [
+      "/_calls/people/*", "/_calls/crew/change_shift", "/_calls/crew/set_shift",
+      "/_calls/dishes/add",
+    ],
     refused: [(signed_out, "/_calls/account/my_name"), (clerk, only_for_admins)],
     leavers: [(leaver, admin.new_call(Server.people.set_disabled(leaver_id, true)))],
   }

@@ -1,6 +1,6 @@
 // Joining, signing in, and a user's own account.
-import calls
-import server/backend { Password, Session, User }
+import calls { Edit }
+import server/backend { Password, Session, Tx, User }
 import ../share/joining { anyone_may_join }
 import ./access
 import ./account_mail
@@ -9,9 +9,16 @@ import ./state { database, State }
 
 pub type UserName = state.UserName
 
-pub fn name_of(db: State, user_id: Str) -> Text { db.names.get(user_id) else "" }
+pub fn name_of(db: State, user_id: Str) -> Text { db.crew.get(user_id)?.name else "" }
 
-export query my_name(user: User, db: State) -> Text { name_of(db, user.id) }
+export query my_name(user: User, db: State) -> UserName { access.crew_member(db, user.id).name }
+
+export mutation rename(edit db: State, edit tx: Tx, name: Edit<UserName>) -> UserName {
+  var member = access.crew_member(db, tx.user_id)
+  member.name = name.over(member.name)
+  db.crew.put(tx.user_id, member)
+  member.name
+}
 
 export query is_cook(user: User) -> Bool { access.is_cook(user) }
 export query is_admin(user: User) -> Bool { user.role >= Role.admin.rank() }
@@ -32,7 +39,7 @@ export mutation join(
   if not anyone_may_join { fail calls.forbidden("You need an invitation to join.") }
   account_mail.check_can_send()
   backend.sign_up_with_code(edit session, email, password, code, database, (draft, user) => {
-    draft.state.names.insert(user.id, name)
+    draft.state.crew.insert(user.id, state.CrewMember { name })
   })
 }
 

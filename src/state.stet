@@ -4,6 +4,7 @@ import unicode
 import server/members
 import server/saved_state
 import server/store
+import ../share/shifts { Shift }
 import ./roles { Role }
 
 // A form shows the message that follows each `where`.
@@ -12,6 +13,9 @@ pub type UserName = Text
 
 pub type DishName = Text
   where not it.is_blank() and it.char_count() <= 60, "Enter a dish's name of up to 60 characters."
+
+pub type Status = aboard | ashore | left
+pub data CrewMember { name: UserName, shift: Shift = :relief, status: Status = :ashore }
 
 // A retired dish keeps its history, but is left out of the advice.
 pub data Dish { name: DishName, is_retired: Bool = false }
@@ -23,8 +27,7 @@ pub DishIndexes is store.Indexes<Text, Dish> {
 }
 
 pub type State {
-  // By user id. Show these to others, and not email addresses.
-  pub names: store.Table<Text, UserName> = store.Table(),
+  pub crew: store.Table<Text, CrewMember> = store.Table(),  // by account id
   pub dishes: store.Table<Text, Dish, store.InMemory, DishIndexes> = store.Table(),  // by id
 }
 
@@ -52,15 +55,14 @@ pub State is saved_state.Stored {
   // nothing is saved. To add a rule, copy one of these, and test it in state.tests.
   fn rules(before: State, after: State, edit tx: saved_state.Tx) {
     // A new table won't compile until it's listed here. Give it a rule, or write `name: _`.
-    State { names, dishes } = after
-
-    only_own_name = names.all_changes(before.names, (member_id, _, _) => member_id == tx.user_id)
-    tx.guard_rule(
-      "only a cook can set someone else's name",
-      only_own_name or tx.role >= Role.cook.rank(),
-    )
-
+    State { crew, dishes } = after
     is_cook = tx.role >= Role.cook.rank()
+
+    only_own_row = crew.all_changes(before.crew, (id, _, _) => id == tx.user_id)
+    kept_crew =
+      tx.keeps_rule("only a cook can rename, move or tick someone else", is_cook or only_own_row)
+    proved require kept_crew
+
     same_menu = dishes.all_changes(before.dishes, (_, _, _) => false)
     kept_menu = tx.keeps_rule("only a cook can change the menu", is_cook or same_menu)
     proved require kept_menu

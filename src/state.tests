@@ -19,9 +19,11 @@ fn broken_rule(user_id: Str, make_edit: fn(edit State)) -> Text? {
   tx.broken_rule.map(rule => "{rule.text()}")
 }
 
-test "only a cook can set someone else's name" {
-  expect broken_rule(each("ola", "kari"), db => db.names.put("ola", "Ola")) is none
-  expect broken_rule("liv", db => db.names.put("ola", "Ola")) is not none
+test "only a cook can rename, move or tick someone else" {
+  aboard = CrewMember { name: "Ola", status: :aboard }
+  expect broken_rule(each("ola", "kari"), db => db.crew.put("ola", aboard)) is none
+  expect broken_rule("liv", db => db.crew.put("ola", aboard))
+    == "only a cook can rename, move or tick someone else"
 }
 
 test "only a cook can change the menu" {

@@ -1,9 +1,11 @@
 // A user's own account.
+import editing { Draft }
+import widgets/toasts
 import ../../src/account
 import ./layout { Field, Shell }
 
 view AccountScreen() at "/account" in Shell {
-  var is_changed = false
+  live name = await Server.account.my_name()
 
   <title>"Your account"</title>
   <header>
@@ -11,6 +13,32 @@ view AccountScreen() at "/account" in Shell {
     // This waits for unfinished saves itself, and holds even if the tab is closed meanwhile.
     <button on.click={Server.sign_out("/")}>"Sign out"</button>
   </header>
+  <div class="stack form-page">
+    <NameForm name={@name}/>
+    <PasswordForm/>
+  </div>
+}
+
+view NameForm(name: account.UserName) {
+  var draft = Draft.of(name)
+
+  <form
+    class="card"
+    edits={edit @draft}
+    key={1}
+    on.submit={
+      await Server.account.rename(form)
+      toasts.show("Your name has been saved.", kind: :success)
+    }
+  >
+    <Field label="Your name" value={edit @draft} required autocomplete="name"/>
+    <button>"Save name"</button>
+  </form>
+}
+
+view PasswordForm() {
+  var is_changed = false
+
   <form
     class="card"
     on.submit={

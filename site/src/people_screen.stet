@@ -1,5 +1,11 @@
-// The staff's list of accounts. For anyone else the query is refused, and they get the error page.
+// The cooks' list of accounts. For anyone else the query is refused, and they get the error page.
+import avatar { Avatar }
+import icons { Icon }
+import widgets/menus
+import widgets/toasts
+import ../../share/shifts { Shift }
 import ../../src/account
+import ../../src/crew
 import ../../src/people { Person }
 import ../../src/roles { Role }
 import ./layout { Field, Shell }
@@ -9,29 +15,45 @@ view PeopleScreen() at "/people" in Shell {
   live is_admin = await Server.account.is_admin()
 
   <title>"People"</title>
-  <h1>"People"</h1>
-  <ul class="list">
-    for person in @everyone { <PersonRow person={person} is_admin={@is_admin}/> }
-  </ul>
-  <h2>"Invite someone"</h2>
+  <hgroup>
+    <h1>"People"</h1>
+    <p>"You can list someone at a dinner as soon as they're invited."</p>
+  </hgroup>
+  <div class="with-aside">
+    <ul class="list people">
+      for person in @everyone { <PersonRow person={person} is_admin={@is_admin}/> }
+    </ul>
+    <InviteForm is_admin={@is_admin}/>
+  </div>
+}
+
+view InviteForm(is_admin: Bool) {
   <form
     class="card"
     on.submit={
       await Server.people.invite(form)
       form.reset()
+      toasts.show("The invitation is on its way.", kind: :success)
     }
   >
+    <h2>"Invite someone"</h2>
     <Field label="Their name" name="name" required autocomplete="off"/>
     <Field label="Their email" name="email" type="email" required autocomplete="off"/>
     <label>
+      "Their shift"
+      <select name="shift">
+        for shift in Shift.all { <option value={shift}>{shift.label}</option> }
+      </select>
+    </label>
+    <label>
       "Their role"
       <select name="role">
-        for role in Role.all.filter(it => @is_admin or it is :crew) key role {
+        for role in Role.all.filter(it => is_admin or it is :crew) key role {
           <option value={role}>{role.name}</option>
         }
       </select>
     </label>
-    if @is_admin {
+    if is_admin {
       <p class="muted">"An admin can demote or disable any other admin, including you."</p>
     }
     <button class="primary">"Invite"</button>
@@ -39,38 +61,47 @@ view PeopleScreen() at "/people" in Shell {
 }
 
 view PersonRow(person: Person, is_admin: Bool) {
+  live shift = Server.crew.set_shift.pending_for(person.id)?.shift else person.shift
+
   <li tabindex="-1">
+    <Avatar name={person.name} class="wide-only"/>
     <div>
-      "{person.name} ({person.email})"
-      <small>
-        {person.role.name}
-        if person.is_invited { ", invited" }
-      </small>
+      "{person.name} "
+      if person.role is not :crew { <span class="badge primary">{person.role.name}</span> }
+      if person.is_invited { <span class="badge warning">"invited"</span> }
+      if person.is_disabled { <span class="badge">"disabled"</span> }
+      <small>{person.email}</small>
     </div>
-    if person.may_change {
-      for role in Role.all.filter(it => is_admin and it != person.role) key role {
-        <button
-          aria-label="Make {person.email} {role.name}"
-          on.click={await Server.people.set_role(person.id, role)}
-        >
-          "Make {role.name}"
-        </button>
-      }
-      verb = if person.is_disabled { "Enable" } else { "Disable" }
-      <button
-        aria-label="{verb} {person.email}"
-        on.click={await Server.people.set_disabled(person.id, not person.is_disabled)}
-      >
-        {verb}
-      </button>
-      if person.is_invited {
-        <button
-          aria-label="Delete {person.email}"
-          on.click={await Server.people.withdraw(person.id)}
-        >
-          "Delete"
-        </button>
-      }
-    }
+    <select
+      aria-label="{person.name}'s shift"
+      value={@shift}
+      on.change={Server.crew.set_shift(person.id, value)}
+    >
+      for choice in Shift.all { <option value={choice}>{choice.label}</option> }
+    </select>
+    <AccountMenu person={person} is_admin={is_admin}/>
   </li>
+}
+
+view AccountMenu(person: Person, is_admin: Bool) {
+  <menus.Menu
+    class="ghost icon"
+    aria-label="Manage {person.email}"
+    disabled={not person.may_change}
+  >
+    view label() { <Icon name={icons.ellipsis}/> }
+    for role in Role.all.filter(it => is_admin and it != person.role) key role {
+      <menus.MenuItem on.click={Server.people.set_role(person.id, role)}>
+        "Make {role.name}"
+      </menus.MenuItem>
+    }
+    <menus.MenuItem on.click={Server.people.set_disabled(person.id, not person.is_disabled)}>
+      if person.is_disabled { "Enable" } else { "Disable" }
+    </menus.MenuItem>
+    if person.is_invited {
+      <menus.MenuItem on.click={Server.people.withdraw(person.id)}>
+        "Withdraw invitation"
+      </menus.MenuItem>
+    }
+  </menus.Menu>
 }

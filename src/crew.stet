@@ -1,0 +1,67 @@
+// Who is in the crew, and who is aboard tonight.
+import calls
+import extra/text_order
+import server/backend { Staff, Tx, User }
+import ../share/shifts { Shift }
+import ./access
+import ./state { State }
+
+pub data Shipmate {
+  key id: Text,
+  name: Text,
+  shift: Shift,
+  is_aboard: Bool,
+  has_left: Bool,
+  may_tick: Bool,
+}
+
+// This includes those who have left, since old dinners still list them.
+export query list(user: User, db: State) -> List<Shipmate> {
+  var shipmates = db.crew.all().to_list().map(((id, member)) => Shipmate {
+    id,
+    name: member.name,
+    shift: member.shift,
+    is_aboard: member.status is :aboard,
+    has_left: member.status is :left,
+    may_tick: access.may_tick(user.id, user.role, id),
+  })
+
+  text_order.sort_by(edit shipmates, shipmate => shipmate.name)
+  shipmates
+}
+
+export mutation set_aboard(edit db: State, edit tx: Tx, id: Text, is_aboard: Bool) {
+  if not access.may_tick(tx.user_id, tx.role, id) {
+    fail calls.forbidden("Only a cook can tick someone else aboard or ashore.")
+  }
+
+  var member = access.crew_member(db, id)
+  if member.status is :left { fail calls.invalid("{member.name} has left the crew.") }
+  member.status = if is_aboard { :aboard } else { :ashore }
+  db.crew.put(id, member)
+}
+
+// One shift comes aboard and the other goes ashore. Relief crew stay where they are.
+export mutation change_shift(_cook: Staff, edit db: State, arriving: Shift) {
+  if arriving is :relief { fail calls.invalid("Tick relief crew aboard one at a time.") }
+  for id in db.crew.all().keys() {
+    var member = access.crew_member(db, id)
+    if member.status is :left or member.shift is :relief { continue }
+    member.status = if member.shift == arriving { :aboard } else { :ashore }
+    db.crew.put(id, member)
+  }
+}
+
+export mutation set_shift(_cook: Staff, edit db: State, id: Text, shift: Shift) {
+  var member = access.crew_member(db, id)
+  member.shift = shift
+  db.crew.put(id, member)
+}
+
+// Someone who comes back to the crew starts ashore.
+pub fn set_has_left(edit db: State, id: Str, has_left: Bool) {
+  var member = access.crew_member(db, id)
+  if has_left == (member.status is :left) { return }
+  member.status = if has_left { :left } else { :ashore }
+  db.crew.put(id, member)
+}

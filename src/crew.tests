@@ -1,0 +1,67 @@
+import test_tabs
+import server/scenarios { TestClient, becomes_true, kill, start }
+import ./ferry { hire, hire_cook }
+import ./main { play }
+import ./people
+
+with scenarios
+
+fn names_aboard(client: TestClient) -> List<Text> {
+  client.send(Server.crew.list()).filter(it => it.is_aboard).map(it => copy it.name)
+}
+
+test "a crew change swaps the shifts, leaves relief crew alone, and lasts through a restart"
+    with test_tabs {
+  play(() => {
+    (cook, _, _) = (hire_cook(), hire("Ola", :a), hire("Liv", :b))
+    tab = cook.open_tab("/")
+    tab.click("Kari")
+    tab.click("Change to Shift A")
+    expect names_aboard(cook) == ["Kari", "Ola"]
+    tab.click("Change to Shift B")
+    expect tab.is_checked("Liv") and not tab.is_checked("Ola") and tab.is_visible("2 of 4")
+    kill()
+    start([])
+    expect names_aboard(cook) == ["Kari", "Liv"]
+  })
+}
+
+test "the crew tick only themselves, and the cook's screen follows" with test_tabs {
+  play(() => {
+    (cook, ola, liv) = (hire_cook(), hire("Ola"), hire("Liv"))
+    (galley, phone) = (cook.open_tab("/"), ola.client.open_tab("/"))
+    phone.click("Ola")
+    expect becomes_true(15s, () => galley.is_checked("Ola"))
+    expect phone.is_disabled("Liv") and not phone.is_visible("Change to Shift A")
+    expect ola.client.send(Server.crew.set_aboard(liv.id, true)) fails e and e.kind is :forbidden
+    expect ola.client.send(Server.crew.change_shift(:a)) fails e and e.kind is :forbidden
+    expect ola.client.send(Server.crew.set_shift(ola.id, :b)) fails e and e.kind is :forbidden
+  })
+}
+
+test "someone who has left is never aboard, and comes back ashore" {
+  play(() => {
+    (cook, ola) = (hire_cook(), hire("Ola"))
+    cook.send(Server.crew.set_aboard(ola.id, true))
+    cook.send(Server.people.set_disabled(ola.id, true))
+    cook.send(Server.crew.change_shift(:a))
+    expect cook.send(Server.crew.set_aboard(ola.id, true)) fails e
+      and e.message == "Ola has left the crew."
+    cook.send(Server.people.set_disabled(ola.id, false))
+    expect names_aboard(cook).is_empty()
+    cook.send(Server.crew.change_shift(:a))
+    expect names_aboard(cook) == ["Ola"]
+  })
+}
+
+test "a cook moves someone to the other shift, and they change their own name" with test_tabs {
+  play(() => {
+    (cook, ola) = (hire_cook(), hire("Ola", :a))
+    cook.open_tab("/people").type("Ola's shift", "Shift B")
+    phone = ola.client.open_tab("/account")
+    phone.type("Your name", "Ola Vik")
+    phone.click("Save name")
+    cook.send(Server.crew.change_shift(:b))
+    expect names_aboard(cook) == ["Ola Vik"]
+  })
+}
