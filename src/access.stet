@@ -3,7 +3,7 @@
 import calls
 import server/backend { User }
 import ./roles { Role }
-import ./state { CrewMember, State }
+import ./state { CrewMember, Dinner, Dish, State }
 
 pub fn is_cook(user: User) -> Bool { user.role >= Role.cook.rank() }
 
@@ -13,4 +13,13 @@ pub fn may_tick(user_id: Str, role: Int, shipmate_id: Str) -> Bool {
 
 pub fn crew_member(db: State, id: Str) -> CrewMember {
   db.crew.get(id) else fail calls.not_found("That person isn't one of the crew.")
+}
+
+pub fn dish(db: State, id: Str) -> Dish {
+  db.dishes.get(id) else fail calls.not_found("There's no such dish.")
+}
+
+pub fn dinner(db: State, id: Str) -> Dinner {
+  db.dinners.get(id)
+    else fail calls.not_found("That dinner isn't in the log. It may have been deleted.")
 }

@@ -13,6 +13,11 @@ export query names(_user: User, db: State) -> List<Text> {
 
 export mutation add(_cook: Staff, edit db: State, edit tx: Tx, name: DishName) -> Text {
   if find(db, name) is not none { fail name_taken() }
+  find_or_add(edit db, edit tx, name)
+}
+
+pub fn find_or_add(edit db: State, edit tx: Tx, name: DishName) -> Text {
+  if find(db, name) is some(known) { return known }
   id = tx.new_id()
   db.dishes.insert(id, Dish { name: trimmed(name) })
   id

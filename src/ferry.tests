@@ -1,6 +1,9 @@
-// The people in the scenes. A scene starts on Monday 2027-03-01, at 10:00 in Norway.
+// The people and dinners in the scenes. A scene starts on Monday 2027-03-01, at 10:00 in Norway.
+import time
 import server/scenarios { TestClient }
 import ../share/shifts { Shift }
+import ./dinners
+import ./dinners { Details }
 import ./people { invited }
 
 pub data Sailor { client: TestClient, id: Text }
@@ -10,4 +13,15 @@ pub fn hire_cook(name: Str = "Kari") -> TestClient { invited(name, :cook).0 }
 pub fn hire(name: Str, shift: Shift = :a) -> Sailor {
   (client, id) = invited(name, :crew, shift)
   Sailor { client, id }
+}
+
+pub fn days_ago(days: Int) -> time.Date { time.Date.of(2027, 3, 1)?.plus_days(-days) else never }
+
+pub fn dinner_of(dish: Str, ago: Int, diners: [Sailor]) -> Details {
+  Details { date: days_ago(ago), dish, diners: diners.map(diner => copy diner.id) }
+}
+
+// Logs a dinner from `ago` days ago, and returns its id.
+pub fn serve(cook: TestClient, dish: Str, ago: Int, diners: [Sailor]) -> Text {
+  cook.send(Server.dinners.log(dinner_of(dish, ago, diners)))
 }

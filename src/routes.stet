@@ -5,6 +5,7 @@ import ./account
 import ./account_mail
 import ./dishes
 import ./crew
+import ./dinners
 import ./people
 import ./reset
 import ./state { database }
@@ -21,6 +22,7 @@ pub fn add(edit router: backend.Router) {
   account.add_routes(edit router)
   dishes.add_routes(edit router)
   crew.add_routes(edit router)
+  dinners.add_routes(edit router)
   people.add_routes(edit router)
   reset.add_routes(edit router)
   backend.add_sign_out(edit router, database)

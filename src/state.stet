@@ -1,11 +1,13 @@
 // What the server saves, and the rules that it follows. Rows are held in memory, and each change is
 // synced to a log on disk before the reply is sent.
+import time
 import unicode
 import server/members
 import server/saved_state
 import server/store
 import ../share/shifts { Shift }
 import ./roles { Role }
+import ./ship_time
 
 // A form shows the message that follows each `where`.
 pub type UserName = Text
@@ -26,9 +28,28 @@ pub DishIndexes is store.Indexes<Text, Dish> {
   fn add_keys(edit self, _id: Text, dish: Dish) { @name.add_unique(unicode.name_key(dish.name)) }
 }
 
+// The account ids of those who ate a dinner.
+pub type Diners = List<Text>
+  where not it.is_empty() and Set.of(it).size == it.size, "Tick everyone who ate."
+
+pub data Dinner { date: time.Date, dish_id: Text, diners: Diners }
+
+pub data DinnerIndexes {
+  date: store.Index<time.Date>,
+  dish_and_date: store.Index<(Text, time.Date)>,
+}
+
+pub DinnerIndexes is store.Indexes<Text, Dinner> {
+  fn add_keys(edit self, _id: Text, dinner: Dinner) {
+    @date.add(dinner.date)
+    @dish_and_date.add_unique((dinner.dish_id, dinner.date))
+  }
+}
+
 pub type State {
   pub crew: store.Table<Text, CrewMember> = store.Table(),  // by account id
   pub dishes: store.Table<Text, Dish, store.InMemory, DishIndexes> = store.Table(),  // by id
+  pub dinners: store.Table<Text, Dinner, store.InMemory, DinnerIndexes> = store.Table(),  // by id
 }
 
 pub State is store.Tables
@@ -55,7 +76,7 @@ pub State is saved_state.Stored {
   // nothing is saved. To add a rule, copy one of these, and test it in state.tests.
   fn rules(before: State, after: State, edit tx: saved_state.Tx) {
     // A new table won't compile until it's listed here. Give it a rule, or write `name: _`.
-    State { crew, dishes } = after
+    State { crew, dishes, dinners } = after
     is_cook = tx.role >= Role.cook.rank()
 
     only_own_row = crew.all_changes(before.crew, (id, _, _) => id == tx.user_id)
@@ -66,5 +87,30 @@ pub State is saved_state.Stored {
     same_menu = dishes.all_changes(before.dishes, (_, _, _) => false)
     kept_menu = tx.keeps_rule("only a cook can change the menu", is_cook or same_menu)
     proved require kept_menu
+
+    same_log = dinners.all_changes(before.dinners, (_, _, _) => false)
+    kept_log = tx.keeps_rule("only a cook can log, correct or delete a dinner", is_cook or same_log)
+    proved require kept_log
+
+    have_come = dinners.all_new_values(
+      before.dinners,
+      dinner => dinner.date,
+      date => date <= ship_time.today(tx.now),
+    )
+    kept_dates = tx.keeps_rule("no dinner is in the future", have_come)
+    proved require kept_dates
+
+    are_known = dinners.all_changes(before.dinners, (_, _, new_dinner) => {
+      dinner = new_dinner else return true
+      dishes.has(dinner.dish_id) and dinner.diners.all(diner => crew.has(diner))
+    })
+
+    kept_known = tx.keeps_rule("a dinner's dish and diners are known", are_known)
+    proved require kept_known
+
+    all_stay = dishes.all_changes(before.dishes, (_, _, dish) => dish is not none)
+      and crew.all_changes(before.crew, (_, _, member) => member is not none)
+    kept_names = tx.keeps_rule("no dish or person is forgotten", all_stay)
+    proved require kept_names
   }
 }

@@ -1,10 +1,15 @@
 // These tests break each rule on purpose. The mutations never do, so nothing else would notice if
 // a rule were weakened or removed.
-import time
 
+import time
+import ./ferry { days_ago }
+
+// Ola and Liv had fish soup on Monday, while Per was ashore.
 fn sample_state() -> State {
   var sample = State {}
   sample.dishes.insert("soup", Dish { name: "Fish soup" })
+  for id in ["ola", "liv", "per"] { sample.crew.insert(id, CrewMember { name: id }) }
+  sample.dinners.insert("monday", soup_for(["ola", "liv"]))
   sample
 }
 
@@ -31,3 +36,33 @@ test "only a cook can change the menu" {
   expect broken_rule("ola", db => db.dishes.put(each("soup", "new"), Dish { name: "Pizza" }))
     == "only a cook can change the menu"
 }
+
+fn soup_for(diners: Diners, ago: Int = 0) -> Dinner {
+  Dinner { date: days_ago(ago), dish_id: "soup", diners }
+}
+
+test "only a cook can log, correct or delete a dinner" {
+  rule = "only a cook can log, correct or delete a dinner"
+  (id, dinner) = (each("monday", "new"), soup_for(["ola"], ago: 1))
+  expect broken_rule("kari", db => db.dinners.put(id, dinner)) is none
+  expect broken_rule("ola", db => db.dinners.put(id, dinner)) == rule
+  expect broken_rule("ola", db => db.dinners.remove("monday")) == rule
+}
+
+test "no dinner is in the future" {
+  expect broken_rule(
+    "kari",
+    db => db.dinners.put(each("monday", "new"), soup_for(["ola"], ago: -1)),
+  ) == "no dinner is in the future"
+}
+
+test "a dinner's dish and diners are known, and stay so" {
+  dinner = each(soup_for(["stowaway"], ago: 1), Dinner { ..soup_for(["ola"]), dish_id: "gruel" })
+  expect broken_rule("kari", db => db.dinners.put("new", dinner))
+    == "a dinner's dish and diners are known"
+  expect broken_rule("kari", db => db.dishes.remove("soup")) == "no dish or person is forgotten"
+  expect broken_rule("kari", db => db.crew.remove("ola")) == "no dish or person is forgotten"
+}
+
+expect Diners.of([]) is none
+expect Diners.of(["ola", "liv", "ola"]) is none

@@ -1,0 +1,72 @@
+// Logging, correcting and deleting dinners, which only cooks do.
+import calls { Edit, Seen }
+import time
+import server/backend { Staff, Tx }
+import ./access
+import ./dishes
+import ./ship_time
+import ./state { Diners, Dinner, DishName, State }
+
+// What the cook fills in. A dish that isn't on the menu yet is added to it.
+pub data Details { date: time.Date, dish: DishName, diners: Diners }
+
+pub fn details_of(db: State, dinner: Dinner) -> Details {
+  Details { date: dinner.date, dish: access.dish(db, dinner.dish_id).name, diners: dinner.diners }
+}
+
+export query details(_cook: Staff, db: State, id: Text) -> Details {
+  details_of(db, access.dinner(db, id))
+}
+
+export mutation log(_cook: Staff, edit db: State, edit tx: Tx, entered: Details) -> Text {
+  id = tx.new_id()
+  dinner = checked(edit db, edit tx, id, entered)
+  db.dinners.insert(id, dinner)
+  id
+}
+
+export mutation correct(
+  _cook: Staff,
+  edit db: State,
+  edit tx: Tx,
+  id: Text,
+  change: Edit<Details>,
+) -> Details {
+  saved = access.dinner(db, id)
+  entered = change.over(details_of(db, saved))
+  dinner = checked(edit db, edit tx, id, entered)
+  db.dinners.put(id, dinner)
+  details_of(db, dinner)
+}
+
+// What a cook saw when they chose to delete a dinner.
+pub data Deletion { id: Text, details: Details }
+
+pub fn deletion_of(db: State, id: Str) -> Deletion {
+  Deletion { id, details: details_of(db, access.dinner(db, id)) }
+}
+
+export mutation delete(_cook: Staff, edit db: State, seen: Seen<Deletion>) {
+  id = seen.value.id
+  seen.check_unchanged(deletion_of(db, id))
+  db.dinners.remove(id)
+}
+
+// Returns the dinner to save under `id`, or tells the cook what's wrong with it.
+fn checked(edit db: State, edit tx: Tx, id: Str, entered: Details) -> Dinner {
+  Details { date, dish, diners } = entered
+  if date > ship_time.today(tx.now) {
+    fail calls.invalid("That day hasn't come yet.", field: "date")
+  }
+
+  if not diners.all(diner => db.crew.has(diner)) {
+    fail calls.invalid("Only the crew can be listed at a dinner.", field: "diners")
+  }
+
+  dish_id = dishes.find_or_add(edit db, edit tx, dish)
+  if db.dinners.find(it => it.dish_and_date, (dish_id, date)) is some((other, _)) and other != id {
+    fail calls.invalid("That dish is already logged for that day. Correct that dinner instead.")
+  }
+
+  Dinner { date, dish_id, diners }
+}
