@@ -2,8 +2,9 @@
 // log. An export that's only for cooks takes `Staff`, and every other test of the user is here.
 import calls
 import server/backend { User }
+import server/private_rows { Private }
 import ./roles { Role }
-import ./state { CrewMember, Dinner, Dish, State }
+import ./state { CrewMember, Dinner, Dish, Rating, State }
 
 pub fn is_cook(user: User) -> Bool { user.role >= Role.cook.rank() }
 
@@ -22,4 +23,37 @@ pub fn dish(db: State, id: Str) -> Dish {
 pub fn dinner(db: State, id: Str) -> Dinner {
   db.dinners.get(id)
     else fail calls.not_found("That dinner isn't in the log. It may have been deleted.")
+}
+
+// Returns the dinner if this user may rate it now.
+pub fn dinner_to_rate(db: State, user_id: Str, id: Str) -> Dinner {
+  // The rules in state.stet would all hold if every rating were refused, so this says exactly when
+  // one is accepted.
+  claim succeeds
+    == (db.dinners.row(id) is some(logged)
+      and logged.diners.has(user_id)
+      and db.ratings.row((id, user_id)) is none)
+
+  saved = dinner(db, id)
+  if not saved.diners.has(user_id) {
+    fail calls.forbidden(
+      "You aren't listed at this dinner. If you ate it, ask the cook to add you."
+    )
+  }
+
+  if db.ratings.has((id, user_id)) { fail calls.invalid("You've already rated this dinner.") }
+  saved
+}
+
+// Returns none unless the user wrote the rating, or is a cook.
+pub fn rating(user: User, stored: Private<Rating>) -> Rating? {
+  claim (result is not none) == (stored.owner == user.id or user.role >= Role.cook.rank())
+
+  reader = private_rows.read_as(if is_cook(user) { stored.owner } else { user.id })
+  copy try stored.read(reader)
+}
+
+// Returns what a diner said of a dinner, if the user may see that.
+pub fn rating_of(db: State, user: User, dinner_id: Str, diner_id: Str) -> Rating? {
+  rating(user, try db.ratings.get((dinner_id, diner_id)))
 }

@@ -35,20 +35,43 @@ export mutation correct(
   saved = access.dinner(db, id)
   entered = change.over(details_of(db, saved))
   dinner = checked(edit db, edit tx, id, entered)
+  check_ratings_fit(db, id, saved, dinner)
   db.dinners.put(id, dinner)
   details_of(db, dinner)
 }
 
+// A correction mustn't move a rating to another dish, or leave out its author.
+fn check_ratings_fit(db: State, id: Str, saved: Dinner, corrected: Dinner) {
+  for diner in saved.diners {
+    if not db.ratings.has((id, diner)) { continue }
+    if corrected.dish_id != saved.dish_id {
+      fail calls.invalid(
+        "This dinner has been rated, so its dish can't be changed. Delete it and log it again."
+      )
+    }
+
+    if not corrected.diners.has(diner) {
+      name = access.crew_member(db, diner).name
+      fail calls.invalid("{name} has rated this dinner, and has to stay on its list.")
+    }
+  }
+}
+
 // What a cook saw when they chose to delete a dinner.
-pub data Deletion { id: Text, details: Details }
+pub data Deletion { id: Text, details: Details, rating_count: Int }
 
 pub fn deletion_of(db: State, id: Str) -> Deletion {
-  Deletion { id, details: details_of(db, access.dinner(db, id)) }
+  Deletion {
+    id,
+    details: details_of(db, access.dinner(db, id)),
+    rating_count: db.ratings.count_under(id),
+  }
 }
 
 export mutation delete(_cook: Staff, edit db: State, seen: Seen<Deletion>) {
   id = seen.value.id
   seen.check_unchanged(deletion_of(db, id))
+  for diner in access.dinner(db, id).diners { db.ratings.remove((id, diner)) }
   db.dinners.remove(id)
 }
 

@@ -53,9 +53,13 @@ test "a screen that's behind can't correct or delete a dinner" {
     second = cook.send(Server.dinners.correct(id, Edit.of(first, dinner_of("Pizza", 1, [liv]))))
     late = Edit.of(first, dinner_of("Tacos", 2, [ola]))
     expect cook.send(Server.dinners.correct(id, late)) fails e and e.code == "changed_elsewhere"
-    expect cook.send(Server.dinners.delete(Seen.of(Deletion { id, details: first }))) fails e
-      and e.code == "changed_elsewhere"
-    cook.send(Server.dinners.delete(Seen.of(Deletion { id, details: second })))
+    expect cook.send(Server.dinners.delete(Seen.of(Deletion {
+      id,
+      details: first,
+      rating_count: 0,
+    }))) fails e and e.code == "changed_elsewhere"
+
+    cook.send(Server.dinners.delete(Seen.of(Deletion { id, details: second, rating_count: 0 })))
     expect cook.send(Server.dinners.details(id)) fails e and e.kind is :not_found
   })
 }

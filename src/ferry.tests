@@ -1,10 +1,14 @@
 // The people and dinners in the scenes. A scene starts on Monday 2027-03-01, at 10:00 in Norway.
+import calls { ExportCall, Seen }
 import time
 import server/scenarios { TestClient }
+import ../share/scores { Score }
 import ../share/shifts { Shift }
 import ./dinners
 import ./dinners { Details }
+import ./logbook
 import ./people { invited }
+import ./ratings
 
 pub data Sailor { client: TestClient, id: Text }
 
@@ -24,4 +28,14 @@ pub fn dinner_of(dish: Str, ago: Int, diners: [Sailor]) -> Details {
 // Logs a dinner from `ago` days ago, and returns its id.
 pub fn serve(cook: TestClient, dish: Str, ago: Int, diners: [Sailor]) -> Text {
   cook.send(Server.dinners.log(dinner_of(dish, ago, diners)))
+}
+
+// The call with which the page would rate this dinner.
+pub fn Sailor.rating(self, dinner_id: Str, score: Score, note: Str = "") -> ExportCall<()> {
+  dish_id = @client.send(Server.logbook.entry(dinner_id)).dish_id
+  Server.ratings.rate(dinner_id, Seen.of(dish_id), score, note)
+}
+
+pub fn Sailor.rate(self, dinner_id: Str, score: Score, note: Str = "") {
+  @client.send(@rating(dinner_id, score, note))
 }

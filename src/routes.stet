@@ -6,7 +6,9 @@ import ./account_mail
 import ./dishes
 import ./crew
 import ./dinners
+import ./logbook
 import ./people
+import ./ratings
 import ./reset
 import ./state { database }
 
@@ -23,7 +25,9 @@ pub fn add(edit router: backend.Router) {
   dishes.add_routes(edit router)
   crew.add_routes(edit router)
   dinners.add_routes(edit router)
+  logbook.add_routes(edit router)
   people.add_routes(edit router)
+  ratings.add_routes(edit router)
   reset.add_routes(edit router)
   backend.add_sign_out(edit router, database)
   router.background(() => account_mail.send_codes(database))

@@ -3,8 +3,10 @@
 import time
 import unicode
 import server/members
+import server/private_rows { Private }
 import server/saved_state
 import server/store
+import ../share/scores { Score }
 import ../share/shifts { Shift }
 import ./roles { Role }
 import ./ship_time
@@ -46,10 +48,16 @@ pub DinnerIndexes is store.Indexes<Text, Dinner> {
   }
 }
 
+pub type Note = Text where it.char_count() <= 300, "Keep the note to 300 characters."
+pub data Rating { score: Score, note: Note }
+
 pub type State {
   pub crew: store.Table<Text, CrewMember> = store.Table(),  // by account id
   pub dishes: store.Table<Text, Dish, store.InMemory, DishIndexes> = store.Table(),  // by id
   pub dinners: store.Table<Text, Dinner, store.InMemory, DinnerIndexes> = store.Table(),  // by id
+
+  // By the dinner's id and then the diner's, so there's no room for a second rating.
+  pub ratings: store.Table<(Text, Text), Private<Rating>> = store.Table(),
 }
 
 pub State is store.Tables
@@ -76,7 +84,7 @@ pub State is saved_state.Stored {
   // nothing is saved. To add a rule, copy one of these, and test it in state.tests.
   fn rules(before: State, after: State, edit tx: saved_state.Tx) {
     // A new table won't compile until it's listed here. Give it a rule, or write `name: _`.
-    State { crew, dishes, dinners } = after
+    State { crew, dishes, dinners, ratings } = after
     is_cook = tx.role >= Role.cook.rank()
 
     only_own_row = crew.all_changes(before.crew, (id, _, _) => id == tx.user_id)
@@ -112,5 +120,37 @@ pub State is saved_state.Stored {
       and crew.all_changes(before.crew, (_, _, member) => member is not none)
     kept_names = tx.keeps_rule("no dish or person is forgotten", all_stay)
     proved require kept_names
+
+    by_diners = ratings.all_changes(before.ratings, ((dinner_id, diner), _, new_rating) => {
+      rating = new_rating else return true
+      diner == tx.user_id
+        and rating.owner == diner
+        and dinners.get(dinner_id) is some(dinner)
+        and dinner.diners.has(diner)
+    })
+
+    kept_raters = tx.keeps_rule("only someone listed at a dinner can rate it", by_diners)
+    proved require kept_raters
+
+    // The only thing that can happen to a rating is to be deleted with its dinner.
+    are_final = ratings.all_changes(before.ratings, ((dinner_id, _), old_rating, new_rating) => {
+      old_rating is none or (new_rating is none and not dinners.has(dinner_id))
+    })
+
+    kept_final = tx.keeps_rule("a rating is final", are_final)
+    proved require kept_final
+
+    still_fit = dinners.all_changes(before.dinners, (id, old_dinner, new_dinner) => {
+      logged = old_dinner else return true
+      logged.diners.all(
+        diner => not ratings.has((id, diner))
+          or (new_dinner is some(dinner)
+            and dinner.dish_id == logged.dish_id
+            and dinner.diners.has(diner))
+      )
+    })
+
+    kept_fit = tx.keeps_rule("a rating keeps its dinner, its dish and its diner", still_fit)
+    proved require kept_fit
   }
 }

@@ -4,12 +4,14 @@
 import time
 import ./ferry { days_ago }
 
-// Ola and Liv had fish soup on Monday, while Per was ashore.
+// Ola and Liv had fish soup on Monday, while Per was ashore. Ola has rated it.
 fn sample_state() -> State {
   var sample = State {}
   sample.dishes.insert("soup", Dish { name: "Fish soup" })
+  sample.dishes.insert("tacos", Dish { name: "Tacos" })
   for id in ["ola", "liv", "per"] { sample.crew.insert(id, CrewMember { name: id }) }
   sample.dinners.insert("monday", soup_for(["ola", "liv"]))
+  sample.ratings.insert(("monday", "ola"), rating_by("ola"))
   sample
 }
 
@@ -66,3 +68,36 @@ test "a dinner's dish and diners are known, and stay so" {
 
 expect Diners.of([]) is none
 expect Diners.of(["ola", "liv", "ola"]) is none
+
+fn rating_by(author: Str, score: Score = 4) -> Private<Rating> {
+  Private(author, Rating { score, note: "" })
+}
+
+test "only someone listed at a dinner can rate it, and only in their own name" {
+  rule = "only someone listed at a dinner can rate it"
+  expect broken_rule("liv", db => db.ratings.put(("monday", "liv"), rating_by("liv"))) is none
+  expect broken_rule("per", db => db.ratings.put(("monday", "per"), rating_by("per"))) == rule
+  expect broken_rule("liv", db => db.ratings.put(("sunday", "liv"), rating_by("liv"))) == rule
+  expect broken_rule("liv", db => db.ratings.put(("monday", "liv"), rating_by("ola"))) == rule
+  forger = each("ola", "kari")
+  expect broken_rule(forger, db => db.ratings.put(("monday", "liv"), rating_by(forger))) == rule
+}
+
+test "a rating is final" {
+  rule = "a rating is final"
+  expect broken_rule("ola", db => db.ratings.put(("monday", "ola"), rating_by("ola", score: 1)))
+    == rule
+  expect broken_rule(each("ola", "kari"), db => db.ratings.remove(("monday", "ola"))) == rule
+}
+
+test "a rating keeps its dinner, its dish and its diner" {
+  rule = "a rating keeps its dinner, its dish and its diner"
+  tacos = Dinner { ..soup_for(["ola", "liv"]), dish_id: "tacos" }
+  expect broken_rule("kari", db => db.dinners.put("monday", soup_for(["liv"]))) == rule
+  expect broken_rule("kari", db => db.dinners.put("monday", tacos)) == rule
+  expect broken_rule("kari", db => db.dinners.remove("monday")) == rule
+  expect broken_rule("kari", db => {
+    db.dinners.remove("monday")
+    db.ratings.remove(("monday", "ola"))
+  }) is none
+}

@@ -1,0 +1,128 @@
+import calls { Edit }
+import tasks
+import server/scenarios { TestClient, anonymous, kill, start }
+import server/two_worlds
+import ./dinners { Deletion }
+import ./ferry { dinner_of, hire, hire_cook, serve }
+import ./logbook
+import ./main { play }
+
+with scenarios
+
+fn scores_seen_by(client: TestClient, dinner_id: Str) -> List<Int> {
+  client.send(Server.logbook.entry(dinner_id)).places
+    .filter_map(place => place.rating.map(it => Int(it.score)))
+}
+
+test "only those who are listed can rate a dinner, once each, even after a restart" {
+  play(() => {
+    (cook, ola, per) = (hire_cook(), hire("Ola"), hire("Per"))
+    soup = serve(cook, "Fish soup", 0, [ola])
+    for outsider in [copy cook, copy per.client] {
+      expect outsider.send(per.rating(soup, 1)) fails e and e.message.contains("You aren't listed")
+    }
+
+    expect anonymous().send(per.rating(soup, 1)) fails e and e.kind is :signed_out
+    ola.rate(soup, 4)
+    kill()
+    start([])
+    expect ola.rate(soup, 1) fails e and e.message == "You've already rated this dinner."
+    expect scores_seen_by(cook, soup) == [4]
+  })
+}
+
+test "of five ratings that one diner sends at once, one counts" {
+  play(() => {
+    (cook, ola) = (hire_cook(), hire("Ola"))
+    soup = serve(cook, "Fish soup", 0, [ola])
+    simulate(only: [], () => {
+      replies = tasks.map_index(5, i => ola.client.post_call(ola.rating(soup, i + 1)))
+      expect replies.count(reply => reply.status() == 200) == 1
+    })
+  })
+}
+
+test "if a diner rates while the cook unlists them, just one of the two succeeds" {
+  play(() => {
+    (cook, ola, liv) = (hire_cook(), hire("Ola"), hire("Liv"))
+    soup = serve(cook, "Fish soup", 0, [ola, liv])
+    rating = ola.rating(soup, 4)
+    unlisting = Server.dinners.correct(
+      soup,
+      Edit.of(dinner_of("Fish soup", 0, [ola, liv]), dinner_of("Fish soup", 0, [liv])),
+    )
+    simulate(only: [], () => {
+      replies = tasks.map_index(2, i => if i == 0 {
+        ola.client.post_call(rating)
+      } else {
+        cook.post_call(unlisting)
+      })
+
+      expect replies.count(reply => reply.status() == 200) == 1
+      expect replies.all(reply => reply.status() < 500)
+    })
+  })
+}
+
+test "a rating is saved once, even if the server crashes or its disk fails" {
+  play(() => {
+    (cook, ola) = (hire_cook(), hire("Ola"))
+    soup = serve(cook, "Fish soup", 0, [ola])
+    (same_call, rating) = (ola.client.with_header("idempotency-key", "first"), ola.rating(soup, 4))
+    _ = simulate(() => same_call.post_call(rating))
+    same_call.send(rating)
+    expect scores_seen_by(cook, soup) == [4]
+  })
+}
+
+test "a rating that was meant for one dish never lands on another" {
+  play(() => {
+    (cook, ola) = (hire_cook(), hire("Ola"))
+    (soup, tacos) = (dinner_of("Fish soup", 0, [ola]), dinner_of("Tacos", 0, [ola]))
+    id = cook.send(Server.dinners.log(soup))
+    for_soup = ola.rating(id, 1)
+    _ = cook.send(Server.dinners.correct(id, Edit.of(soup, tacos)))
+    expect ola.client.send(for_soup) fails e and e.code == "changed_elsewhere"
+    ola.rate(id, 5)
+    expect cook.send(Server.dinners.correct(id, Edit.of(tacos, soup))) fails e
+      and e.message.contains("its dish can't be changed")
+  })
+}
+
+test "a cook can't delete a rating that they didn't know about" {
+  play(() => {
+    (cook, ola) = (hire_cook(), hire("Ola"))
+    (id, details) = (serve(cook, "Tacos", 0, [ola]), dinner_of("Tacos", 0, [ola]))
+    ola.rate(id, 5)
+    expect cook.send(Server.dinners.delete(Seen.of(Deletion {
+      id,
+      details,
+      rating_count: 0,
+    }))) fails e and e.code == "changed_elsewhere"
+
+    cook.send(Server.dinners.delete(Seen.of(Deletion { id, details, rating_count: 1 })))
+  })
+}
+
+// The scene runs twice, with the two ratings swapped and other notes. Per then makes every call,
+// and the test fails if any reply differs.
+test "a shipmate can't read a note, or tell who gave which score" {
+  set_time_limit(5m)
+  two_worlds.run(play, worlds => {
+    (cook, ola, liv, per) = (hire_cook(), hire("Ola"), hire("Liv"), hire("Per"))
+    soup = serve(cook, "Fish soup", 0, [ola, liv, per])
+    per.rate(soup, 3)
+    _ = worlds.secretly_either(
+      owner: cook,
+      outsiders: [per.client, anonymous()],
+      () => {
+        ola.rate(soup, 1, "Too salty")
+        liv.client.post_call(liv.rating(soup, 5))
+      },
+      () => {
+        ola.rate(soup, 5, "Perfect")
+        liv.client.post_call(liv.rating(soup, 1))
+      },
+    )
+  })
+}
