@@ -62,6 +62,11 @@ pub type State {
 
 pub State is store.Tables
 
+// Every time that a dish has been served, newest first.
+pub fn State.dinners_of(self, dish_id: Str) -> List<Dinner> {
+  @dinners.all_by(it => it.dish_and_date).under(dish_id).reversed().values()
+}
+
 pub const database = saved_state.Database<State>.new()
 
 // Users sign in with an email address that they've shown is theirs. Their session is in a cookie.

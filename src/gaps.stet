@@ -1,0 +1,73 @@
+// How long it has been since someone had a dish. Only their own servings count.
+import time
+import ./state { Dinner }
+
+// Days are numbered here, so that they can be subtracted.
+pub type Day = time.DayNumber
+
+spec fn ate(dinner: Dinner, person: Str, dish_id: Str) -> Bool {
+  dinner.dish_id == dish_id and dinner.diners.has(person)
+}
+
+// Returns the last day before `before` on which this person ate the dish. The log may be in any
+// order, and is quickest with the newest first.
+pub fn last_serving(log: [Dinner], person: Str, dish_id: Str, before: Int) -> Day? {
+  // It's a day on which they did eat it.
+  claim if result is some(day) {
+    day < before and any dinner in log {
+      ate(dinner, person, dish_id) and dinner.date.day_number() == day
+    }
+  }
+
+  // They haven't eaten it since.
+  claim every dinner in log {
+    if ate(dinner, person, dish_id) and dinner.date.day_number() < before {
+      result is some(day) and dinner.date.day_number() <= day
+    }
+  }
+
+  var latest: Day? = none
+  for dinner in log {
+    day = dinner.date.day_number()
+    if day >= before or (latest is some(found) and day <= found) { continue }
+    if dinner.dish_id == dish_id and dinner.diners.has(person) { latest = day }
+  }
+
+  latest
+}
+
+// Returns the days between this dinner and the person's previous serving of its dish, or none if
+// it was their first.
+pub fn gap_before(log: [Dinner], person: Str, dinner: Dinner) -> Int? {
+  claim match last_serving(log, person, dinner.dish_id, dinner.date.day_number()) {
+    some(previous) =>
+      result is some(gap) and gap >= 1 and previous + gap == dinner.date.day_number()
+    none => result is none
+  }
+
+  day: Int = dinner.date.day_number()
+  day - (try last_serving(log, person, dinner.dish_id, day))
+}
+
+// Two logs that agree on the dinners that someone ate give them the same gaps, whatever was served
+// while they were ashore.
+pub proof fn dinners_ashore_never_count(
+  log: [Dinner],
+  other_log: [Dinner],
+  person: Str,
+  repeat: Dinner,
+) {
+  require every dinner in log {
+    if dinner.diners.has(person) {
+      any same in other_log { identical(same, dinner) }
+    }
+  }
+
+  require every dinner in other_log {
+    if dinner.diners.has(person) {
+      any same in log { identical(same, dinner) }
+    }
+  }
+
+  claim gap_before(log, person, repeat) == gap_before(other_log, person, repeat)
+}
