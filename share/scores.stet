@@ -8,3 +8,11 @@ pub table meaning(score: Score) -> Str {
   4 => "Good"
   5 => "Seconds!"
 }
+
+// An average of fewer ratings than this says little, and gives away who said what.
+pub const enough_ratings = 3
+
+// An average score, to the nearest tenth, and how many ratings it's of.
+pub data Average { tenths: Int, count: Int } where count >= enough_ratings
+
+pub fn Average.text(self) -> Text { "{@tenths / 10}.{@tenths % 10}" }
