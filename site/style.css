@@ -21,6 +21,12 @@
 .tick input { margin: 0 }
 .tick:has(:checked) { background: var(--selected); border-color: transparent; color: var(--foreground) }
 
+/* Dinners */
+.dish-field { --gap: .375rem }
+.diners { display: grid; gap: 1rem }
+.stars { display: inline-flex; align-items: center; gap: .25em; font-weight: 600; font-variant-numeric: tabular-nums; vertical-align: bottom }
+.stars svg { width: .9em; height: .9em; color: #dd9a1b; fill: currentColor }
+
 /* Signing in */
 .sign-in { width: 100%; max-width: 24rem; margin-inline: auto }
 .signed-out { visibility: hidden }

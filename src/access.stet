@@ -3,6 +3,7 @@
 import calls
 import server/backend { User }
 import server/private_rows { Private }
+import ../share/scores { Score }
 import ./roles { Role }
 import ./state { CrewMember, Dinner, Dish, Rating, State }
 
@@ -45,6 +46,11 @@ pub fn dinner_to_rate(db: State, user_id: Str, id: Str) -> Dinner {
   saved
 }
 
+pub fn may_rate(db: State, user: User, dinner_id: Str) -> Bool {
+  _ = dinner_to_rate(db, user.id, dinner_id) catch _ { return false }
+  true
+}
+
 // Returns none unless the user wrote the rating, or is a cook.
 pub fn rating(user: User, stored: Private<Rating>) -> Rating? {
   claim (result is not none) == (stored.owner == user.id or user.role >= Role.cook.rank())
@@ -56,4 +62,10 @@ pub fn rating(user: User, stored: Private<Rating>) -> Rating? {
 // Returns what a diner said of a dinner, if the user may see that.
 pub fn rating_of(db: State, user: User, dinner_id: Str, diner_id: Str) -> Rating? {
   rating(user, try db.ratings.get((dinner_id, diner_id)))
+}
+
+// Returns a score without its note, for working out averages. Don't send one to the page by itself.
+pub fn score_for_average(db: State, dinner_id: Str, diner_id: Str) -> Score? {
+  stored = try db.ratings.get((dinner_id, diner_id))
+  stored.read(private_rows.read_as(diner_id))?.score
 }

@@ -1,7 +1,7 @@
 // Logging, correcting and deleting dinners, which only cooks do.
 import calls { Edit, Seen }
 import time
-import server/backend { Staff, Tx }
+import server/backend { Now, Staff, Tx }
 import ./access
 import ./dishes
 import ./ship_time
@@ -13,6 +13,8 @@ pub data Details { date: time.Date, dish: DishName, diners: Diners }
 pub fn details_of(db: State, dinner: Dinner) -> Details {
   Details { date: dinner.date, dish: access.dish(db, dinner.dish_id).name, diners: dinner.diners }
 }
+
+export query today(_cook: Staff, now: Now) -> time.Date { ship_time.today(now) }
 
 export query details(_cook: Staff, db: State, id: Text) -> Details {
   details_of(db, access.dinner(db, id))

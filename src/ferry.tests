@@ -1,5 +1,6 @@
 // The people and dinners in the scenes. A scene starts on Monday 2027-03-01, at 10:00 in Norway.
 import calls { ExportCall, Seen }
+import test_tabs { BrowserTab, css }
 import time
 import server/scenarios { TestClient }
 import ../share/scores { Score }
@@ -38,4 +39,9 @@ pub fn Sailor.rating(self, dinner_id: Str, score: Score, note: Str = "") -> Expo
 
 pub fn Sailor.rate(self, dinner_id: Str, score: Score, note: Str = "") {
   @client.send(@rating(dinner_id, score, note))
+}
+
+// Reads back a table that has this many columns.
+pub fn rows(tab: BrowserTab, columns: Int) -> List<Text> {
+  tab.texts(css("tbody td")).chunks(columns).map(cells => cells.join(" | "))
 }

@@ -1,10 +1,14 @@
 // Reading the log of dinners.
+import fields
+import text_search
 import time
+import extra/data_table { Query, ServerPage }
 import server/backend { User }
-import ../share/scores { Score }
+import ../share/scores { Average, Score }
 import ./access
 import ./gaps
 import ./state { Dinner, Rating, State }
+import ./tally { Tally }
 
 pub data Opinion { score: Score, note: Text }
 
@@ -31,4 +35,53 @@ export query entry(user: User, db: State, id: Text) -> Entry {
       rating: access.rating_of(db, user, id, diner).map(rating => Opinion(rating)),
     }),
   }
+}
+
+pub data Line {
+  id: Text,
+  date: time.Date,
+  dish: Text,
+  diner_count: Int,
+  rating_count: Int,
+  average: Average?,
+  own_score: Int?,
+  may_rate: Bool,
+}
+
+pub Line is fields.Fields
+
+export query page(user: User, db: State, query: Query) -> ServerPage<Line> {
+  words = query.search_words()
+  dish_ids = Set.of(
+    db.dishes.all()
+      .keys()
+      .filter(id => words.all(word => text_search.contains(access.dish(db, id).name, word)))
+  )
+  var found =
+    db.dinners.all_by(it => it.date).to_list().filter(((_, dinner)) => dish_ids.has(dinner.dish_id))
+  if query.order("-date").is_descending { found.reverse() }
+  shown = query.page_of(found)
+  ServerPage {
+    rows: shown.rows.map(((id, dinner)) => line(user, db, id, dinner)),
+    total: shown.total,
+    query: shown.query,
+  }
+}
+
+fn line(user: User, db: State, id: Str, dinner: Dinner) -> Line {
+  tally = tally_of(db, id, dinner)
+  Line {
+    id,
+    date: dinner.date,
+    dish: access.dish(db, dinner.dish_id).name,
+    diner_count: dinner.diners.size,
+    rating_count: tally.count,
+    average: tally.average(),
+    own_score: access.rating_of(db, user, id, user.id)?.score,
+    may_rate: access.may_rate(db, user, id),
+  }
+}
+
+fn tally_of(db: State, id: Str, dinner: Dinner) -> Tally {
+  Tally.of(dinner.diners.filter_map(diner => access.score_for_average(db, id, diner)))
 }

@@ -5,6 +5,8 @@ import site
 import ./layout { VisitorLayout }
 import ./account_screen
 import ./dishes_screen
+import ./dinner_forms
+import ./log_screen
 import ./people_screen
 import ./reset_screens
 import ./sign_in { SignInForm }

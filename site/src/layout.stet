@@ -36,6 +36,7 @@ pub view Shell(children: view()) in Layout {
       <a class="brand" href="/"><Icon name={icons.soup}/>"Too Soon for Fish Soup"</a>
       <nav>
         <NavLink section=""><Icon name={icons.cooking_pot}/>"Tonight"</NavLink>
+        <NavLink section="dinners"><Icon name={icons.notebook_text}/>"Dinners"</NavLink>
         <NavLink section="dishes"><Icon name={icons.fish}/>"Dishes"</NavLink>
         if @is_cook {
           <NavLink section="people"><Icon name={icons.users}/>"People"</NavLink>

@@ -1,0 +1,120 @@
+// The screens where a cook logs a dinner, and corrects one.
+import editing { Draft }
+import router
+import text_search
+import unicode
+import widgets/combobox { Combobox }
+import ../../share/shifts { Shift }
+import ../../src/crew { Shipmate }
+import ../../src/dinners { Details }
+import ../../src/dishes { DishName }
+import ./layout { Field, Shell }
+
+view NewDinnerScreen(dish: Text = "") at "/dinners/new" in Shell {
+  live today = await Server.dinners.today()
+  live shipmates = await Server.crew.list()
+  live menu = await Server.dishes.names()
+  var draft = Draft<Details>.blank().preset((edit new) => {
+    new.date.set(@today)
+    editing.enter(edit new.dish, dish)
+    for shipmate in @shipmates.filter(it => it.is_aboard) { new.diners.add().set(shipmate.id) }
+  })
+
+  <title>"Log a dinner"</title>
+  <h1>"Log a dinner"</h1>
+  <form
+    class="card form-page"
+    edits={edit @draft}
+    key={dish}
+    on.submit={
+      id = await Server.dinners.log(form)
+      router.replace("/dinners/{id}")
+    }
+  >
+    <DinnerFields
+      dinner={edit @draft}
+      shipmates={@shipmates.filter(it => not it.has_left)}
+      menu={@menu}
+    />
+    <footer>
+      <button class="primary">"Log dinner"</button>
+      <button type="button" on.click={router.return_to("/dinners")}>"Cancel"</button>
+    </footer>
+  </form>
+}
+
+view CorrectionScreen(id: Text) at "/dinners/{id}/correct" in Shell {
+  live saved = await Server.dinners.details(id)
+  live shipmates = await Server.crew.list()
+  live menu = await Server.dishes.names()
+  live offered = @shipmates.filter(it => not it.has_left or @saved.diners.has(it.id))
+  var draft = Draft.of(@saved)
+
+  <title>"Correct a dinner"</title>
+  <h1>"Correct a dinner"</h1>
+  <form
+    class="card form-page"
+    edits={edit @draft}
+    key={id}
+    on.submit={
+      await Server.dinners.correct(id, form)
+      router.return_to("/dinners/{id}")
+    }
+  >
+    <DinnerFields dinner={edit @draft} shipmates={@offered} menu={@menu}/>
+    <footer>
+      <button class="primary">"Save"</button>
+      <button type="button" on.click={router.return_to("/dinners/{id}")}>"Cancel"</button>
+    </footer>
+  </form>
+}
+
+view DinnerFields(edit dinner: Draft<Details>, shipmates: List<Shipmate>, menu: List<Text>) {
+  <DishField dish={edit @dinner.dish} menu={menu}/>
+  <Field label="Day" type="date" value={edit @dinner.date} required/>
+  <fieldset name="diners" class="diners">
+    <legend>"Who ate it?"</legend>
+    for shift in Shift.all {
+      members = shipmates.filter(shipmate => shipmate.shift == shift)
+      if members.is_empty() { continue }
+      <div role="group" aria-label={shift.label}>
+        <p class="shift-heading muted">{shift.label}</p>
+        <div class="ticks">
+          for shipmate in members {
+            <label class="tick">
+              <input type="checkbox" value={shipmate.id} checked={edit @dinner.diners}/>
+              {shipmate.name}
+            </label>
+          }
+        </div>
+      </div>
+    }
+  </fieldset>
+}
+
+view DishField(edit dish: Draft<DishName>, menu: List<Text>) {
+  live typed = @dish.text()
+  live is_on_menu = menu.any(name => unicode.name_key(name) == unicode.name_key(@typed))
+
+  <div class="stack dish-field">
+    <label for="dish">"Dish"</label>
+    <Combobox
+      id="dish"
+      text={@typed}
+      options={menu.filter(name => text_search.contains(name, @typed))}
+      no_options=""
+      form-part={edit @dish}
+      on.input={editing.enter(edit @dish, value)}
+      on.pick={editing.enter(edit @dish, value)}
+    >
+      view row(name) { {name} }
+    </Combobox>
+    <small class="muted">
+      if @typed.is_blank() or @is_on_menu {
+        "Pick one from the menu, or type a new one."
+      } else {
+        "That isn't on the menu, so it will be added."
+      }
+    </small>
+  </div>
+}

@@ -1,0 +1,23 @@
+// How scores, gaps and dates are written on every screen.
+import icons { Icon }
+import locale
+import time
+import ../../share/scores { Average }
+
+pub fn days(count: Int) -> Text { count.with_noun("day", "days") }
+
+pub fn day_text(date: time.Date) -> Text {
+  "{locale.date(date, :short_weekday)}, {locale.date(date, :month_and_day)}"
+}
+
+pub view Stars(text: Str) {
+  <span class="stars"><Icon name={icons.star}/>{text}</span>
+}
+
+pub view AverageScore(average: Average?) {
+  if average is some(known) {
+    <Stars text={known.text()}/>
+  } else {
+    <span class="muted">"Too few ratings"</span>
+  }
+}

@@ -1,0 +1,75 @@
+import test_tabs { BrowserTab, css }
+import server/scenarios { wait }
+import ./crew
+import ./ferry { hire, hire_cook, rows, serve }
+import ./main { play }
+
+with scenarios
+
+test "the log has each dinner's figures, newest first, and can be searched" with test_tabs {
+  play(() => {
+    (cook, ola, liv, per) = (hire_cook(), hire("Ola"), hire("Liv"), hire("Per"))
+    tab = ola.client.open_tab("/dinners")
+    expect tab.is_visible("No dinners have been logged yet.") and not tab.is_visible("Log a dinner")
+    tacos = serve(cook, "Tacos", 1, [ola, liv, per])
+    soup = serve(cook, "Fish soup", 2, [ola, liv, per])
+    _ = serve(cook, "Pizza", 0, [liv])
+    for (diner, score) in [(ola, 2), (liv, 4), (per, 5)] { diner.rate(soup, score) }
+    for diner in [liv, per] { diner.rate(tacos, 5) }
+    tab.reload()
+    expect rows(tab, 5) == [
+      "Pizza | Mon, Mar 1, 2027 | 0 of 1 | Too few ratings | Didn't eat",
+      "Tacos | Sun, Feb 28, 2027 | 2 of 3 | Too few ratings | To rate",
+      "Fish soup | Sat, Feb 27, 2027 | 3 of 3 | 3.7 | 2",
+    ]
+    tab.visit("/dinners?search=soup")
+    expect tab.texts(css(".row-link")) == ["Fish soup"]
+  })
+}
+
+test "the log's second page starts where the first ends" with test_tabs {
+  play(() => {
+    (cook, ola) = (hire_cook(), hire("Ola"))
+    for ago in 0..27 { _ = serve(cook, "Stew {ago}", ago, [ola]) }
+    expect cook.open_tab("/dinners?page=2").texts(css(".row-link")) == ["Stew 25", "Stew 26"]
+  })
+}
+
+test "a new dinner starts with today and those aboard, and is logged once whatever the network does"
+    with test_tabs {
+  play(() => {
+    (cook, _, _) = (hire_cook(), hire("Ola", :a), hire("Liv", :b))
+    cook.send(Server.crew.change_shift(:a))
+    tab = cook.open_tab("/dinners/new?dish=Tacos")
+    expect tab.is_checked("Ola") and not tab.is_checked("Liv")
+    expect tab.is_visible("That isn't on the menu, so it will be added.")
+    tab.click("Kari")
+    tab.set_network(each(:ok, :lost_reply(1), :repeat(5s)))
+    tab.click("Log dinner")
+    wait(45s)
+    expect rows(cook.open_tab("/dinners"), 5)
+      == ["Tacos | Mon, Mar 1, 2027 | 0 of 2 | Too few ratings | To rate"]
+  })
+}
+
+test "the form explains each mistake" with test_tabs {
+  play(() => {
+    tab = hire_cook().open_tab("/dinners/new")
+    tab.click("Log dinner")
+    expect tab.screen().contains("Enter a dish's name")
+    tab.type("Dish", "Tacos")
+    tab.click("Log dinner")
+    expect tab.screen().contains("Tick everyone who ate.")
+    tab.click("Kari")
+    tab.type("Day", "2027-03-02")
+    tab.click("Log dinner")
+    expect tab.is_visible("That day hasn't come yet.") and tab.value("Dish") == "Tacos"
+  })
+}
+
+test "the crew are told that they can't log a dinner" with test_tabs {
+  play(() => {
+    tab = hire("Ola").client.open_tab("/dinners/new")
+    expect tab.texts(css("h1")) == ["You don't have permission to do that."]
+  })
+}
