@@ -27,6 +27,23 @@
 .stars { display: inline-flex; align-items: center; gap: .25em; font-weight: 600; font-variant-numeric: tabular-nums; vertical-align: bottom }
 .stars svg { width: .9em; height: .9em; color: #dd9a1b; fill: currentColor }
 
+/* Rating */
+nav a { position: relative }
+.count { min-width: 1.15rem; padding-inline: .3rem; border-radius: 1rem; background: var(--destructive-fill); color: var(--destructive-foreground); font-size: .75rem; line-height: 1.15rem; text-align: center }
+.note { margin-inline-start: .5rem; font-style: italic }
+.rating-forms { display: grid; gap: 1rem; grid-template-columns: repeat(auto-fill, minmax(min(100%, 26rem), 1fr)) }
+.rating-form { max-width: 38rem }
+.rating-form .send > div { flex: 1 1 9rem }
+.rating-form .send input { width: 100% }
+.scale { display: grid; grid-template-columns: repeat(5, minmax(0, 1fr)); gap: .25rem; width: 100% }
+.scale label { position: relative; display: grid; grid-template-columns: 1fr; justify-items: center; gap: .25rem; padding: .6rem 0; border-radius: var(--radius); font-size: .8rem; white-space: nowrap }
+.scale input { position: absolute; inset: 0; width: 100%; height: 100%; margin: 0; opacity: 0; cursor: pointer }
+.scale svg { width: 2rem; height: 2rem; color: var(--input); stroke-width: 1.25 }
+.scale label:hover { background: var(--muted) }
+.scale label:has(:checked) { background: var(--warning-soft); font-weight: 600 }
+.scale label:has(:focus-visible) { outline: 2px solid var(--ring) }
+.scale label:has(:checked, ~ label :checked) svg { color: #dd9a1b; fill: currentColor }
+
 /* Signing in */
 .sign-in { width: 100%; max-width: 24rem; margin-inline: auto }
 .signed-out { visibility: hidden }

@@ -6,6 +6,7 @@ import extra/data_table { Query, ServerPage }
 import server/backend { User }
 import ../share/scores { Average, Score }
 import ./access
+import ./dinners { Deletion }
 import ./gaps
 import ./state { Dinner, Rating, State }
 import ./tally { Tally }
@@ -18,11 +19,27 @@ fn Opinion.new(rating: Rating) -> Opinion { Opinion { score: rating.score, note:
 // it.
 pub data Place { key id: Text, name: Text, gap: Int?, rating: Opinion? }
 
-pub data Entry { id: Text, date: time.Date, dish_id: Text, dish: Text, places: List<Place> }
+pub Place is fields.Fields
+pub Opinion is fields.Fields
+
+// Only a cook gets `deletion`.
+pub data Entry {
+  id: Text,
+  date: time.Date,
+  dish_id: Text,
+  dish: Text,
+  places: List<Place>,
+  rating_count: Int,
+  average: Average?,
+  own_rating: Opinion?,
+  may_rate: Bool,
+  deletion: Deletion?,
+}
 
 export query entry(user: User, db: State, id: Text) -> Entry {
   dinner = access.dinner(db, id)
   log = db.dinners_of(dinner.dish_id)
+  tally = tally_of(db, id, dinner)
   Entry {
     id,
     date: dinner.date,
@@ -34,6 +51,11 @@ export query entry(user: User, db: State, id: Text) -> Entry {
       gap: gaps.gap_before(log, diner, dinner),
       rating: access.rating_of(db, user, id, diner).map(rating => Opinion(rating)),
     }),
+    rating_count: tally.count,
+    average: tally.average(),
+    own_rating: access.rating_of(db, user, id, user.id).map(rating => Opinion(rating)),
+    may_rate: access.may_rate(db, user, id),
+    deletion: if access.is_cook(user) { dinners.deletion_of(db, id) } else { none },
   }
 }
 

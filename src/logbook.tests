@@ -73,3 +73,43 @@ test "the crew are told that they can't log a dinner" with test_tabs {
     expect tab.texts(css("h1")) == ["You don't have permission to do that."]
   })
 }
+
+test "a dinner shows everyone's own gap, and only the cook sees who said what" with test_tabs {
+  play(() => {
+    (cook, ola, liv, per) = (hire_cook(), hire("Ola"), hire("Liv"), hire("Per"))
+    soup = serve(cook, "Fish soup", 1, [ola, liv, per])
+    _ = (serve(cook, "Fish soup", 21, [ola, liv]), serve(cook, "Fish soup", 4, [liv]))
+    _ = (serve(cook, "Tacos", 2, [ola, liv, per]), serve(cook, "Fish soup", 0, [ola]))
+    ola.rate(soup, 5)
+    per.rate(soup, 4)
+    phone = liv.client.open_tab("/dinners/{soup}")
+    phone.click("2: Meh")
+    phone.type("A word to the cook", "Again?")
+    phone.click("Send rating")
+    expect phone.texts(css(".stats dd")) == ["3.7", "3 of 3", "2", "“Again?”"]
+    expect rows(phone, 2) == ["Liv | 3 days", "Ola | 20 days", "Per | First time"]
+    expect not phone.is_visible("Send rating") and not phone.is_visible("Delete")
+
+    galley = cook.open_tab("/dinners/{soup}")
+    expect rows(galley, 3)
+      == ["Liv | 3 days | 2 “Again?”", "Ola | 20 days | 5", "Per | First time | 4"]
+    expect not galley.is_visible("Send rating")
+  })
+}
+
+test "a cook corrects who ate a dinner, and then deletes it" with test_tabs {
+  play(() => {
+    (cook, ola, _) = (hire_cook(), hire("Ola"), hire("Liv"))
+    soup = serve(cook, "Fish soup", 0, [ola])
+    ola.rate(soup, 3)
+    tab = cook.open_tab("/dinners/{soup}")
+    for button in ["Correct", "Liv", "Ola", "Save"] { tab.click(button) }
+    expect tab.is_visible("Ola has rated this dinner, and has to stay on its list.")
+    for button in ["Ola", "Save"] { tab.click(button) }
+    expect tab.texts(css(".stats dd")) == ["Too few ratings", "1 of 2"]
+    tab.click("Delete")
+    expect tab.is_visible("Its 1 rating will be deleted too.")
+    tab.click("Delete dinner")
+    expect tab.is_visible("No dinners have been logged yet.")
+  })
+}

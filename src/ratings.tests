@@ -1,6 +1,7 @@
 import calls { Edit }
 import tasks
-import server/scenarios { TestClient, anonymous, kill, start }
+import test_tabs { css }
+import server/scenarios { TestClient, anonymous, becomes_true, kill, start, wait }
 import server/two_worlds
 import ./dinners { Deletion }
 import ./ferry { dinner_of, hire, hire_cook, serve }
@@ -124,5 +125,56 @@ test "a shipmate can't read a note, or tell who gave which score" {
         liv.client.post_call(liv.rating(soup, 1))
       },
     )
+  })
+}
+
+// ## Through the page
+
+test "a diner is asked about their own dinners of the last two weeks, and can still rate older ones"
+    with test_tabs {
+  play(() => {
+    (cook, ola, liv) = (hire_cook(), hire("Ola"), hire("Liv"))
+    stew = serve(cook, "Stew", 15, [ola])
+    _ = (
+      serve(cook, "Pizza", 14, [ola]),
+      serve(cook, "Cod", 2, [liv]),
+      serve(cook, "Tacos", 0, [ola]),
+    )
+    ola.rate(serve(cook, "Fish soup", 1, [ola]), 3)
+    tab = ola.client.open_tab("/rate")
+    expect tab.texts(css(".rating-form h2")) == ["How was “Tacos”?", "How was “Pizza”?"]
+    expect tab.texts(css("nav .count")) == ["2"]
+    ola.rate(stew, 4)
+  })
+}
+
+test "a rating needs a score, and is saved once whatever the network does" with test_tabs {
+  play(() => {
+    (cook, ola) = (hire_cook(), hire("Ola"))
+    soup = serve(cook, "Fish soup", 0, [ola])
+    tab = ola.client.open_tab("/rate")
+    tab.click("Send rating")
+    expect tab.count(css(".field-error")) == 1
+    tab.click("4: Good")
+    tab.set_network(each(:ok, :lost_request(1), :lost_reply(1), :repeat(5s)))
+    tab.click("Send rating")
+    wait(45s)
+    expect tab.is_visible("A clean plate. There's nothing to rate.")
+    expect not tab.screen().contains("already rated")
+    expect scores_seen_by(cook, soup) == [4]
+  })
+}
+
+test "a diner whose other phone got there first is told so" with test_tabs {
+  play(() => {
+    (cook, ola) = (hire_cook(), hire("Ola"))
+    soup = serve(cook, "Fish soup", 0, [ola])
+    tab = ola.client.open_tab("/dinners/{soup}")
+    tab.click("1: Not again")
+    tab.set_network(:late_request(2s))
+    tab.click("Send rating")
+    ola.rate(soup, 5)
+    expect becomes_true(10s, () => tab.is_visible("You've already rated this dinner."))
+    expect scores_seen_by(cook, soup) == [5]
   })
 }

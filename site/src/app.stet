@@ -7,6 +7,8 @@ import ./account_screen
 import ./dishes_screen
 import ./dinner_forms
 import ./log_screen
+import ./dinner_screen
+import ./rate_screen
 import ./people_screen
 import ./reset_screens
 import ./sign_in { SignInForm }

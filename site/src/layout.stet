@@ -5,6 +5,7 @@ import router
 import widgets/dialog
 import widgets/toasts
 import ../../src/account
+import ../../src/ratings
 import ./sign_in { SignInAgain }
 
 // Goes around every screen.
@@ -28,6 +29,7 @@ pub view VisitorLayout(children: view()) in Layout {
 pub view Shell(children: view()) in Layout {
   live name = await Server.account.my_name()
   live is_cook = await Server.account.is_cook()
+  live unrated = await Server.ratings.waiting()
 
   task live { await Server.follow_changes() }
 
@@ -36,6 +38,10 @@ pub view Shell(children: view()) in Layout {
       <a class="brand" href="/"><Icon name={icons.soup}/>"Too Soon for Fish Soup"</a>
       <nav>
         <NavLink section=""><Icon name={icons.cooking_pot}/>"Tonight"</NavLink>
+        <NavLink section="rate">
+          <Icon name={icons.star}/>"Rate"
+          if not @unrated.is_empty() { <span class="count">"{@unrated.size}"</span> }
+        </NavLink>
         <NavLink section="dinners"><Icon name={icons.notebook_text}/>"Dinners"</NavLink>
         <NavLink section="dishes"><Icon name={icons.fish}/>"Dishes"</NavLink>
         if @is_cook {
