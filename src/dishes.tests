@@ -18,7 +18,7 @@ test "a cook adds a dish, but not twice, and not without a name" with test_tabs 
     tab.type("New dish", " ")
     tab.click("Add dish")
     expect tab.is_visible("Enter a dish's name of up to 60 characters.")
-    expect tab.texts(css(".dish-name")) == ["Fårikål"]
+    expect tab.texts(css(".row-link")) == ["Fårikål"]
   })
 }
 

@@ -45,3 +45,16 @@ pub fn Sailor.rate(self, dinner_id: Str, score: Score, note: Str = "") {
 pub fn rows(tab: BrowserTab, columns: Int) -> List<Text> {
   tab.texts(css("tbody td")).chunks(columns).map(cells => cells.join(" | "))
 }
+
+pub fn hire_shifts() -> (List<Sailor>, List<Sailor>) {
+  (
+    ["Liv", "Ola", "Per"].map(name => hire(name, :a)),
+    ["Eva", "Jon", "Siv"].map(name => hire(name, :b)),
+  )
+}
+
+// Logs a dinner, and has each diner give it their score.
+pub fn feed(cook: TestClient, dish: Str, ago: Int, diners: [Sailor], given: List<Score>) {
+  id = serve(cook, dish, ago, diners)
+  for i, score in given { diners[i].rate(id, score) }
+}

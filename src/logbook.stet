@@ -38,7 +38,7 @@ pub data Entry {
 
 export query entry(user: User, db: State, id: Text) -> Entry {
   dinner = access.dinner(db, id)
-  log = db.dinners_of(dinner.dish_id)
+  log = db.dinners_of(dinner.dish_id).map(((_, other)) => copy other)
   tally = tally_of(db, id, dinner)
   Entry {
     id,

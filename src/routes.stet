@@ -9,6 +9,7 @@ import ./dinners
 import ./logbook
 import ./people
 import ./ratings
+import ./reports
 import ./reset
 import ./state { database }
 
@@ -28,6 +29,7 @@ pub fn add(edit router: backend.Router) {
   logbook.add_routes(edit router)
   people.add_routes(edit router)
   ratings.add_routes(edit router)
+  reports.add_routes(edit router)
   reset.add_routes(edit router)
   backend.add_sign_out(edit router, database)
   router.background(() => account_mail.send_codes(database))

@@ -62,9 +62,9 @@ pub type State {
 
 pub State is store.Tables
 
-// Every time that a dish has been served, newest first.
-pub fn State.dinners_of(self, dish_id: Str) -> List<Dinner> {
-  @dinners.all_by(it => it.dish_and_date).under(dish_id).reversed().values()
+// A dish's dinners and their ids, newest first.
+pub fn State.dinners_of(self, dish_id: Str) -> List<(Text, Dinner)> {
+  @dinners.all_by(it => it.dish_and_date).under(dish_id).reversed().to_list()
 }
 
 pub const database = saved_state.Database<State>.new()

@@ -2,6 +2,7 @@
 import icons { Icon }
 import locale
 import time
+import ../../share/rest { Rest }
 import ../../share/scores { Average }
 
 pub fn days(count: Int) -> Text { count.with_noun("day", "days") }
@@ -19,5 +20,13 @@ pub view AverageScore(average: Average?) {
     <Stars text={known.text()}/>
   } else {
     <span class="muted">"Too few ratings"</span>
+  }
+}
+
+pub view RestBadge(learned: Rest) {
+  match learned {
+    :suffers(finding) => <span class="badge warning">"Needs {days(finding.days)}"</span>
+    :holds_up(gap) => <span class="badge success">"Fine after {days(gap)}"</span>
+    :unknown => <span class="badge">"Still learning"</span>
   }
 }
