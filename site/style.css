@@ -21,6 +21,27 @@
 .tick input { margin: 0 }
 .tick:has(:checked) { background: var(--selected); border-color: transparent; color: var(--foreground) }
 
+/* Tonight */
+.banner { padding: 1.75rem 1.75rem 3.25rem; border-radius: calc(var(--radius) * 1.6); color: #fff; background: url(./fjord.svg) right bottom / auto 9.5rem no-repeat, #123f61 }
+.banner h1 { font-size: 2rem }
+.banner p, .banner p a { color: #d3e5f3 }
+.advice { --gap: 2rem }
+.advice > * { --gap: .75rem }
+.advice h2 { display: flex; align-items: center; gap: .5rem; font-size: 1.3rem }
+.dish-name { font: 600 1.1rem var(--font-heading); color: inherit; text-decoration: none; overflow-wrap: anywhere }
+.dish-name:hover { text-decoration: underline }
+.dish-cards { display: grid; gap: .75rem; grid-template-columns: repeat(auto-fit, minmax(12.5rem, 1fr)); margin: 0; padding: 0 }
+.dish-cards > li { display: flex; flex-direction: column; gap: .6rem; margin: 0; padding: 1rem; --gap: .5rem }
+.dish-cards > li:first-child { background: var(--selected); border-color: var(--ring) }
+.dish-cards .dish-name { font-size: 1.25rem }
+.dish-cards .button { margin-block-start: auto }
+.too-soon h2 svg { color: var(--warning) }
+.suggested h2 svg { color: var(--primary-text) }
+.rest-meter { display: grid; gap: .3rem; flex: none; width: 8rem; font-size: .82rem }
+.rest-meter .track { height: .4rem; border-radius: 1rem; background: var(--accent); overflow: hidden }
+.rest-meter .track span { display: block; height: 100%; background: var(--warning-mark) }
+.rest-meter.ready .track span { background: var(--success-mark) }
+
 /* Dinners */
 .dish-field { --gap: .375rem }
 .diners { display: grid; gap: 1rem }

@@ -5,7 +5,7 @@ import ./state { Dinner }
 // Days are numbered here, so that they can be subtracted.
 pub type Day = time.DayNumber
 
-spec fn ate(dinner: Dinner, person: Str, dish_id: Str) -> Bool {
+pub spec fn ate(dinner: Dinner, person: Str, dish_id: Str) -> Bool {
   dinner.dish_id == dish_id and dinner.diners.has(person)
 }
 

@@ -3,6 +3,8 @@ import time
 import server/backend { User }
 import ../share/rest { Rest }
 import ../share/scores { Average }
+import ./access
+import ./advice
 import ./state { Dish, DishName, State }
 import ./track_record { TrackRecord }
 
@@ -16,9 +18,9 @@ pub data Summary {
   rest: Rest,
 }
 
-pub fn Summary.new(id: Str, dish: Dish, record: TrackRecord) -> Summary {
+pub fn Summary.new(dish: Dish, record: TrackRecord) -> Summary {
   Summary {
-    id,
+    id: record.dish_id,
     name: dish.name,
     is_retired: dish.is_retired,
     times_served: record.dinners.size,
@@ -29,5 +31,29 @@ pub fn Summary.new(id: Str, dish: Dish, record: TrackRecord) -> Summary {
 }
 
 export query list(_user: User, db: State) -> List<Summary> {
-  db.dishes.all().to_list().map(((id, dish)) => Summary(id, dish, TrackRecord(db, id)))
+  db.dishes.all().to_list().map(((id, dish)) => Summary(dish, TrackRecord(db, id)))
+}
+
+// How ready one person is to see a dish again. `days_since` is none if they've never had it.
+pub data Appetite { key id: Text, name: Text, is_aboard: Bool, days_since: Int?, days_to_wait: Int }
+
+// Starts with whoever had the dish last.
+pub fn appetites(
+  db: State,
+  record: TrackRecord,
+  people: [Text],
+  today: time.Date,
+) -> List<Appetite> {
+  found = people.map(id => {
+    member = access.crew_member(db, id)
+    Appetite {
+      id,
+      name: member.name,
+      is_aboard: member.status is :aboard,
+      days_since: advice.days_since(record, id, today.day_number()),
+      days_to_wait: advice.days_to_wait(record, id, today.day_number()),
+    }
+  })
+
+  found.sorted_by(it => (it.days_since else Int.max_value(), it.name[..]))
 }

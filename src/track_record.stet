@@ -10,6 +10,7 @@ import ./tally { Tally }
 // `dinners` has the newest first. `liking` leaves out the ratings that came too soon, so that a
 // good dish isn't blamed for having been served too often.
 pub data TrackRecord {
+  dish_id: Text,
   dinners: List<Dinner>,
   tastings: List<Tasting>,
   rest: Rest,
@@ -32,5 +33,5 @@ pub fn TrackRecord.new(db: State, dish_id: Str) -> TrackRecord {
     else => Tally.of(tastings.map(tasting => tasting.score)).average()
   }
 
-  TrackRecord { dinners, tastings, rest: learned, liking }
+  TrackRecord { dish_id, dinners, tastings, rest: learned, liking }
 }

@@ -5,7 +5,7 @@ import ../../src/crew { Shipmate }
 pub view AboardPanel(shipmates: List<Shipmate>, is_cook: Bool) {
   live current = shipmates.filter(shipmate => not shipmate.has_left)
 
-  <aside class="card stack aboard">
+  <aside id="aboard" class="card stack">
     <div class="row">
       <h2>"Aboard tonight"</h2>
       <span class="end muted">"{@current.count(it => it.is_aboard)} of {@current.size}"</span>

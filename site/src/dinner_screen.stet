@@ -91,8 +91,7 @@ view Places(places: List<Place>, is_cook: Bool) {
       has_data: false,
     ),
   ]
-  live table =
-    data_table.table(places, place => place.id, @columns, default_sort: "gap", is_paged: false)
+  live table = data_table.table(places, place => place.id, @columns, default_sort: "gap")
 
   <data_table.Table table={@table} label="Diners">
     view cell(place, field) {
@@ -103,6 +102,7 @@ view Places(places: List<Place>, is_cook: Bool) {
       }
     }
   </data_table.Table>
+  if @table.page_count > 1 { <data_table.Footer table={@table}/> }
 }
 
 view RatingText(rating: Opinion?) {

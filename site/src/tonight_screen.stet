@@ -1,14 +1,51 @@
-// The first screen.
+// The first screen: what to cook for those who are aboard.
+import icons { Icon }
+import locale
 import ../../src/account
 import ../../src/crew
+import ../../src/ratings
+import ../../src/tonight
 import ./aboard { AboardPanel }
 import ./layout { Shell }
+import ./rating_form { RatingForm }
+import ./suggestions { Advice }
 
 view TonightScreen() at "/" in Shell {
+  live outlook = await Server.tonight.outlook()
   live shipmates = await Server.crew.list()
+  live unrated = await Server.ratings.waiting()
   live is_cook = await Server.account.is_cook()
+  live aboard_count = @shipmates.count(shipmate => shipmate.is_aboard)
 
   <title>"Tonight"</title>
-  <h1>"What's for dinner?"</h1>
-  <AboardPanel shipmates={@shipmates} is_cook={@is_cook}/>
+  <header class="banner">
+    <hgroup>
+      <h1>"What's for dinner?"</h1>
+      <p>
+        "{locale.date(@outlook.today, :full)} · " <a href="#aboard">"{@aboard_count} aboard"</a>
+      </p>
+    </hgroup>
+    if @is_cook {
+      <a class="button" href="/dinners/new"><Icon name={icons.plus}/>"Log a dinner"</a>
+    }
+  </header>
+  <div class="with-aside">
+    <div class="stack advice">
+      for served in @outlook.served_today {
+        <p class="alert success">
+          <Icon name={icons.utensils}/>
+          <span>"On the table today: " <a href="/dinners/{served.id}">{served.dish}</a></span>
+        </p>
+      }
+      if @unrated.first() is some(dinner) { <RatingForm key={dinner.id} dinner={dinner}/> }
+      if @aboard_count == 0 {
+        <p class="empty">
+          <Icon name={icons.ship}/>"Tick who is aboard, to see what they'd be glad of."
+        </p>
+      } else {
+        <Advice outlook={@outlook} is_cook={@is_cook}/>
+      }
+    </div>
+    <AboardPanel shipmates={@shipmates} is_cook={@is_cook}/>
+  </div>
 }

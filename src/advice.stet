@@ -1,0 +1,54 @@
+// Whether a dish suits the people who are aboard.
+import ./gaps { ate, Day }
+import ./track_record { TrackRecord }
+
+// A dish is well liked from 3.5 up.
+const well_liked_tenths = 35
+
+pub type Verdict =
+  | suggested
+  | too_soon  // It suffers from quick repeats, and this would be one.
+  | just_had  // This would be a quicker repeat than it's known to bear.
+  | not_loved
+  | unrated
+
+// A serving today counts, as 0 days ago.
+pub fn days_since(record: TrackRecord, person: Str, today: Day) -> Int? {
+  today - (try gaps.last_serving(record.dinners, person, record.dish_id, today + 1))
+}
+
+pub fn days_to_wait(record: TrackRecord, person: Str, today: Day) -> Int {
+  since = days_since(record, person, today) else return 0
+  max(0, record.rest.days() - since)
+}
+
+spec fn is_rested_for(record: TrackRecord, person: Str, today: Day) -> Bool {
+  every dinner in record.dinners {
+    if ate(dinner, person, record.dish_id) and dinner.date.day_number() <= today {
+      today - dinner.date.day_number() >= record.rest.days()
+    }
+  }
+}
+
+pub fn verdict(record: TrackRecord, aboard: [Text], today: Day) -> Verdict {
+  spec is_rested = every person in aboard { is_rested_for(record, person, today) }
+  claim (result is :suggested)
+    == (is_rested and record.liking is some(liked) and liked.tenths >= 35)
+  claim (result is :too_soon) == (not is_rested and record.rest is :suffers(_))
+
+  if aboard.any(person => days_to_wait(record, person, today) > 0) {
+    return if record.rest is :suffers(_) { :too_soon } else { :just_had }
+  }
+
+  liking = record.liking else return :unrated
+  if liking.tenths >= well_liked_tenths { :suggested } else { :not_loved }
+}
+
+// However often a dish has been served, it isn't held back for people who never ate it.
+pub proof fn never_too_soon_for_newcomers(record: TrackRecord, aboard: [Text], today: Day) {
+  require every person in aboard {
+    every dinner in record.dinners { not dinner.diners.has(person) }
+  }
+
+  claim verdict(record, aboard, today) is not (:too_soon | :just_had)
+}

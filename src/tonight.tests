@@ -1,0 +1,80 @@
+import test_tabs { BrowserTab, css }
+import server/scenarios { TestClient, becomes_true, wait }
+import ./crew
+import ./ferry { feed, hire_cook, hire_shifts, Sailor, serve }
+import ./main { play }
+
+with scenarios
+
+// Fish soup gets 4.7 when it's rested, and 2.3 after three days. It had recovered after 21, so it
+// needs 12. Shift A last had it six days ago, and shift B never has.
+pub fn a_month_at_sea() -> (TestClient, List<Sailor>, List<Sailor>) {
+  (cook, (a, b)) = (hire_cook(), hire_shifts())
+  feed(cook, "Fish soup", 30, a, [5, 5, 4])
+  feed(cook, "Fish soup", 27, a, [2, 2, 3])
+  feed(cook, "Fish soup", 6, a, [5, 4, 5])
+  feed(cook, "Bacalao", 7, a + b, [3, 3, 3, 4, 4, 4])
+  feed(cook, "Lutefisk", 20, b, [3, 3, 4])
+  feed(cook, "Tacos", 2, b, [4, 4, 4])
+  feed(cook, "Komle", 15, b, [5, 5])
+  (cook, a, b)
+}
+
+fn dishes_in(tab: BrowserTab) -> (List<Text>, List<Text>) {
+  (tab.texts(css(".suggested .dish-name")), tab.texts(css(".too-soon .dish-name")))
+}
+
+test "a dish is too soon for the shift that had it, and suggested to the one that didn't"
+    with test_tabs {
+  play(() => {
+    tab = a_month_at_sea().0.open_tab("/")
+    expect tab.is_visible("Tick who is aboard, to see what they'd be glad of.")
+    tab.click("Change to Shift A")
+    expect dishes_in(tab) == (["Tacos", "Bacalao"], ["Fish soup"])
+    expect tab.texts(css(".suggested .stars")) == ["4.0", "3.5"] and tab.is_visible("3 aboard")
+    expect tab.texts(css(".suggested small"))
+      == ["Nobody aboard has had it.", "Someone aboard last had it 7 days ago."]
+    expect tab.is_visible("Falls from 4.7 to 2.3 when it's back in under 12 days.")
+    expect tab.is_visible("Too soon for Liv, Ola, and Per.") and tab.is_visible("Ready Sun, Mar 7")
+    expect tab.texts(css(".others .dish-name")) == ["Lutefisk", "Komle"]
+
+    tab.click("Change to Shift B")
+    expect dishes_in(tab) == (["Fish soup", "Bacalao"], [])
+    expect tab.is_visible("Someone aboard last had it 2 days ago. Give it 7 days, to be safe.")
+
+    tab.click("Ola")
+    expect dishes_in(tab) == (["Bacalao"], ["Fish soup"]) and tab.is_visible("Too soon for Ola.")
+  })
+}
+
+test "a dish is ready when it has rested for the last person who had it" with test_tabs {
+  play(() => {
+    (cook, a, _) = a_month_at_sea()
+    _ = serve(cook, "Fish soup", 4, a[2..])
+    cook.send(Server.crew.change_shift(:a))
+    wait(7 * 24h)
+    tab = cook.open_tab("/")
+    expect tab.is_visible("Too soon for Per.") and tab.is_visible("Ready Tue, Mar 9")
+    tab.hide()
+    wait(24h)
+    tab.show()
+    expect becomes_true(1m, () => dishes_in(tab) == (["Fish soup", "Tacos", "Bacalao"], []))
+  })
+}
+
+test "the cook serves a suggestion, and those aboard are asked to rate it" with test_tabs {
+  play(() => {
+    (cook, a, b) = a_month_at_sea()
+    (galley, aboard, ashore) =
+      (cook.open_tab("/"), b[0].client.open_tab("/"), a[0].client.open_tab("/"))
+    for button in ["Change to Shift B", "Serve Fish soup", "Log dinner", "Tonight"] {
+      galley.click(button)
+    }
+
+    expect galley.is_visible("On the table today: Fish soup")
+    expect dishes_in(galley) == (["Bacalao"], ["Fish soup"])
+    wait(10s)
+    expect aboard.is_visible("How was “Fish soup”?") and not aboard.is_visible("Serve Bacalao")
+    expect not ashore.is_visible("Send rating")
+  })
+}
