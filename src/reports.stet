@@ -1,10 +1,12 @@
 // What the app has learned about each dish.
 import time
-import server/backend { User }
+import server/backend { Now, User }
 import ../share/rest { Rest }
 import ../share/scores { Average }
 import ./access
 import ./advice
+import ./curve { Point }
+import ./ship_time
 import ./state { Dish, DishName, State }
 import ./track_record { TrackRecord }
 
@@ -56,4 +58,16 @@ pub fn appetites(
   })
 
   found.sorted_by(it => (it.days_since else Int.max_value(), it.name[..]))
+}
+
+pub data Report { dish: Summary, points: List<Point>, appetites: List<Appetite> }
+
+export query one(_user: User, db: State, now: Now, id: Text) -> Report {
+  (dish, record) = (access.dish(db, id), TrackRecord(db, id))
+  people = db.crew.all().keys().filter(person => access.crew_member(db, person).status is not :left)
+  Report {
+    dish: Summary(dish, record),
+    points: curve.points(record.tastings, record.rest),
+    appetites: appetites(db, record, people, ship_time.today(now)),
+  }
 }

@@ -2,6 +2,9 @@ import test_tabs { css }
 import server/scenarios
 import ./ferry { feed, hire_cook, hire_shifts, rows, serve }
 import ./main { play }
+import ./tonight { a_month_at_sea }
+import ./crew
+import ./dishes
 
 with scenarios
 
@@ -30,5 +33,39 @@ test "a repeat for the other shift isn't a repeat, but one that nobody rated is"
     expect cook.send(Server.reports.list())[0].rest is :unknown
     _ = serve(cook, "Fish soup", 16, b)
     expect cook.send(Server.reports.list())[0].rest.days() == (6 + 42) / 2
+  })
+}
+
+test "a dish's screen draws its scores by gap, and says who is ready for it" with test_tabs {
+  play(() => {
+    (cook, a, b) = a_month_at_sea()
+    for sailor in [a[0], b[0]] { cook.send(Server.crew.set_aboard(sailor.id, true)) }
+    tab = cook.open_tab("/dishes")
+    tab.click("Fish soup")
+    expect tab.texts(css(".stats dd"))
+      == ["4.7", "from 6 ratings", "12 days", "learned", "3", "See the log"]
+    expect tab.texts(css(".lesson")) == [
+      "Yes. It gets 2.3 when it's back in under 12 days (3 ratings), and 4.7 once it has rested.",
+    ]
+
+    expect tab.count(css(".mark")) == 3 and tab.attribute(css(".zone"), "width") == "28%"
+    early = css(".mark.early")
+    expect tab.attribute(early, "aria-label") == "After 3 days: 2.3, from 3 ratings"
+    expect tab.attribute(early, "x1") == "7%" and tab.attribute(early, "y1") == "67%"
+    expect tab.attribute(css(`.mark[x1="50%"]`), "y1") == "7%"
+
+    expect tab.texts(css(".appetites small"))[..2] == ["Had it 6 days ago", "Hasn't had it"]
+    expect tab.texts(css(".rest-meter"))[..2] == ["In 6 days", "Ready"]
+    expect tab.count(css(`.track [style*="50%"]`)) == 3
+  })
+}
+
+test "a dish that has never been served says so" with test_tabs {
+  play(() => {
+    cook = hire_cook()
+    tab = cook.open_tab("/dishes/{cook.send(Server.dishes.add("Komle"))}")
+    expect tab.texts(css(".stats dd"))
+      == ["Too few ratings", "7 days", "a guess, for now", "0", "See the log"]
+    expect tab.is_visible("There will be a chart here once it has three ratings.")
   })
 }

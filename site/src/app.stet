@@ -9,6 +9,7 @@ import ./dinner_forms
 import ./log_screen
 import ./dinner_screen
 import ./rate_screen
+import ./dish_screen
 import ./people_screen
 import ./reset_screens
 import ./sign_in { SignInForm }
