@@ -44,8 +44,11 @@ fn set_up_users(name: Str) -> Customer {
     people: [user],
     staff: [copy admin, copy clerk],  // They may see every user's data.
     staff_only: [
-      "/_calls/people/*", "/_calls/crew/change_shift", "/_calls/crew/set_shift",
-      "/_calls/dinners/*", "/_calls/dishes/add",
+      "/_calls/people/*",
+      "/_calls/crew/change_shift",
+      "/_calls/crew/set_shift",
+      "/_calls/dinners/*",
+      "/_calls/dishes/* except /_calls/dishes/names",
     ],
     refused: [(signed_out, "/_calls/account/my_name"), (clerk, only_for_admins)],
     leavers: [(leaver, admin.new_call(Server.people.set_disabled(leaver_id, true)))],

@@ -1,7 +1,8 @@
 // The galley's menu, which only cooks can change.
-import calls
+import calls { Edit }
 import unicode
 import server/backend { Staff, Tx, User }
+import ./access
 import ./state { Dish, State }
 
 pub type DishName = state.DishName
@@ -14,6 +15,19 @@ export query names(_user: User, db: State) -> List<Text> {
 export mutation add(_cook: Staff, edit db: State, edit tx: Tx, name: DishName) -> Text {
   if find(db, name) is not none { fail name_taken() }
   find_or_add(edit db, edit tx, name)
+}
+
+export mutation rename(_cook: Staff, edit db: State, id: Text, name: Edit<DishName>) -> DishName {
+  var dish = access.dish(db, id)
+  dish.name = trimmed(name.over(dish.name))
+  if find(db, dish.name) is some(other) and other != id { fail name_taken() }
+  db.dishes.put(id, dish)
+  dish.name
+}
+
+export mutation set_retired(_cook: Staff, edit db: State, id: Text, is_retired: Bool) {
+  dish = access.dish(db, id)
+  db.dishes.put(id, Dish { ..dish, is_retired })
 }
 
 pub fn find_or_add(edit db: State, edit tx: Tx, name: DishName) -> Text {

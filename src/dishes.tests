@@ -3,6 +3,7 @@ import server/scenarios
 import ./account { joined }
 import ./main { play }
 import ./people { invited }
+import ./tonight { a_month_at_sea }
 
 with scenarios
 
@@ -27,5 +28,28 @@ test "the crew can't add a dish" with test_tabs {
     ola = joined("Ola")
     expect not ola.open_tab("/dishes").is_visible("Add dish")
     expect ola.send(Server.dishes.add("Pizza")) fails e and e.kind is :forbidden
+  })
+}
+
+test "a renamed dish keeps what's been learned, and can't take another's name" with test_tabs {
+  play(() => {
+    tab = a_month_at_sea().0.open_tab("/dishes")
+    for button in ["Fish soup", "Rename"] { tab.click(button) }
+    tab.type("Name", "tacos")
+    tab.click("Save")
+    expect tab.screen().contains("There's already a dish with that name.")
+    tab.type("Name", "Fiskesuppe")
+    tab.click("Save")
+    expect tab.texts(css("h1")) == ["Fiskesuppe"] and tab.is_visible("12 days")
+  })
+}
+
+test "a retired dish is left out of the advice until it's put back" with test_tabs {
+  play(() => {
+    tab = a_month_at_sea().0.open_tab("/")
+    for button in ["Change to Shift A", "Tacos", "Retire", "Tonight"] { tab.click(button) }
+    expect not tab.is_visible("Tacos")
+    for button in ["Dishes", "Tacos", "Put back on the menu", "Tonight"] { tab.click(button) }
+    expect tab.is_visible("Serve Tacos")
   })
 }

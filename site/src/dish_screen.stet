@@ -1,18 +1,25 @@
 // One dish: what its ratings have taught, and who is ready to see it again.
 import ../../share/rest { Rest, usual_rest }
+import ../../src/account
 import ../../src/reports { Appetite, Summary }
+import ./dish_editor { DishButtons }
 import ./figures { ago, AverageScore, days, RestMeter }
 import ./layout { Shell }
 import ./rest_chart { RestChart }
 
 view DishScreen(id: Text) at "/dishes/{id}" in Shell {
   live report = await Server.reports.one(id)
+  live is_cook = await Server.account.is_cook()
   live dish = @report.dish
 
   <title>{@dish.name}</title>
   <header>
     <h1>{@dish.name}</h1>
+    if @is_cook { <DishButtons dish={@dish}/> }
   </header>
+  if @dish.is_retired {
+    <p class="alert">"This dish is retired, so it's left out of the advice."</p>
+  }
   <div class="with-aside">
     <div class="stack dish-report">
       <Figures dish={@dish}/>
