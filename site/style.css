@@ -8,6 +8,8 @@
 /* The frame */
 .brand { font-family: var(--font-heading) }
 .account-link { color: inherit; text-decoration: none; --gap: .5rem }
+.gangway { max-width: 32rem; margin-inline: auto }
+.error-page { padding: 4rem 1rem; text-align: center }
 .form-page { max-width: 38rem }
 .with-aside { display: grid; gap: 2rem; grid-template-columns: minmax(0, 1fr); align-items: start }
 @media (min-width: 56rem) { .with-aside { grid-template-columns: minmax(0, 1fr) 21rem } }
@@ -25,6 +27,13 @@
 .banner { padding: 1.75rem 1.75rem 3.25rem; border-radius: calc(var(--radius) * 1.6); color: #fff; background: url(./fjord.svg) right bottom / auto 9.5rem no-repeat, #123f61 }
 .banner h1 { font-size: 2rem }
 .banner p, .banner p a { color: #d3e5f3 }
+.banner .app-name { font: 600 2rem var(--font-heading); color: inherit }
+.gangway .banner { padding-block-end: 4rem; background-size: auto 7rem }
+@media (max-width: 48rem) {
+  .banner { padding: 1.25rem 1.25rem 3.5rem; background-size: auto 6rem }
+  .banner h1 { font-size: 1.7rem }
+}
+.advice small { white-space: normal }
 .advice { --gap: 2rem }
 .advice > * { --gap: .75rem }
 .advice h2 { display: flex; align-items: center; gap: .5rem; font-size: 1.3rem }
@@ -48,9 +57,23 @@
 .stars { display: inline-flex; align-items: center; gap: .25em; font-weight: 600; font-variant-numeric: tabular-nums; vertical-align: bottom }
 .stars svg { width: .9em; height: .9em; color: #dd9a1b; fill: currentColor }
 
+/* A dish and its chart */
+.dish-report { --gap: 1.5rem }
+.dish-report .stats { grid-template-columns: repeat(3, minmax(0, 1fr)); column-gap: 1rem }
+.stats dd > .muted { font: 1rem var(--font-sans) }
+.rest-chart { margin: 0; padding: 1.5rem 1rem 0 2rem }
+.rest-chart svg { display: block; width: 100%; height: 16rem; overflow: visible }
+.rest-chart figcaption { margin-block-start: 2.25rem; color: var(--muted-foreground); font-size: .85rem; text-align: center }
+.axes line { stroke: var(--border) }
+.axes text { fill: var(--muted-foreground); font-size: .8rem; text-anchor: middle }
+.zone { fill: var(--warning-soft) }
+.zone-label { fill: var(--warning); font-size: .85rem; font-weight: 600 }
+.mark { stroke: var(--chart-1); stroke-linecap: round; opacity: .9 }
+.mark.early { stroke: var(--warning-mark) }
+
 /* Rating */
-nav a { position: relative }
-.count { min-width: 1.15rem; padding-inline: .3rem; border-radius: 1rem; background: var(--destructive-fill); color: var(--destructive-foreground); font-size: .75rem; line-height: 1.15rem; text-align: center }
+.counted { position: relative; display: inline-flex }
+.count { position: absolute; inset: -.45rem -.5rem auto auto; min-width: 1rem; padding-inline: .25rem; border-radius: 1rem; background: var(--destructive-fill); color: var(--destructive-foreground); font-size: .7rem; line-height: 1rem; text-align: center }
 .note { margin-inline-start: .5rem; font-style: italic }
 .rating-forms { display: grid; gap: 1rem; grid-template-columns: repeat(auto-fill, minmax(min(100%, 26rem), 1fr)) }
 .rating-form { max-width: 38rem }
@@ -66,7 +89,7 @@ nav a { position: relative }
 .scale label:has(:checked, ~ label :checked) svg { color: #dd9a1b; fill: currentColor }
 
 /* Signing in */
-.sign-in { width: 100%; max-width: 24rem; margin-inline: auto }
+.sign-in { width: 100% }
 .signed-out { visibility: hidden }
 .sign-in-again { width: 26rem; border: 0; background: none; box-shadow: none }
 .sign-in-again[open] { display: grid; gap: 1rem }

@@ -35,7 +35,7 @@ test "a dish is too soon for the shift that had it, and suggested to the one tha
     expect tab.texts(css(".suggested small"))
       == ["Nobody aboard has had it.", "Someone aboard last had it 7 days ago."]
     expect tab.is_visible("Falls from 4.7 to 2.3 when it's back in under 12 days.")
-    expect tab.is_visible("Too soon for Liv, Ola, and Per.") and tab.is_visible("Ready Sun, Mar 7")
+    expect tab.is_visible("Too soon for everyone aboard.") and tab.is_visible("Ready Sun, Mar 7")
     expect tab.texts(css(".others .dish-name")) == ["Lutefisk", "Komle"]
 
     tab.click("Change to Shift B")

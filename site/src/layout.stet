@@ -22,8 +22,19 @@ pub view Layout(children: view()) {
 }
 
 // Goes around the screens that a visitor may see.
-pub view VisitorLayout(children: view()) in Layout {
-  <main class="flow narrow">children()</main>
+pub view VisitorLayout(children: view()) in Layout { <Gangway>children()</Gangway> }
+
+// The app's name, over a form for getting in.
+pub view Gangway(children: view()) {
+  <main class="flow gangway">
+    <header class="banner">
+      <hgroup>
+        <p class="app-name">"Too Soon for Fish Soup"</p>
+        <p>"Rate your dinner, and teach the cook when you'd be glad to see it again."</p>
+      </hgroup>
+    </header>
+    children()
+  </main>
 }
 
 // Goes around the screens that need an account.
@@ -40,8 +51,11 @@ pub view Shell(children: view()) in Layout {
       <nav>
         <NavLink section=""><Icon name={icons.cooking_pot}/>"Tonight"</NavLink>
         <NavLink section="rate">
-          <Icon name={icons.star}/>"Rate"
-          if not @unrated.is_empty() { <span class="count">"{@unrated.size}"</span> }
+          <span class="counted">
+            <Icon name={icons.star}/>
+            if not @unrated.is_empty() { <span class="count">"{@unrated.size}"</span> }
+          </span>
+          "Rate"
         </NavLink>
         <NavLink section="dinners"><Icon name={icons.notebook_text}/>"Dinners"</NavLink>
         <NavLink section="dishes"><Icon name={icons.fish}/>"Dishes"</NavLink>

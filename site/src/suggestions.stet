@@ -68,7 +68,11 @@ view DishCard(candidate: Candidate, is_cook: Bool) {
     <div class="row"><AverageScore average={@dish.liking}/><RestBadge learned={@dish.rest}/></div>
     <small class="muted">{reason(candidate)}</small>
     if is_cook {
-      <a class="button" href="/dinners/new?dish={@dish.name}" aria-label="Serve {@dish.name}">
+      <a
+        class="button primary"
+        href="/dinners/new?dish={@dish.name}"
+        aria-label="Serve {@dish.name}"
+      >
         "Serve"
       </a>
     }
@@ -87,6 +91,11 @@ view DishRow(candidate: Candidate) {
 
 view RestingRow(candidate: Candidate, today: time.Date) {
   live names = candidate.appetites.filter(it => it.days_to_wait > 0).map(it => copy it.name)
+  live who = if @names.size == candidate.appetites.size {
+    "everyone aboard"
+  } else {
+    locale.list(@names)
+  }
 
   <li>
     <div>
@@ -96,7 +105,7 @@ view RestingRow(candidate: Candidate, today: time.Date) {
           "Falls from {finding.rested.text()} to {finding.too_soon.text()} when it's back in under {days(finding.days)}."
         </small>
       }
-      <small>"Too soon for {locale.list(@names)}."</small>
+      <small>"Too soon for {@who}."</small>
     </div>
     if candidate.appetites.first() is some(latest)
         and today.plus_days(latest.days_to_wait) is some(ready) {
