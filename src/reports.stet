@@ -60,14 +60,48 @@ pub fn appetites(
   found.sorted_by(it => (it.days_since else Int.max_value(), it.name[..]))
 }
 
-pub data Report { dish: Summary, points: List<Point>, appetites: List<Appetite> }
+pub data Report {
+  dish: Summary,
+  points: List<Point>,
+  appetites: List<Appetite>,
+  remarks: List<Remark>,
+}
 
-export query one(_user: User, db: State, now: Now, id: Text) -> Report {
+export query one(user: User, db: State, now: Now, id: Text) -> Report {
   (dish, record) = (access.dish(db, id), TrackRecord(db, id))
   people = db.crew.all().keys().filter(person => access.crew_member(db, person).status is not :left)
   Report {
     dish: Summary(dish, record),
     points: curve.points(record.tastings, record.rest),
     appetites: appetites(db, record, people, ship_time.today(now)),
+    remarks: latest_remarks(user, db, id),
   }
+}
+
+// A note that came with a rating.
+pub data Remark { key id: (Text, Text), date: time.Date, author: Text, score: Int, note: Text }
+
+const remarks_shown = 5
+
+// The latest notes about a dish that this user may read.
+fn latest_remarks(user: User, db: State, dish_id: Str) -> List<Remark> {
+  var remarks = List<Remark>()
+  for (id, dinner) in db.dinners_of(dish_id) {
+    for diner in dinner.diners {
+      rating = access.rating_of(db, user, id, diner) else continue
+      if rating.note.is_blank() { continue }
+      author = access.crew_member(db, diner).name
+      remarks.push(Remark {
+        id: (id, diner),
+        date: dinner.date,
+        author,
+        score: rating.score,
+        note: rating.note,
+      })
+
+      if remarks.size == remarks_shown { return remarks }
+    }
+  }
+
+  remarks
 }

@@ -69,3 +69,23 @@ test "a dish that has never been served says so" with test_tabs {
     expect tab.is_visible("There will be a chart here once it has three ratings.")
   })
 }
+
+test "a cook reads everyone's notes on a dish, newest first, and a diner only their own"
+    with test_tabs {
+  play(() => {
+    (cook, (a, _)) = (hire_cook(), hire_shifts())
+    (newer, older) = (serve(cook, "Komle", 1, a), serve(cook, "Komle", 9, a))
+    a[0].rate(older, 2, "Heavy")
+    a[1].rate(newer, 5, "More bacon")
+    a[2].rate(newer, 4)
+    for (reader, notes) in [
+      (cook, "More bacon, Heavy"),
+      (a[0].client, "Heavy"),
+      (a[2].client, ""),
+    ] {
+      tab = reader.open_tab("/dishes")
+      tab.click("Komle")
+      expect tab.texts(css(".remarks q")).join(", ") == notes
+    }
+  })
+}

@@ -1,9 +1,9 @@
 // One dish: what its ratings have taught, and who is ready to see it again.
 import ../../share/rest { Rest, usual_rest }
 import ../../src/account
-import ../../src/reports { Appetite, Summary }
+import ../../src/reports { Appetite, Remark, Summary }
 import ./dish_editor { DishButtons }
-import ./figures { ago, AverageScore, days, RestMeter }
+import ./figures { ago, AverageScore, day_text, days, RestMeter, Stars }
 import ./layout { Shell }
 import ./rest_chart { RestChart }
 
@@ -32,6 +32,7 @@ view DishScreen(id: Text) at "/dishes/{id}" in Shell {
       } else {
         <RestChart points={@report.points} learned={@dish.rest}/>
       }
+      if not @report.remarks.is_empty() { <Remarks remarks={@report.remarks}/> }
     </div>
     <aside class="card stack appetites">
       <h2>"Who is ready for it?"</h2>
@@ -91,6 +92,20 @@ view Appetites(heading: Str, appetites: List<Appetite>) {
           <RestMeter appetite={appetite}>
             if appetite.days_to_wait == 0 { "Ready" } else { "In {days(appetite.days_to_wait)}" }
           </RestMeter>
+        </li>
+      }
+    </ul>
+  </div>
+}
+
+view Remarks(remarks: List<Remark>) {
+  <div>
+    <h2>"Words to the cook"</h2>
+    <ul class="list remarks">
+      for remark in remarks {
+        <li>
+          <div><q>{remark.note}</q><small>"{remark.author} · {day_text(remark.date)}"</small></div>
+          <Stars text="{remark.score}"/>
         </li>
       }
     </ul>
