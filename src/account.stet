@@ -4,6 +4,7 @@ import server/backend { Password, Session, Tx, User }
 import ../share/joining { anyone_may_join }
 import ./access
 import ./account_mail
+import ./crew
 import ./roles { Role }
 import ./state { database, State }
 
@@ -16,6 +17,7 @@ export query my_name(user: User, db: State) -> UserName { access.crew_member(db,
 export mutation rename(edit db: State, edit tx: Tx, name: Edit<UserName>) -> UserName {
   var member = access.crew_member(db, tx.user_id)
   member.name = name.over(member.name)
+  crew.check_name_is_free(db, tx.user_id, member.name)
   db.crew.put(tx.user_id, member)
   member.name
 }

@@ -1,5 +1,6 @@
 // Who is in the crew, and who is aboard tonight.
 import calls
+import unicode
 import extra/text_order
 import server/backend { Staff, Tx, User }
 import ../share/shifts { Shift }
@@ -64,4 +65,14 @@ pub fn set_has_left(edit db: State, id: Str, has_left: Bool) {
   if has_left == (member.status is :left) { return }
   member.status = if has_left { :left } else { :ashore }
   db.crew.put(id, member)
+}
+
+// A cook ticks diners by name, so two of the same name would be given each other's dinners.
+pub fn check_name_is_free(db: State, id: Str, name: Str) {
+  for (other_id, other) in db.crew.all().to_list() {
+    if other_id == id or other.status is :left { continue }
+    if unicode.name_key(other.name) == unicode.name_key(name) {
+      fail calls.invalid("Someone in the crew already has that name. Add a surname or an initial.")
+    }
+  }
 }

@@ -3,6 +3,7 @@ import server/scenarios { TestClient, becomes_true, kill, start }
 import ./ferry { hire, hire_cook }
 import ./main { play }
 import ./people
+import ./account
 
 with scenarios
 
@@ -63,5 +64,15 @@ test "a cook moves someone to the other shift, and they change their own name" w
     phone.click("Save name")
     cook.send(Server.crew.change_shift(:b))
     expect names_aboard(cook) == ["Ola Vik"]
+  })
+}
+
+test "nobody is invited under a shipmate's name, or takes it" {
+  play(() => {
+    (cook, ola) = (hire_cook(), hire("Ola"))
+    expect cook.send(Server.people.invite("ola ", "other@example.com", :crew, :b)) fails e
+      and e.message.contains("already has that name")
+    expect ola.client.send(Server.account.rename(calls.Edit.of("Ola", "Kari"))) fails e
+      and e.message.contains("already has that name")
   })
 }

@@ -76,6 +76,7 @@ Invitation is backend.Change {
     if @role is not :crew { roles.check_at_least(staff.role, :admin) }
     member = password_reset.invite(edit tx, @email, members.as_staff(staff), database)
     members.set_role(edit tx, member.id, @role.rank(), members.as_staff(staff), database)
+    crew.check_name_is_free(db, member.id, @name)
     status = db.crew.get(member.id)?.status else :ashore
     db.crew.put(member.id, CrewMember { name: @name, shift: @shift, status })
   }
