@@ -1,7 +1,10 @@
+import calls { Edit }
 import server/access_test { Customer }
 import server/scenarios { anonymous }
 import server/two_worlds
 import ./account { joined, signed_in }
+import ./dishes
+import ./ferry { hire, serve }
 import ./main { play }
 import ./people { invited }
 
@@ -36,13 +39,15 @@ const only_for_admins = """
 // This is called for each of two users, on one server. If the test can't make an export work, it
 // prints a line to add here, and a release waits for that.
 fn set_up_users(name: Str) -> Customer {
-  (user, signed_out, admin) = (joined(name), joined("old-{name}"), signed_in("admin"))
+  (diner, signed_out, admin) = (hire(name), joined("old-{name}"), signed_in("admin"))
   expect signed_out.post("/_calls/sign_out", "").status() == 204
-  ((clerk, _), (leaver, leaver_id)) =
-    (invited("clerk-{name}", :cook), invited("left-{name}", :cook))
+  ((cook, _), (leaver, leaver_id)) = (invited("cook-{name}", :cook), invited("left-{name}", :cook))
+  dish_id = cook.send(Server.dishes.add("{name} stew"))
+  _ = cook.send(Server.dishes.rename(dish_id, Edit.of("{name} stew", "{name} soup")))
+  diner.rate(serve(cook, "{name} soup", 1, [diner]), 4)
   Customer {
-    people: [user],
-    staff: [copy admin, copy clerk],  // They may see every user's data.
+    people: [diner.client],
+    staff: [copy admin, copy cook],  // They may see every user's data.
     staff_only: [
       "/_calls/people/*",
       "/_calls/crew/change_shift",
@@ -50,7 +55,7 @@ fn set_up_users(name: Str) -> Customer {
       "/_calls/dinners/*",
       "/_calls/dishes/* except /_calls/dishes/names",
     ],
-    refused: [(signed_out, "/_calls/account/my_name"), (clerk, only_for_admins)],
+    refused: [(signed_out, "/_calls/account/my_name"), (cook, only_for_admins)],
     leavers: [(leaver, admin.new_call(Server.people.set_disabled(leaver_id, true)))],
   }
 }

@@ -7,6 +7,7 @@ import ./dinners { Deletion }
 import ./ferry { dinner_of, hire, hire_cook, serve }
 import ./logbook
 import ./main { play }
+import ./account
 
 with scenarios
 
@@ -125,6 +126,11 @@ test "a shipmate can't read a note, or tell who gave which score" {
         liv.client.post_call(liv.rating(soup, 1))
       },
     )
+
+    // The test can't make up these two calls by itself.
+    deletion = cook.send(Server.logbook.entry(soup)).deletion else never
+    _ = per.client.post_call(Server.dinners.delete(Seen.of(deletion)))
+    _ = per.client.post_call(Server.account.rename(Edit.of("Per", "Pål")))
   })
 }
 
