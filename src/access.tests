@@ -44,7 +44,7 @@ fn set_up_users(name: Str) -> Customer {
   ((cook, _), (leaver, leaver_id)) = (invited("cook-{name}", :cook), invited("left-{name}", :cook))
   dish_id = cook.send(Server.dishes.add("{name} stew"))
   _ = cook.send(Server.dishes.rename(dish_id, Edit.of("{name} stew", "{name} soup")))
-  diner.rate(serve(cook, "{name} soup", 1, [diner]), 4)
+  diner.rate(serve(cook, "{name} soup", 1, [diner, hire("mate-{name}")]), 4)
   Customer {
     people: [diner.client],
     staff: [copy admin, copy cook],  // They may see every user's data.

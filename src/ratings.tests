@@ -8,6 +8,7 @@ import ./ferry { dinner_of, hire, hire_cook, serve }
 import ./logbook
 import ./main { play }
 import ./account
+import ./dishes
 
 with scenarios
 
@@ -127,9 +128,10 @@ test "a shipmate can't read a note, or tell who gave which score" {
       },
     )
 
-    // The test can't make up these two calls by itself.
-    deletion = cook.send(Server.logbook.entry(soup)).deletion else never
-    _ = per.client.post_call(Server.dinners.delete(Seen.of(deletion)))
+    // The test can't make up these calls by itself.
+    entry = cook.send(Server.logbook.entry(soup))
+    _ = per.client.post_call(Server.dishes.rename(entry.dish_id, Edit.of("Fish soup", "Gruel")))
+    _ = per.client.post_call(Server.dinners.delete(Seen.of(entry.deletion else never)))
     _ = per.client.post_call(Server.account.rename(Edit.of("Per", "Pål")))
   })
 }

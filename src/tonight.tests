@@ -78,3 +78,18 @@ test "the cook serves a suggestion, and those aboard are asked to rate it" with 
     expect not ashore.is_visible("Send rating")
   })
 }
+
+test "the three best liked dishes get cards, the rest are listed, and ties go by name"
+    with test_tabs {
+  play(() => {
+    (cook, (a, _)) = (hire_cook(), hire_shifts())
+    for (dish, score) in [("Pizza", 4), ("Tacos", 5), ("Cod", 4), ("Komle", 4), ("Stew", 3)] {
+      feed(cook, dish, 10, a, [4, 4, score])
+    }
+
+    cook.send(Server.crew.change_shift(:a))
+    tab = cook.open_tab("/")
+    expect tab.texts(css(".dish-cards .dish-name")) == ["Tacos", "Cod", "Komle"]
+    expect tab.texts(css(".suggested .list .dish-name")) == ["Pizza", "Stew"]
+  })
+}
