@@ -89,3 +89,15 @@ test "a cook reads everyone's notes on a dish, newest first, and a diner only th
     }
   })
 }
+
+test "a mark spans the gaps that it pools" with test_tabs {
+  play(() => {
+    (cook, (a, _)) = (hire_cook(), hire_shifts())
+    for ago in [28, 21, 0] { feed(cook, "Komle", ago, a, [3]) }
+    tab = cook.open_tab("/dishes")
+    tab.click("Komle")
+    mark = css(".mark")
+    expect tab.attribute(mark, "aria-label") == "After 7 to 42+ days: 3.0, from 3 ratings"
+    expect tab.attribute(mark, "x1") == "16%" and tab.attribute(mark, "x2") == "100%"
+  })
+}

@@ -44,6 +44,7 @@ test "a dish is too soon for the shift that had it, and suggested to the one tha
 
     tab.click("Ola")
     expect dishes_in(tab) == (["Bacalao"], ["Fish soup"]) and tab.is_visible("Too soon for Ola.")
+    expect tab.is_visible("Not a favorite. Someone aboard last had it 20 days ago.")
   })
 }
 
