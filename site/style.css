@@ -28,14 +28,14 @@
 .banner h1 { font-size: 2rem }
 .banner p, .banner p a { color: #d3e5f3 }
 .banner .app-name { font: 600 2rem var(--font-heading); color: inherit }
-.gangway .banner { padding-block-end: 4rem; background-size: auto 7rem }
+.gangway .banner { padding-block-end: 5rem; background-size: auto 6rem }
 @media (max-width: 48rem) {
-  .banner { padding: 1.25rem 1.25rem 3.5rem; background-size: auto 6rem }
+  .banner { padding: 1.25rem 1.25rem 4.25rem; background-size: auto 5.25rem }
   .banner h1 { font-size: 1.7rem }
 }
 .advice small { white-space: normal }
 .advice { --gap: 2rem }
-.advice > * { --gap: .75rem }
+.advice > * { --gap: .75rem; max-width: none }
 .advice h2 { display: flex; align-items: center; gap: .5rem; font-size: 1.3rem }
 .dish-name { font: 600 1.1rem var(--font-heading); color: inherit; text-decoration: none; overflow-wrap: anywhere }
 .dish-name:hover { text-decoration: underline }
@@ -60,7 +60,8 @@
 /* A dish and its chart */
 .dish-report { --gap: 1.5rem }
 .dish-report .stats { grid-template-columns: repeat(3, minmax(0, 1fr)); column-gap: 1rem }
-.stats dd > .muted { font: 1rem var(--font-sans) }
+.stats dd > .muted { font: 1rem var(--font-sans); letter-spacing: 0 }
+.remarks q { white-space: normal; overflow-wrap: anywhere }
 .rest-chart { margin: 0; padding: 1.5rem 1rem 0 2rem }
 .rest-chart svg { display: block; width: 100%; height: 16rem; overflow: visible }
 .rest-chart figcaption { margin-block-start: 2.25rem; color: var(--muted-foreground); font-size: .85rem; text-align: center }
@@ -76,7 +77,7 @@
 .count { position: absolute; inset: -.45rem -.5rem auto auto; min-width: 1rem; padding-inline: .25rem; border-radius: 1rem; background: var(--destructive-fill); color: var(--destructive-foreground); font-size: .7rem; line-height: 1rem; text-align: center }
 .note { margin-inline-start: .5rem; font-style: italic }
 .rating-forms { display: grid; gap: 1rem; grid-template-columns: repeat(auto-fill, minmax(min(100%, 26rem), 1fr)) }
-.rating-form { max-width: 38rem }
+main > .rating-form { max-width: 38rem }
 .rating-form .send > div { flex: 1 1 9rem }
 .rating-form .send input { width: 100% }
 .scale { display: grid; grid-template-columns: repeat(5, minmax(0, 1fr)); gap: .25rem; width: 100% }

@@ -16,7 +16,9 @@ view RateScreen() at "/rate" in Shell {
     </p>
   </hgroup>
   if @waiting.is_empty() {
-    <p class="empty"><Icon name={icons.utensils}/>"A clean plate. There's nothing to rate."</p>
+    <div class="empty">
+      <Icon name={icons.utensils}/><p>"A clean plate. There's nothing to rate."</p>
+    </div>
   }
   <div class="rating-forms">
     for dinner in @waiting { <RatingForm dinner={dinner}/> }

@@ -39,9 +39,13 @@ view TonightScreen() at "/" in Shell {
       }
       if @unrated.first() is some(dinner) { <RatingForm key={dinner.id} dinner={dinner}/> }
       if @aboard_count == 0 {
-        <p class="empty">
-          <Icon name={icons.ship}/>"Tick who is aboard, to see what they'd be glad of."
-        </p>
+        <div class="empty">
+          <Icon name={icons.ship}/>
+          <p>"Tick who is aboard, to see what they'd be glad of."</p>
+          if @is_cook and @shipmates.size == 1 {
+            <a class="button primary" href="/people">"Invite the crew"</a>
+          }
+        </div>
       } else {
         <Advice outlook={@outlook} is_cook={@is_cook}/>
       }
