@@ -31,3 +31,15 @@ Advice:
 
 ## Other rules
 - Days are Norway's, wherever the server or the phone is.
+- Scores run from 1 to 5, and may come with a note of up to 300 characters.
+- There's no deadline for rating, but people are only reminded of the last two weeks' dinners.
+- A day can have several dishes, each logged as a dinner with its own diners.
+- A new dinner starts with those aboard ticked. Only its own list decides who ate it, and who may rate it.
+- Logging a dish by a new name adds it to the menu. Capitals and surrounding spaces don't make a name new.
+- A dish is retired, and never deleted. It keeps its history, and is left out of the advice.
+- A rated dinner's day can still be corrected, and so can its other diners. The gaps follow.
+- Everyone shares one set of ticks, which stay until they're changed. With nobody aboard, there's no advice.
+- A crew change brings one shift aboard and sends the other ashore. Relief crew stay where they are.
+- Suggestions come best liked first, and ties go by name.
+- Nobody can be invited under a current shipmate's name, or change their own to it.
+- Someone who is disabled, or whose invitation is withdrawn, can't be ticked aboard. Their dinners and ratings still count. Enabling them brings back their history, but inviting them after a withdrawal starts a new one.
