@@ -32,6 +32,7 @@
 @media (max-width: 48rem) {
   .banner { padding: 1.25rem 1.25rem 4.25rem; background-size: auto 5.25rem }
   .banner h1 { font-size: 1.7rem }
+  .toasts { --toasts-inset: auto 1rem 4.5rem auto }
 }
 .advice small { white-space: normal }
 .advice { --gap: 2rem }
