@@ -13,7 +13,7 @@ Each rating is paired with its *gap*: the days since that diner last ate that di
 - A dish that has come back within a week with no such drop is **fine after** that many days.
 - For any other dish the app is **still learning**, and gives it a week.
 
-A dish is suggested if it averages 3.5 or more when rested, and has had its rest for everyone aboard. The app can't tell boredom from a burnt pot, so each dish's screen charts the ratings behind its verdict.
+A dish is suggested if it has had its rest for everyone aboard, and its average, rounded to a tenth as on the screen, is 3.5 or more. So 3.45 is enough, as from six 3s and five 4s. If the dish suffers, that average leaves out the ratings that came too soon. The app can't tell boredom from a burnt pot, so each dish's screen charts the ratings behind its verdict.
 
 ## What's proved
 `stet prove --thorough` shows that, whichever mutation is called:

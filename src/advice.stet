@@ -1,8 +1,9 @@
 // Whether a dish suits the people who are aboard.
 import ./gaps { ate, Day }
+import ./tally { is_average_of }
 import ./track_record { TrackRecord }
 
-// A dish is well liked from 3.5 up.
+// A dish is well liked if its average is shown as 3.5 or more, which takes 3.45 before rounding.
 const well_liked_tenths = 35
 
 pub type Verdict =
@@ -42,6 +43,20 @@ pub fn verdict(record: TrackRecord, aboard: [Text], today: Day) -> Verdict {
 
   liking = record.liking else return :unrated
   if liking.tenths >= well_liked_tenths { :suggested } else { :not_loved }
+}
+
+// The same line, drawn in the scores themselves and not in their rounded average.
+pub proof fn well_liked_from_3_45(
+  record: TrackRecord,
+  aboard: [Text],
+  today: Day,
+  total: Int,
+  count: Int,
+) {
+  require record.liking is some(liking) and is_average_of(liking, total, count)
+  require every person in aboard { is_rested_for(record, person, today) }
+
+  claim (verdict(record, aboard, today) is :suggested) == (100 * total >= 345 * count)
 }
 
 // However often a dish has been served, it isn't held back for people who never ate it.

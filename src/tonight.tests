@@ -1,7 +1,7 @@
 import test_tabs { BrowserTab, css }
 import server/scenarios { TestClient, becomes_true, wait }
 import ./crew
-import ./ferry { feed, hire_cook, hire_shifts, Sailor, serve }
+import ./ferry { feed, hire, hire_cook, hire_shifts, Sailor, serve }
 import ./main { play }
 
 with scenarios
@@ -92,5 +92,24 @@ test "the three best liked dishes get cards, the rest are listed, and ties go by
     tab = cook.open_tab("/")
     expect tab.texts(css(".dish-cards .dish-name")) == ["Tacos", "Cod", "Komle"]
     expect tab.texts(css(".suggested .list .dish-name")) == ["Pizza", "Stew"]
+  })
+}
+
+test "a dish is suggested if its average rounds to 3.5, so from exactly 3.45" with test_tabs {
+  play(() => {
+    (cook, ola) = (hire_cook(), hire("Ola"))
+
+    // These average 3.4545…, 3.45 and 3.4444…. Dinners 50 days apart are all fully rested.
+    for (dish, threes, fours) in [("Cod", 6, 5), ("Komle", 11, 9), ("Stew", 5, 4)] {
+      for i in 0..threes + fours {
+        feed(cook, dish, 50 * (i + 1), [ola], [if i < threes { 3 } else { 4 }])
+      }
+    }
+
+    cook.send(Server.crew.change_shift(:a))
+    tab = cook.open_tab("/")
+    expect dishes_in(tab) == (["Cod", "Komle"], [])
+    expect tab.texts(css(".suggested .stars")) == ["3.5", "3.5"]
+    expect tab.texts(css(".others .stars")) == ["3.4"]
   })
 }

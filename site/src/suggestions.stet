@@ -42,7 +42,7 @@ view Suggestions(suggested: List<Candidate>, is_cook: Bool) {
 
   if suggested.is_empty() {
     <p class="empty">
-      "Nothing to suggest yet. A dish shows here once it has three ratings that average 3.5 or more, and has rested for everyone aboard."
+      "Nothing to suggest yet. A dish shows here once it has three ratings, its average rounds to 3.5 or more, and it has rested for everyone aboard."
     </p>
   } else {
     <ul class="dish-cards">
