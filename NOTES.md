@@ -5,6 +5,7 @@
 - **Does "once each" allow a change of mind?** We took it that it doesn't, so a rating is final.
 - **May a dinner that has been rated be deleted?** It may, as the only cure for logging the wrong dish. Its ratings go with it, so a cook could use that to erase a bad night.
 - **What is the gap before someone's first serving?** There is none, and the rating counts as fully rested.
+- **Should a drop that's too weak to convince stop a dish from being called fine?** We took the safer answer: it does, even if it only shows against those who waited longest. Chance will sometimes keep a harmless dish at a week's rest for a while.
 
 ## Rules that must always hold
 Who may see and do what:

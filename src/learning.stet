@@ -20,8 +20,18 @@ pub fn learn(tastings: [Tasting]) -> Rest {
     return :suffers(best.finding())
   }
 
-  harmless = splits.first_where(split => split.soon.longest <= usual_rest and not split.has_drop())
+  harmless = splits.first_where(split => holds_up(split.soon, splits))
   if harmless is some(split) { :holds_up(split.soon.longest) } else { :unknown }
+}
+
+// Quick repeats have to stand up to each longer wait. If they were only compared with all the other
+// ratings together, more quick repeats among those would hide a drop.
+fn holds_up(soon: Band, splits: [Split]) -> Bool {
+  soon.longest <= usual_rest
+    and not splits.any(
+      later => later.rested.shortest > soon.longest
+        and Split { soon, rested: later.rested }.has_drop()
+    )
 }
 
 // Returns a band for each gap that has been tried, shortest first.

@@ -47,6 +47,17 @@ test "a dish only holds up as far as it has been tried" {
   expect learn(after(8, [4, 4, 5]) + after(20, [4, 4, 5])) is :unknown
 }
 
+test "a drop that's too weak to convince isn't hidden by other quick repeats" {
+  rested = after(20, [4, 4, 4])
+  expect learn(after(2, [3, 3, 3]) + rested) is :unknown
+  expect learn(after(2, [3, 3, 3]) + after(each(3, 9), [3, 3, 3, 3]) + rested) is :unknown
+}
+
+test "after a weak drop, a dish can still hold up at a longer gap" {
+  tastings = after(2, [3, 3, 3]) + after(5, [4, 4, 4, 4]) + after(20, [4, 4, 4])
+  expect learn(tastings) == :holds_up(5)
+}
+
 test "a dish that's better the second day doesn't suffer" {
   expect learn(after(1, [5, 5, 5]) + after(20, [2, 2, 2])) == :holds_up(1)
 }
