@@ -9,10 +9,20 @@ Open http://127.0.0.1:8081, sign in, and invite cooks and crew under People. `st
 ## How it learns
 Each rating is paired with its *gap*: the days since that diner last ate that dish. A first serving counts as 42 days, and so does any longer gap. The app lines up a dish's ratings by gap, and looks for the place where they step up.
 
-- A dish **suffers from quick repeats** if those score at least half a point lower, with three or more ratings on each side. The fewer the ratings, the larger the drop has to be. Its rest is halfway between the two sides.
+- A dish **suffers from quick repeats** if those score at least half a point lower, with three or more ratings on each side. The fewer the ratings, the larger the drop has to be, as the table shows. Its rest is halfway between the two sides, rounded up. Of several such steps the most convincing counts, and of equals the earliest.
 - Otherwise it's **fine after** the shortest gap, of a week or less, at which it has held up. That takes three or more ratings at that gap or under, which average less than half a point below those that came after any longer wait. A wait counts if three or more ratings came after it, and there has to be one.
 - So a drop of half a point that's too weak to convince doesn't accuse a dish, but doesn't clear it at that gap either. It may still be fine after a longer one.
 - For any other dish the app is **still learning**, and gives it a week.
+
+| Quick repeats rated | Rested ratings | Smallest drop that convinces |
+|-|-|-|
+| 3 | 3 | 1⅔ points |
+| 6 | 6 | 1 point |
+| 12 | 12 | ¾ of a point |
+| 24 or more | 24 or more | ½ a point |
+| 3 | however many | over 1 point |
+
+In general, with *a* and *b* ratings on the two sides, drop² × *ab* / (*a* + *b*) has to reach 3. The drop is first rounded down to a thousandth.
 
 A dish is suggested if it has had its rest for everyone aboard, and its average, rounded to a tenth as on the screen, is 3.5 or more. So 3.45 is enough, as from six 3s and five 4s. If the dish suffers, that average leaves out the ratings that came too soon. The app can't tell boredom from a burnt pot, so each dish's screen charts the ratings behind its verdict.
 

@@ -81,7 +81,7 @@ fn Split.weight(self) -> Int {
 }
 
 // The fewer the ratings, the larger the drop has to be, so that chance seldom accuses a dish. This
-// takes 1.4 points with three ratings on each side, one point with six, and half a point with 24.
+// takes over 1.4 points with three ratings on each side, one with six, and half a point with 24.
 fn Split.is_convincing(self) -> Bool { @has_drop() and @weight() >= 3_000_000 }
 
 // The dish recovers somewhere between the two sides. Advising the middle means that each repeat

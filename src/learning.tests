@@ -35,6 +35,27 @@ test "a small drop takes more ratings to believe" {
   expect needed(after(2, List.filled(6, 3)) + after(10, List.filled(6, 4))) == 6
 }
 
+// Whether a dish suffers if `rested` ratings are all 5s, and `soon` quick repeats are each given 5
+// too, but for `lost` points between them.
+fn convinces_with(soon: Int, rested: Int, lost: Int) -> Bool {
+  lower = List.filled_by(soon, i => Score(5 - (lost + i) / soon))
+  needed(after(2, lower) + after(10, List.filled(rested, 5))) is not none
+}
+
+// The figures in README.md, from both sides of the line.
+test convinces_with {
+  3, 3, 4    => false
+  3, 3, 5    => true
+  6, 6, 5    => false
+  6, 6, 6    => true
+  12, 12, 8  => false
+  12, 12, 9  => true
+  24, 23, 12 => false
+  24, 24, 12 => true
+  3, 1000, 3 => false
+  3, 1000, 4 => true
+}
+
 test "a drop of under half a point doesn't count, however many ratings show it" {
   rested = after(10, List.filled(100, 4))
   expect needed(after(2, List.filled(50, 3)) + after(2, List.filled(50, 4)) + rested) == 6
@@ -96,4 +117,92 @@ test "through noise, a true rest is found, and one is seldom imagined" {
   seeds = List.filled_by(200, seed => seed)
   expect seeds.count(seed => needed(noisy_tastings(seed, 12)) is some(10..=14)) >= 190
   expect seeds.count(seed => needed(noisy_tastings(seed, 0)) is not none) <= 20
+}
+
+// ## A plain model
+// This follows README.md day by day, and shares no code with the program.
+
+pub fn plain_gap(tasting: Tasting) -> Int {
+  if tasting.gap is some(gap) and gap < 42 { gap } else { 42 }
+}
+
+// The scores that were given after a gap of `shortest` to `longest` days.
+pub fn scores_from(tastings: [Tasting], shortest: Int, longest: Int) -> List<Int> {
+  tastings.filter(it => shortest <= plain_gap(it) <= longest).map(it => Int(it.score))
+}
+
+pub fn plain_average(given: [Int]) -> Average? {
+  if given.size < 3 { return none }
+  tenths = List.filled_by(51, n => n).min_by(n => ((n * given.size - 10 * given.sum()).abs(), -n))
+  Average { tenths: try tenths, count: given.size }
+}
+
+// In thousandths of a point. It's none unless there are three ratings on each side.
+fn plain_drop(soon: [Int], rested: [Int]) -> Int? {
+  if soon.size < 3 or rested.size < 3 { return none }
+  soon.sum(low => rested.sum(high => 1000 * (high - low))) / (soon.size * rested.size)
+}
+
+pub fn plain_rest(tastings: [Tasting]) -> Rest {
+  var strongest = 2_999_999, found = Rest.unknown
+  for day in 1..42 {
+    (soon, rested) = (scores_from(tastings, 1, day), scores_from(tastings, day + 1, 42))
+    drop = plain_drop(soon, rested) else continue
+    weight = drop * drop * soon.size * rested.size / tastings.size
+    if drop < 500 or weight <= strongest { continue }
+    next = tastings.map(plain_gap).filter(gap => gap > day).min() else never
+    strongest = weight
+    found = :suffers(Finding {
+      days: (day + next + 1) / 2,
+      too_soon: plain_average(soon) else never,
+      rested: plain_average(rested) else never,
+    })
+  }
+
+  if found is :suffers(_) { return found }
+  for day in 1..=7 {
+    soon = scores_from(tastings, 1, day)
+    waits = List.filled_by(42 - day, n => day + 1 + n)
+    drops = waits.filter_map(wait => plain_drop(soon, scores_from(tastings, wait, 42)))
+    if drops.max() is some(worst) and worst < 500 { return :holds_up(day) }
+  }
+
+  :unknown
+}
+
+test "any ratings teach what they teach the plain model" (drawn: List<(Gap?, List<Score>)>) {
+  tastings = drawn.flat_map(((gap, given)) => after(gap, given))
+  expect learn(tastings) == plain_rest(tastings)
+}
+
+// Up to 60 ratings at a few gaps, of a dish that's a little worse under some gap. Such drops are
+// close to every threshold.
+fn borderline_tastings(seed: Int) -> List<Tasting> {
+  gaps = [some(1), some(2), some(6), some(7), some(8), some(15), some(41), some(42), some(43), none]
+  var dice = random.new(u64(seed)), tastings = List<Tasting>()
+  (rest, boredom) = (dice.below(20), dice.below(3) + 1)
+  for _ in 0..dice.below(61) {
+    gap = gaps[dice.below(gaps.size)]
+    lost = if gap is some(days) and days < rest { dice.below(boredom) } else { 0 }
+    tastings.push(Tasting { gap, score: 5 - dice.below(3) - lost })
+  }
+
+  tastings
+}
+
+test "borderline dishes get the plain model's answer, and each kind of answer is common" {
+  var answers = List<Rest>()
+  for seed in 0..1000 {
+    tastings = borderline_tastings(seed)
+    answers.push(learn(tastings))
+    expect answers[seed] == plain_rest(tastings)
+  }
+
+  expect answers.count(it => it is :suffers(_)) >= 150
+  expect answers.count(it => it is :holds_up(_)) >= 150
+  expect answers.count(it => it is :unknown) >= 150
+}
+
+test "of two steps that are equally convincing, the earlier sets the rest" {
+  expect needed(after(2, [1, 1, 1]) + after(10, [3, 3, 3]) + after(30, [5, 5, 5])) == 6
 }
