@@ -1,0 +1,89 @@
+// What a dish's ratings show, as README.md defines it. The claims in learning.stet are written in
+// these terms. None of this runs, and it shares no code or constant with what it judges.
+part proofs/evidence
+
+import ../share/scores { Average }
+import ./learning { Tasting }
+import ./tally { is_average_of }
+
+// Some of a dish's ratings, added up.
+pub spec data Side { total: Int, count: Int }
+
+pub spec fn counted_gap(tasting: Tasting) -> Int {
+  if tasting.gap is some(gap) and gap < 42 { gap } else { 42 }
+}
+
+// The ratings that came after a gap of `shortest` to `longest` days.
+pub spec fn between(tastings: [Tasting], shortest: Int, longest: Int) -> Side {
+  Side {
+    total: tastings.sum(it => if shortest <= counted_gap(it) <= longest {
+      Int(it.score)
+    } else {
+      0
+    }),
+    count: tastings.count(it => shortest <= counted_gap(it) <= longest),
+  }
+}
+
+pub spec fn under(tastings: [Tasting], days: Int) -> Side { between(tastings, 1, days - 1) }
+pub spec fn at_least(tastings: [Tasting], days: Int) -> Side { between(tastings, days, 42) }
+
+pub spec fn Side.averages(self, average: Average) -> Bool { is_average_of(average, @total, @count) }
+
+// Each side has three ratings, and the quick repeats average at least half a point lower.
+pub spec fn falls(soon: Side, rested: Side) -> Bool {
+  opaque
+  soon.count >= 3
+    and rested.count >= 3
+    and 2 * (rested.total * soon.count - soon.total * rested.count) >= soon.count * rested.count
+}
+
+// drop² × ab / (a + b), with the drop in thousandths of a point.
+pub spec fn strength(soon: Side, rested: Side) -> Int {
+  opaque
+  drop =
+    1000 * (rested.total * soon.count - soon.total * rested.count) / (soon.count * rested.count)
+  drop * drop * soon.count * rested.count / (soon.count + rested.count)
+}
+
+pub spec fn strength_at(tastings: [Tasting], days: Int) -> Int {
+  strength(under(tastings, days), at_least(tastings, days))
+}
+
+// There's convincing evidence that the dish is worse when it's back in under `days`.
+pub spec fn suffers_under(tastings: [Tasting], days: Int) -> Bool {
+  falls(under(tastings, days), at_least(tastings, days))
+    and strength_at(tastings, days) >= 3_000_000
+}
+
+// The dish has come back within `days`, and no longer wait made it half a point better.
+pub spec fn is_fine_after(tastings: [Tasting], days: Int) -> Bool {
+  soon = under(tastings, days + 1)
+  soon.count >= 3
+    and at_least(tastings, days + 1).count >= 3
+    and every wait in days + 1..=42 { not falls(soon, at_least(tastings, wait)) }
+}
+
+// `days` is halfway between two neighboring gaps that have been tried, rounded up.
+pub spec fn is_halfway(tastings: [Tasting], days: Int) -> Bool {
+  any last in 1..=42 {
+    any next in 1..=42 {
+      are_neighbors(tastings, last, next) and days == (last + next + 1) / 2
+    }
+  }
+}
+
+pub spec fn are_neighbors(tastings: [Tasting], last: Int, next: Int) -> Bool {
+  last < next
+    and between(tastings, last, last).count > 0
+    and between(tastings, next, next).count > 0
+    and every tasting in tastings { not (last < counted_gap(tasting) < next) }
+}
+
+// Each side has `ratings` or more, and their averages are at least `thousandths` apart.
+pub spec fn is_clear_drop(soon: Side, rested: Side, ratings: Int, thousandths: Int) -> Bool {
+  soon.count >= ratings
+    and rested.count >= ratings
+    and 1000 * (rested.total * soon.count - soon.total * rested.count)
+      >= thousandths * soon.count * rested.count
+}

@@ -1,0 +1,65 @@
+// Facts about sums of ratings, for the proofs about learning.
+part of evidence
+
+pub proof fn sides_add_up(tastings: [Tasting], shortest: Int, middle: Int, longest: Int) {
+  require shortest - 1 <= middle <= longest
+
+  spec whole = between(tastings, shortest, longest)
+  spec early = between(tastings, shortest, middle)
+  spec late = between(tastings, middle + 1, longest)
+  claim whole.total == early.total + late.total and whole.count == early.count + late.count
+
+  if tastings.size > 0 {
+    sides_add_up(tastings[..tastings.size - 1], shortest, middle, longest)
+  }
+}
+
+pub proof fn untried_gaps_are_empty(tastings: [Tasting], shortest: Int, longest: Int) {
+  require every tasting in tastings { not (shortest <= counted_gap(tasting) <= longest) }
+
+  claim between(tastings, shortest, longest) == Side { total: 0, count: 0 }
+}
+
+// Any day between two neighboring gaps divides the ratings in the same way.
+pub proof fn same_sides_between(tastings: [Tasting], last: Int, next: Int, days: Int) {
+  require are_neighbors(tastings, last, next) and 1 <= last < days <= next <= 42
+
+  claim under(tastings, days) == between(tastings, 1, last)
+  claim at_least(tastings, days) == between(tastings, next, 42)
+
+  sides_add_up(tastings, 1, last, days - 1)
+  untried_gaps_are_empty(tastings, last + 1, days - 1)
+  sides_add_up(tastings, days, next - 1, 42)
+  untried_gaps_are_empty(tastings, days, next - 1)
+}
+
+pub proof fn steady_total(tastings: [Tasting], score: Int, shortest: Int, longest: Int) {
+  require every tasting in tastings { tasting.score == score }
+
+  spec side = between(tastings, shortest, longest)
+  claim side.total == score * side.count
+
+  if tastings.size > 0 {
+    steady_total(tastings[..tastings.size - 1], score, shortest, longest)
+  }
+}
+
+pub proof fn clear_drops_convince(soon: Side, rested: Side) {
+  require is_clear_drop(soon, rested, 6, 1000) or is_clear_drop(soon, rested, 24, 500)
+
+  claim falls(soon, rested) and strength(soon, rested) >= 3_000_000
+
+  (a, b) = (soon.count, rested.count)
+  drop = 1000 * (rested.total * a - soon.total * b) / (a * b)
+  if is_clear_drop(soon, rested, 6, 1000) {
+    prove drop >= 1000 and a * b >= 3 * (a + b)
+    prove drop * drop >= 1_000_000
+    prove drop * drop * a * b >= 1_000_000 * a * b
+  } else {
+    prove drop >= 500 and a * b >= 12 * (a + b)
+    prove drop * drop >= 250_000
+    prove drop * drop * a * b >= 250_000 * a * b
+  }
+
+  prove drop * drop * a * b >= 3_000_000 * (a + b)
+}
