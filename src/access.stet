@@ -66,6 +66,12 @@ pub fn rating_of(db: State, user: User, dinner_id: Str, diner_id: Str) -> Rating
 
 // Returns a score without its note, for working out averages. Don't send one to the page by itself.
 pub fn score_for_average(db: State, dinner_id: Str, diner_id: Str) -> Score? {
+  spec saved = db.ratings.row((dinner_id, diner_id))
+  claim if saved is none { result is none }
+  claim every given: Rating {
+    if identical(saved, some(Private(diner_id, given))) { result == given.score }
+  }
+
   stored = try db.ratings.get((dinner_id, diner_id))
   stored.read(private_rows.read_as(diner_id))?.score
 }

@@ -1,6 +1,6 @@
 // How long it has been since someone had a dish. Only their own servings count.
 import time
-import ./state { Dinner }
+import ./state { Dinner, State }
 
 // Days are numbered here, so that they can be subtracted.
 pub type Day = time.DayNumber
@@ -70,4 +70,53 @@ pub proof fn dinners_ashore_never_count(
   }
 
   claim gap_before(log, person, repeat) == gap_before(other_log, person, repeat)
+}
+
+// The same gap, worked out the slow way from all the dinners that are saved.
+pub spec fn own_gap(db: State, person: Str, repeat: Dinner) -> Int? {
+  opaque
+  least(days_since_servings(db, person, repeat))
+}
+
+spec fn least(numbers: [Int]) -> Int? {
+  claim every number in numbers { result is some(found) and found <= number }
+  claim if result is some(found) {
+    any number in numbers { number == found }
+  }
+
+  last = numbers.last() else return none
+  min(last, least(numbers[..numbers.size - 1]) else last)
+}
+
+spec fn days_since_servings(db: State, person: Str, repeat: Dinner) -> [Int] {
+  db.dinners.entries()
+    .filter(
+      ((_, dinner)) => ate(dinner, person, repeat.dish_id)
+        and dinner.date.day_number() < repeat.date.day_number()
+    )
+    .map(((_, dinner)) => Int(repeat.date.day_number()) - dinner.date.day_number())
+}
+
+// Whether `log` has just the saved dinners of this dish.
+pub spec fn has_dinners_of(log: [Dinner], db: State, dish_id: Str) -> Bool {
+  (every dinner in log {
+    any id: Text { identical(db.dinners.row(id), some(dinner)) }
+  })
+    and every id: Text {
+      if db.dinners.row(id) is some(dinner) and dinner.dish_id == dish_id {
+        any same in log { identical(same, dinner) }
+      }
+    }
+}
+
+pub proof fn one_dish_is_enough(db: State, log: [Dinner], person: Str, repeat: Dinner) {
+  require has_dinners_of(log, db, repeat.dish_id)
+
+  claim gap_before(log, person, repeat) == own_gap(db, person, repeat)
+
+  spec all = days_since_servings(db, person, repeat)
+  prove every days in all { gap_before(log, person, repeat) is some(gap) and gap <= days }
+  prove if gap_before(log, person, repeat) is some(gap) {
+    any days in all { days == gap }
+  }
 }

@@ -64,6 +64,16 @@ pub State is store.Tables
 
 // A dish's dinners and their ids, newest first.
 pub fn State.dinners_of(self, dish_id: Str) -> List<(Text, Dinner)> {
+  claim every (id, dinner) in result {
+    identical(@dinners.row(id), some(dinner)) and dinner.dish_id == dish_id
+  }
+
+  claim every id: Text {
+    if @dinners.row(id) is some(dinner) and dinner.dish_id == dish_id {
+      result.map(row => row.0).has(id)
+    }
+  }
+
   @dinners.all_by(it => it.dish_and_date).under(dish_id).reversed().to_list()
 }
 

@@ -63,3 +63,10 @@ pub proof fn clear_drops_convince(soon: Side, rested: Side) {
 
   prove drop * drop * a * b >= 3_000_000 * (a + b)
 }
+
+pub proof fn all_gaps_are_covered(tastings: [Tasting]) {
+  claim at_least(tastings, 1).count == tastings.size
+  claim at_least(tastings, 1).total == tastings.map(it => it.score).sum(score => Int(score))
+
+  if tastings.size > 0 { all_gaps_are_covered(tastings[..tastings.size - 1]) }
+}
