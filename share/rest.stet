@@ -7,13 +7,15 @@ pub const usual_rest = 7
 // After six weeks, a dish is as new as it was the first time.
 pub const full_rest = 42
 
+pub type RestDays = Int where 1 <= it <= full_rest
+
 pub type Rest =
   | unknown
-  | holds_up(days: Int)  // It has come back this quickly, and was liked as much.
+  | holds_up(days: RestDays)  // It has come back this quickly, and was liked as much.
   | suffers(Finding)
 
 // Those who had the dish again in under `days` gave it `too_soon`, and the others gave it `rested`.
-pub data Finding { days: Int, too_soon: Average, rested: Average }
+pub data Finding { days: RestDays, too_soon: Average, rested: Average }
 
 pub fn Rest.days(self) -> Int {
   match self {

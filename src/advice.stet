@@ -19,11 +19,13 @@ pub fn days_since(record: TrackRecord, person: Str, today: Day) -> Int? {
 }
 
 pub fn days_to_wait(record: TrackRecord, person: Str, today: Day) -> Int {
+  claim result >= 0 and (result == 0) == is_rested_for(record, person, today)
+
   since = days_since(record, person, today) else return 0
   max(0, record.rest.days() - since)
 }
 
-spec fn is_rested_for(record: TrackRecord, person: Str, today: Day) -> Bool {
+pub spec fn is_rested_for(record: TrackRecord, person: Str, today: Day) -> Bool {
   every dinner in record.dinners {
     if ate(dinner, person, record.dish_id) and dinner.date.day_number() <= today {
       today - dinner.date.day_number() >= record.rest.days()
