@@ -5,7 +5,8 @@ import extra/text_order
 import server/backend { Staff, Tx, User }
 import ../share/shifts { Shift }
 import ./access
-import ./state { State }
+import ./roles { Role }
+import ./state { CrewMember, State, Status }
 
 pub data Shipmate {
   key id: Text,
@@ -32,6 +33,16 @@ export query list(user: User, db: State) -> List<Shipmate> {
 }
 
 export mutation set_aboard(edit db: State, edit tx: Tx, id: Text, is_aboard: Bool) {
+  claim succeeds
+    == ((old db).crew.row(id) is some(was)
+      and was.status is not :left
+      and (id == tx.user_id or tx.role >= Role.cook.rank()))
+  claim if succeeds {
+    db.crew.row(id)?.status == if is_aboard { Status.aboard } else { Status.ashore }
+  }
+
+  claim db.crew.differs_only_at(old db.crew, id)
+
   if not access.may_tick(tx.user_id, tx.role, id) {
     fail calls.forbidden("Only a cook can tick someone else aboard or ashore.")
   }
@@ -44,6 +55,13 @@ export mutation set_aboard(edit db: State, edit tx: Tx, id: Text, is_aboard: Boo
 
 // One shift comes aboard and the other goes ashore. Relief crew stay where they are.
 export mutation change_shift(_cook: Staff, edit db: State, arriving: Shift) {
+  claim succeeds == (arriving is not :relief)
+  claim if succeeds {
+    every person: Text {
+      db.crew.row(person) == (old db).crew.row(person).map(was => after_change(was, arriving))
+    }
+  }
+
   if arriving is :relief { fail calls.invalid("Tick relief crew aboard one at a time.") }
   for id in db.crew.all().keys() {
     var member = access.crew_member(db, id)
@@ -51,6 +69,16 @@ export mutation change_shift(_cook: Staff, edit db: State, arriving: Shift) {
     member.status = if member.shift == arriving { :aboard } else { :ashore }
     db.crew.put(id, member)
   }
+}
+
+spec fn after_change(member: CrewMember, arriving: Shift) -> CrewMember {
+  status: Status = match (member.status, member.shift, arriving) {
+    (:left, _, _) | (_, :relief, _) => member.status
+    (_, :a, :a) | (_, :b, :b) => :aboard
+    else => :ashore
+  }
+
+  CrewMember { ..member, status }
 }
 
 export mutation set_shift(_cook: Staff, edit db: State, id: Text, shift: Shift) {

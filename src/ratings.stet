@@ -17,6 +17,11 @@ export mutation rate(
   score: Score,
   note: Note,
 ) {
+  // What's saved is what the diner said.
+  claim if succeeds {
+    identical(db.ratings.row((id, tx.user_id)), some(Private(tx.user_id, Rating { score, note })))
+  }
+
   dinner = access.dinner_to_rate(db, tx.user_id, id)
   dish_id.check_unchanged(dinner.dish_id)
   db.ratings.insert((id, tx.user_id), Private(tx.user_id, Rating { score, note }))
