@@ -5,7 +5,7 @@ import server/backend { User }
 import server/private_rows { Private }
 import ../share/scores { Score }
 import ./roles { Role }
-import ./state { CrewMember, Dinner, Dish, Rating, State }
+import ./state { CrewMember, Dinner, Dish, Note, Rating, State }
 
 pub fn is_cook(user: User) -> Bool { user.role >= Role.cook.rank() }
 
@@ -74,4 +74,22 @@ pub fn score_for_average(db: State, dinner_id: Str, diner_id: Str) -> Score? {
 
   stored = try db.ratings.get((dinner_id, diner_id))
   stored.read(private_rows.read_as(diner_id))?.score
+}
+
+// Nothing calls this. It proves that for a shipmate, neither way into a rating depends on its note.
+pub fn a_note_never_shows(
+  edit db: State,
+  user: User,
+  dinner_id: Str,
+  author: Str,
+  given: Rating,
+  other_note: Note,
+) -> Bool fails nothing {
+  claim result
+
+  if user.id == author or user.role >= Role.cook.rank() { return true }
+  db.ratings.put((dinner_id, author), Private(author, given))
+  first = (rating_of(db, user, dinner_id, author), score_for_average(db, dinner_id, author))
+  db.ratings.put((dinner_id, author), Private(author, Rating { ..given, note: other_note }))
+  first == (rating_of(db, user, dinner_id, author), score_for_average(db, dinner_id, author))
 }

@@ -13,12 +13,17 @@ import server/http
 import server/private_rows
 import server/saved_state
 import ./access
+import ./logbook
 import ./people
 import ./routes
 import ./state { database }
+import ./track_record
 
 // Nothing else can look inside a saved rating.
 claim never uses private_rows.read_as except [access.rating, access.score_for_average]
+
+// Other people's scores are only read to average a dinner, and to learn about a dish.
+claim never uses access.score_for_average except [logbook.tally_of, track_record.tastings_of]
 
 fn main() {
   system.private_file_modes()  // so that this machine's other users can't read what it saves

@@ -109,7 +109,7 @@ test "a cook can't delete a rating that they didn't know about" {
 
 // The scene runs twice, with the two ratings swapped and other notes. Per then makes every call,
 // and the test fails if any reply differs.
-test "a shipmate can't read a note, or tell who gave which score" {
+test "at a dish's first dinner, a shipmate can't read a note, or tell who gave which score" {
   set_time_limit(5m)
   two_worlds.run(play, worlds => {
     (cook, ola, liv, per) = (hire_cook(), hire("Ola"), hire("Liv"), hire("Per"))
