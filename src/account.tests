@@ -82,3 +82,11 @@ test "nobody joins without the code that was mailed to their address" with scena
     expect anonymous().send(Server.account.sign_in("bo@example.com", "a-password")) fails _
   })
 }
+
+// The tests above follow `anyone_may_join`, so they wouldn't notice if it were turned on.
+test "a stranger can't ask for an account" with scenarios {
+  play(() => {
+    joining = Server.account.join("Ann", "ann@example.com", "a-password", none)
+    expect anonymous().send(joining) fails e and e.message == "You need an invitation to join."
+  })
+}

@@ -101,3 +101,13 @@ test "a rating keeps its dinner, its dish and its diner" {
     db.ratings.remove(("monday", "ola"))
   }) is none
 }
+
+// The store keeps these two by its unique indexes.
+test "no two dishes share a name, and no dish is logged twice for one day" {
+  db = sample_state()
+  expect db.dishes.has_conflict("new", Dish { name: " fish SOUP" })
+  expect not db.dishes.has_conflict("new", Dish { name: "Fish cakes" })
+  expect db.dinners.has_conflict("new", soup_for(["per"]))
+  expect not db.dinners.has_conflict("new", soup_for(["per"], ago: 1))
+  expect not db.dinners.has_conflict("new", Dinner { ..soup_for(["per"]), dish_id: "tacos" })
+}
