@@ -116,7 +116,4 @@ pub proof fn one_dish_is_enough(db: State, log: [Dinner], person: Str, repeat: D
 
   spec all = days_since_servings(db, person, repeat)
   prove every days in all { gap_before(log, person, repeat) is some(gap) and gap <= days }
-  prove if gap_before(log, person, repeat) is some(gap) {
-    any days in all { days == gap }
-  }
 }

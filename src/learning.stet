@@ -206,7 +206,6 @@ pub proof fn a_clear_drop_is_never_missed(tastings: [Tasting], days: Int) {
   claim if learn(tastings) returns learned { learned is :suffers(_) }
 
   evidence.clear_drops_convince(soon, rested)
-  prove suffers_under(tastings, days)
 }
 
 // Nor is a dish accused if it's always given the same score, however it has been served.

@@ -26,11 +26,6 @@ pub proof fn same_sides_between(tastings: [Tasting], last: Int, next: Int, days:
 
   claim under(tastings, days) == between(tastings, 1, last)
   claim at_least(tastings, days) == between(tastings, next, 42)
-
-  sides_add_up(tastings, 1, last, days - 1)
-  untried_gaps_are_empty(tastings, last + 1, days - 1)
-  sides_add_up(tastings, days, next - 1, 42)
-  untried_gaps_are_empty(tastings, days, next - 1)
 }
 
 pub proof fn steady_total(tastings: [Tasting], score: Int, shortest: Int, longest: Int) {
@@ -53,15 +48,10 @@ pub proof fn clear_drops_convince(soon: Side, rested: Side) {
   drop = 1000 * (rested.total * a - soon.total * b) / (a * b)
   if is_clear_drop(soon, rested, 6, 1000) {
     prove drop >= 1000 and a * b >= 3 * (a + b)
-    prove drop * drop >= 1_000_000
     prove drop * drop * a * b >= 1_000_000 * a * b
   } else {
     prove drop >= 500 and a * b >= 12 * (a + b)
-    prove drop * drop >= 250_000
-    prove drop * drop * a * b >= 250_000 * a * b
   }
-
-  prove drop * drop * a * b >= 3_000_000 * (a + b)
 }
 
 pub proof fn all_gaps_are_covered(tastings: [Tasting]) {

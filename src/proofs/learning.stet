@@ -20,6 +20,7 @@ pub spec fn are_bands_of(bands: [Band], tastings: [Tasting]) -> Bool {
     }
 }
 
+// Whether the split's sides are all the ratings before and after one stretch of untried gaps.
 spec fn Split.divides(self, tastings: [Tasting]) -> Bool {
   1 <= @soon.longest < @rested.shortest <= 42
     and are_neighbors(tastings, @soon.longest, @rested.shortest)
@@ -28,6 +29,7 @@ spec fn Split.divides(self, tastings: [Tasting]) -> Bool {
     }
 }
 
+// Whether these are all the splits up to `limit` days that have enough ratings, in order.
 spec fn are_splits_up_to(splits: [Split], tastings: [Tasting], limit: Int) -> Bool {
   (every split in splits {
     split.divides(tastings)
@@ -67,10 +69,10 @@ proof fn bands_add_up(
   if from == to {
     evidence.untried_gaps_are_empty(tastings, shortest, longest)
   } else {
+    // The span is made of the earlier bands, the last band, and untried gaps after that.
     last = bands[to - 1].longest
     bands_add_up(bands, tastings, from, to - 1, shortest, last - 1)
     evidence.sides_add_up(tastings, shortest, last - 1, last)
-    evidence.sides_add_up(tastings, shortest, last, longest)
     evidence.untried_gaps_are_empty(tastings, last + 1, longest)
   }
 }
@@ -85,7 +87,6 @@ proof fn split_divides(split: Split, bands: [Band], tastings: [Tasting], at: Int
   (last, next) = (split.soon.longest, split.rested.shortest)
   bands_add_up(bands, tastings, 0, at, 1, last)
   bands_add_up(bands, tastings, at, bands.size, next, 42)
-  prove are_neighbors(tastings, last, next)
   prove every days in last + 1..=next {
     under(tastings, days) == split.soon.side() and at_least(tastings, days) == split.rested.side()
   } by {
@@ -98,16 +99,12 @@ proof fn nothing_outside_the_bands(bands: [Band], tastings: [Tasting]) {
 
   claim every days in 2..=42 {
     if bands.size == 0 or days <= bands[0].longest { under(tastings, days).count == 0 }
-  } by {
-    evidence.untried_gaps_are_empty(tastings, 1, days - 1)
   }
 
   claim every days in 2..=42 {
     if bands.size > 0 and days > bands[bands.size - 1].longest {
       at_least(tastings, days).count == 0
     }
-  } by {
-    evidence.untried_gaps_are_empty(tastings, days, 42)
   }
 }
 
@@ -161,12 +158,6 @@ proof fn splits_show_where_it_is_fine(splits: [Split], tastings: [Tasting]) {
       any split in splits {
         split.soon.longest <= days and never_falls(split.soon, splits)
       }
-    }
-  } by {
-    prove under(tastings, days + 1).count >= 3 and at_least(tastings, days + 1).count >= 3
-    prove any split in splits { split.soon.longest < days + 1 <= split.rested.shortest }
-    if splits.find_where(split => split.soon.longest <= days < split.rested.shortest) is some(at) {
-      split_shows_if_it_is_fine(splits, tastings, at, days)
     }
   }
 }
