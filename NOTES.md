@@ -6,6 +6,7 @@
 - **May a dinner that has been rated be deleted?** It may, as the only cure for logging the wrong dish. Its ratings go with it, so a cook could use that to erase a bad night.
 - **What is the gap before someone's first serving?** There is none, and the rating counts as fully rested.
 - **Should a drop that's too weak to convince stop a dish from being called fine?** We took the safer answer: it does, even if it only shows against those who waited longest. Chance will sometimes keep a harmless dish at a week's rest for a while.
+- **Should a shipmate's averages take three other people, and not just three ratings?** They don't, so an average or a mark on the chart can be one person's scores. README.md lists what can be worked out.
 
 ## Rules that must always hold
 Who may see and do what:
@@ -28,6 +29,7 @@ Advice:
 - The gap before a repeat is counted from that person's own last serving, whether or not they rated it.
 - A dinner that you didn't eat never counts toward your boredom.
 - A dish is never suggested while it's too soon for someone aboard.
+- A dish is never called fine after a gap if its ratings up to that gap are half a point below those from some longer wait on, with three or more of each.
 - What someone ashore has eaten never holds a dish back.
 
 ## Other rules

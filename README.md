@@ -10,7 +10,7 @@ Open http://127.0.0.1:8081, sign in, and invite cooks and crew under People. `st
 Each rating is paired with its *gap*: the days since that diner last ate that dish. A first serving counts as 42 days, and so does any longer gap. The app lines up a dish's ratings by gap, and looks for the place where they step up.
 
 - A dish **suffers from quick repeats** if those score at least half a point lower, with three or more ratings on each side. The fewer the ratings, the larger the drop has to be, as the table shows. Its rest is halfway between the two sides, rounded up. Of several such steps the most convincing counts, and of equals the earliest.
-- Otherwise it's **fine after** the shortest gap, of a week or less, at which it has held up. That takes three or more ratings at that gap or under, which average less than half a point below those that came after any longer wait. A wait counts if three or more ratings came after it, and there has to be one.
+- Otherwise it's **fine after** the shortest gap, of a week or less, at which it has held up. That takes three or more ratings at that gap or under, and three or more beyond it. And for every longer wait, the quick repeats have to be less than half a point below the ratings that came after at least that wait, if there are three of those.
 - So a drop of half a point that's too weak to convince doesn't accuse a dish, but doesn't clear it at that gap either. It may still be fine after a longer one.
 - For any other dish the app is **still learning**, and gives it a week.
 
@@ -33,18 +33,37 @@ A dish is suggested if it has had its rest for everyone aboard, and its average,
 - Only a cook or an admin changes the dinners, the dishes or someone else's tick.
 - A dinner's dish and diners are known, and it isn't dated after today. Working out today in Norway is only tested.
 
-It also proves these of the functions that decide. Fetching their rows, and saving or showing their answers, is only tested.
-- A gap runs from that person's own last serving, and dinners that they didn't eat never change it (src/gaps.stet).
-- Given a dish's rest and average, it's suggested exactly when it's well liked and rested for everyone aboard. It's named as too soon exactly when it suffers from repeats and isn't rested (src/advice.stet).
-- A listed diner who hasn't rated may do so, and a whole rating opens only for its author, a cook or an admin (src/access.stet).
+Those are about changes, so they don't vouch for rows that another release saved.
+
+The advice is proved from the saved rows to the server's reply:
+- A dish's saved scores are each paired with their own author's gap. That runs from the author's last serving, rated or not, and dinners that they didn't eat never change it (src/track_record.stet, src/gaps.stet).
+- A dish suffers, is fine or is still being learned exactly as described above, with that many days. Six ratings on each side of a whole point's drop are never ignored, and a dish that always gets the same score is never accused (src/learning.stet, src/evidence.stet). Choosing between equally convincing steps is only tested.
+- A dish's average is that of its ratings, or its rested ones if it suffers, to the nearest tenth (src/track_record.stet).
+- If anyone is aboard, every dish that isn't retired is judged. It's suggested exactly when that average was at least 3.45 before rounding, and nobody ticked aboard has eaten it within its rest. It's named as too soon exactly when it suffers and one of them has (src/tonight.stet, src/advice.stet).
+
+These proofs take the store's word for what it returns. They say that a reply is right if there is one. That there is one is only tested, and so is that a dish's dinners are fetched once each, newest first.
+
+And of single calls:
+- A tick changes just that person, and is accepted from them or a cook unless they've left. A crew change brings one shift aboard and sends the other ashore, apart from leavers, and moves nobody else (src/crew.stet).
+- A listed diner who hasn't rated passes the check on who may rate, and an accepted rating is saved as it was given (src/access.stet, src/ratings.stet).
+- Just two functions can open a rating. One opens it only for its author, a cook or an admin. The other gives its score alone, and only the dinner's average and the dish's track record may call it (src/access.stet, src/main.stet). What those pass on to a shipmate is only tested.
+
+## What's checked as it runs
+The store refuses a second dish of one name, and a dish's second dinner of one day. Types refuse a score outside 1 to 5, a list of diners that's empty or has someone twice, and an average of fewer than three ratings.
 
 ## What's only tested
-`stet test --thorough --scripts` covers learning a dish's rest, the averages, the screens, accounts, races, lost replies, crashes, and ten years of dinners on the built server. It also tests that a shipmate gets the same replies when two others swap scores and change their notes.
+`stet test --thorough --scripts` plays made-up voyages on the server and in a plain model (src/voyage.tests). Besides the advice, that covers the chart, each dinner's average and gaps, and for whom and how long a dish is too soon. Other tests cover the order of suggestions, the screens, accounts and invitations, races, lost replies, crashes, and ten years of dinners on the built server.
 
-Scores are discreet, but not secret. Someone who watches an average change, or compares two, may work out a shipmate's.
+## What a shipmate can tell
+Scores are discreet, but not secret. Two scenes test that a shipmate's replies stay the same when others change their notes, or swap scores at one dinner **after the same gap**. One has a chart and a learned rest, and also changes the only two scores of a dish that the shipmate didn't eat (src/privacy.tests).
+
+Nothing more is promised, and a shipmate may well work out your score:
+- The chart, the rest and the rested average count different gaps apart, and everyone can see each diner's gap. So a swap between different gaps can show.
+- An average takes three ratings, and not three people. They may all be yours, or include the shipmate's own.
+- Anyone can watch an average change, or compare two.
 
 ## The code
-src/ is the server. Start at state.stet, which has the data and its rules, and then read access, gaps, learning and advice.stet. site/ is the page, and share/ is what both use.
+src/ is the server. Start at state.stet, which has the data and its rules, and then read access, gaps, learning and advice.stet. evidence.stet defines what learning is proved to do, and src/proofs/ has the steps. site/ is the page, and share/ is what both use.
 
 The page uses Stet's look, data tables, combobox, dialogs, menus, toasts, tooltips and icons. Diners are checkboxes and not a MultiSelect, so that the cook sees who is left out too. The chart is plain SVG, since Stet has no part for charts.
 
