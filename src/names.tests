@@ -1,7 +1,12 @@
+import calls { Edit }
+import unicode
 import server/scenarios
+import ./account
 import ./crew
-import ./ferry { feed, hire_cook, hire_shifts, serve }
+import ./dishes
+import ./ferry { feed, hire, hire_cook, hire_shifts, serve }
 import ./main { play }
+import ./people
 import ./tonight
 
 with scenarios
@@ -13,5 +18,47 @@ test "a dish that's logged with two spaces in its name isn't suggested again the
     _ = serve(cook, "Fish  soup", 1, a)
     cook.send(Server.crew.change_shift(:a))
     expect cook.send(Server.tonight.outlook()).candidates.map(it => it.verdict) == [:just_had]
+  })
+}
+
+// What a keyboard or a paste can put between two words, without it showing on a page.
+table Spacing    | between: Str {
+  plain          | " "
+  doubled        | "  "
+  no_break       | "\u{a0}"
+  tab            | "\t"
+  zero_width     | " \u{200b}"
+  soft_hyphen    | "\u{ad} "
+  direction_mark | " \u{200e} "
+}
+
+data Spelling { before: Spacing?, middle: Spacing, after: Spacing?, is_shouted: Bool }
+
+fn Spelling.spell(self, first: Str, second: Str) -> Text {
+  name = "{@before?.between else ""}{first}{@middle.between}{second}{@after?.between else ""}"
+  if @is_shouted { unicode.upper(name) } else { name }
+}
+
+test "however a name is spelled each time, it means one dish and one person" (
+  first: Spelling,
+  later: Spelling,
+) {
+  set_time_limit(2m)
+  play(() => {
+    (cook, per) = (hire_cook(), hire("Per"))
+    _ = cook.send(Server.dishes.add(first.spell("Røkt", "laks")))
+    (salmon, other) = (later.spell("Røkt", "laks"), cook.send(Server.dishes.add("Røkt torsk")))
+    expect cook.send(Server.dishes.add(salmon)) fails e and e.message.contains("with that name")
+    expect cook.send(Server.dishes.rename(other, Edit.of("Røkt torsk", salmon))) fails e
+      and e.message.contains("with that name")
+    _ = serve(cook, salmon, 0, [per])
+    expect cook.send(Server.dishes.names()).size == 2
+
+    cook.send(Server.people.invite(first.spell("Åse", "Vik"), "aase@example.com", :crew, :a))
+    namesake = later.spell("Åse", "Vik")
+    expect cook.send(Server.people.invite(namesake, "other@example.com", :crew, :a)) fails e
+      and e.message.contains("already has that name")
+    expect per.client.send(Server.account.rename(Edit.of("Per", namesake))) fails e
+      and e.message.contains("already has that name")
   })
 }
