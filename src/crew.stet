@@ -1,9 +1,9 @@
 // Who is in the crew, and who is aboard tonight.
 import calls
-import unicode
 import extra/text_order
 import server/backend { Staff, Tx, User }
 import ../share/shifts { Shift }
+import ../share/spelling { look_key }
 import ./access
 import ./roles { Role }
 import ./state { CrewMember, State, Status }
@@ -99,7 +99,7 @@ pub fn set_has_left(edit db: State, id: Str, has_left: Bool) {
 pub fn check_name_is_free(db: State, id: Str, name: Str) {
   for (other_id, other) in db.crew.all().to_list() {
     if other_id == id or other.status is :left { continue }
-    if unicode.name_key(other.name) == unicode.name_key(name) {
+    if look_key(other.name) == look_key(name) {
       fail calls.invalid("Someone in the crew already has that name. Add a surname or an initial.")
     }
   }

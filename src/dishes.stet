@@ -2,6 +2,7 @@
 import calls { Edit }
 import unicode
 import server/backend { Staff, Tx, User }
+import ../share/spelling { look_key, tidy }
 import ./access
 import ./state { Dish, State }
 
@@ -19,7 +20,7 @@ export mutation add(_cook: Staff, edit db: State, edit tx: Tx, name: DishName) -
 
 export mutation rename(_cook: Staff, edit db: State, id: Text, name: Edit<DishName>) -> DishName {
   var dish = access.dish(db, id)
-  dish.name = trimmed(name.over(dish.name))
+  dish.name = tidied(name.over(dish.name))
   if find(db, dish.name) is some(other) and other != id { fail name_taken() }
   db.dishes.put(id, dish)
   dish.name
@@ -33,17 +34,20 @@ export mutation set_retired(_cook: Staff, edit db: State, id: Text, is_retired: 
 pub fn find_or_add(edit db: State, edit tx: Tx, name: DishName) -> Text {
   if find(db, name) is some(known) { return known }
   id = tx.new_id()
-  db.dishes.insert(id, Dish { name: trimmed(name) })
+  db.dishes.insert(id, Dish { name: tidied(name) })
   id
 }
 
-// Returns the id of the dish with this name, however it's capitalized.
+// Returns the id of the dish whose name looks like this one. An older menu may have two that do, so
+// the one that's spaced the same comes first.
 fn find(db: State, name: Str) -> Text? {
-  db.dishes.find(it => it.name, unicode.name_key(name)).map(((id, _)) => copy id)
+  if db.dishes.find(it => it.name, unicode.name_key(name)) is some((id, _)) { return id }
+  wanted = look_key(name)
+  db.dishes.all().to_list().first_where(((_, dish)) => look_key(dish.name) == wanted)?.0
 }
 
-fn trimmed(name: Str) -> DishName {
-  DishName.of(unicode.trim(name)) else fail calls.invalid("Enter the dish's name.")
+fn tidied(name: Str) -> DishName {
+  DishName.of(tidy(name)) else fail calls.invalid("Enter the dish's name.")
 }
 
 fn name_taken() -> calls.CallError {

@@ -53,3 +53,12 @@ test "a retired dish is left out of the advice until it's put back" with test_ta
     expect tab.is_visible("Serve Tacos")
   })
 }
+
+test "if an older menu has two dishes that look alike, each is still found by its own name" {
+  var db = State {}
+  for (id, name) in [("first", "Fish  soup"), ("second", "Fish soup")] {
+    db.dishes.insert(id, Dish { name })
+  }
+
+  expect find(db, "fish  soup") == "first" and find(db, "fish soup") == "second"
+}

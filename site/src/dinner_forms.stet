@@ -2,9 +2,9 @@
 import editing { Draft }
 import router
 import text_search
-import unicode
 import widgets/combobox { Combobox }
 import ../../share/shifts { Shift }
+import ../../share/spelling { look_key }
 import ../../src/crew { Shipmate }
 import ../../src/dinners { Details }
 import ../../src/dishes { DishName }
@@ -94,7 +94,7 @@ view DinnerFields(edit dinner: Draft<Details>, shipmates: List<Shipmate>, menu: 
 
 view DishField(edit dish: Draft<DishName>, menu: List<Text>) {
   live typed = @dish.text()
-  live is_on_menu = menu.any(name => unicode.name_key(name) == unicode.name_key(@typed))
+  live is_on_menu = menu.any(name => look_key(name) == look_key(@typed))
 
   <div class="stack dish-field">
     <label for="dish">"Dish"</label>
