@@ -1,6 +1,6 @@
 import calls { Edit }
 import unicode
-import server/scenarios
+import server/scenarios { start, TestClient }
 import ./account
 import ./crew
 import ./dishes
@@ -60,5 +60,27 @@ test "however a name is spelled each time, it means one dish and one person" (
       and e.message.contains("already has that name")
     expect per.client.send(Server.account.rename(Edit.of("Per", namesake))) fails e
       and e.message.contains("already has that name")
+  })
+}
+
+fn current_names(client: TestClient) -> List<Text> {
+  client.send(Server.crew.list()).filter(it => not it.has_left).map(it => copy it.name)
+}
+
+test "someone who comes back after their name was taken gets a number" {
+  play(() => {
+    (cook, ola) = (hire_cook(), hire("Ola"))
+    cook.send(Server.people.set_disabled(ola.id, true))
+    cook.send(Server.people.invite("Ola", "other@example.com", :crew, :a))
+    cook.send(Server.people.set_disabled(ola.id, false))
+    expect current_names(cook) == ["Admin", "Kari", "Ola", "Ola 2"]
+    expect account.signed_in("Ola").send(Server.account.my_name()) == "Ola 2"
+  })
+}
+
+test "so does an admin who is added beside the first" {
+  play(() => {
+    start(["ADMIN_EMAIL=second@example.com"])
+    expect current_names(account.signed_in("second")) == ["Admin", "Admin 2"]
   })
 }
