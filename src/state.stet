@@ -8,6 +8,7 @@ import server/saved_state
 import server/store
 import ../share/scores { Score }
 import ../share/shifts { Shift }
+import ../share/spelling { look_key }
 import ./roles { Role }
 import ./ship_time
 
@@ -20,6 +21,11 @@ pub type DishName = Text
 
 pub type Status = aboard | ashore | left
 pub data CrewMember { name: UserName, shift: Shift = :relief, status: Status = :ashore }
+
+// Leaving frees a name for someone else.
+fn CrewMember.goes_by(self, name: Str) -> Bool {
+  @status is not :left and look_key(@name) == look_key(name)
+}
 
 // A retired dish keeps its history, but is left out of the advice.
 pub data Dish { name: DishName, is_retired: Bool = false }
@@ -77,6 +83,20 @@ pub fn State.dinners_of(self, dish_id: Str) -> List<(Text, Dinner)> {
   @dinners.all_by(it => it.dish_and_date).under(dish_id).reversed().to_list()
 }
 
+// Whether anyone but `id` goes by this name.
+pub fn State.has_namesake(self, id: Str, name: Str) -> Bool {
+  claim result == any other: Text {
+    other != id and @crew.row(other) is some(member) and member.goes_by(name)
+  }
+
+  for (other, member) in @crew.all().to_list() {
+    prove identical(@crew.row(other), some(member))
+    if other != id and member.goes_by(name) { return true }
+  }
+
+  false
+}
+
 pub const database = saved_state.Database<State>.new()
 
 // Users sign in with an email address that they've shown is theirs. Their session is in a cookie.
@@ -106,6 +126,17 @@ pub State is saved_state.Stored {
     kept_crew =
       tx.keeps_rule("only a cook can rename, move or tick someone else", is_cook or only_own_row)
     proved require kept_crew
+
+    // A cook ticks diners by name, so two of the same name would be given each other's dinners.
+    are_told_apart = crew.all_changes(before.crew, (id, old_member, new_member) => {
+      member = new_member else return true
+      member.status is :left
+        or (old_member is some(was) and was.status is not :left and was.name == member.name)
+        or not after.has_namesake(id, member.name)
+    })
+
+    kept_apart = tx.keeps_rule("nobody gets a current shipmate's name", are_told_apart)
+    proved require kept_apart
 
     same_menu = dishes.all_changes(before.dishes, (_, _, _) => false)
     kept_menu = tx.keeps_rule("only a cook can change the menu", is_cook or same_menu)

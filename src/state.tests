@@ -4,12 +4,13 @@
 import time
 import ./ferry { days_ago }
 
-// Ola and Liv had fish soup on Monday, while Per was ashore. Ola has rated it.
+// Ola and Liv had fish soup on Monday, while Per was ashore. Ola has rated it. Eva has left.
 fn sample_state() -> State {
   var sample = State {}
   sample.dishes.insert("soup", Dish { name: "Fish soup" })
   sample.dishes.insert("tacos", Dish { name: "Tacos" })
   for id in ["ola", "liv", "per"] { sample.crew.insert(id, CrewMember { name: id }) }
+  sample.crew.insert("eva", CrewMember { name: "eva", status: :left })
   sample.dinners.insert("monday", soup_for(["ola", "liv"]))
   sample.ratings.insert(("monday", "ola"), rating_by("ola"))
   sample
@@ -31,6 +32,15 @@ test "only a cook can rename, move or tick someone else" {
   expect broken_rule(each("ola", "kari"), db => db.crew.put("ola", aboard)) is none
   expect broken_rule("liv", db => db.crew.put("ola", aboard))
     == "only a cook can rename, move or tick someone else"
+}
+
+test "nobody gets a current shipmate's name" {
+  namesake = CrewMember { name: " Ola" }
+  expect broken_rule("kari", db => db.crew.put(each("new", "liv", "eva"), namesake))
+    == "nobody gets a current shipmate's name"
+  expect broken_rule("kari", db => db.crew.put("new", CrewMember { name: "Eva" })) is none
+  expect broken_rule("kari", db => db.crew.put("eva", CrewMember { ..namesake, status: :left }))
+    is none
 }
 
 test "only a cook can change the menu" {
