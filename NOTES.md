@@ -23,7 +23,7 @@ Dinners and ratings:
 - A rating is never moved to another dish.
 - A dinner has a known dish and at least one diner. Each diner is one of the crew, and is listed once.
 - No dinner is logged for a day that hasn't come, and no dish is logged twice for one day.
-- No two dishes have the same name.
+- No two dishes have the same name, and nobody gets a current shipmate's.
 
 Advice:
 - The gap before a repeat is counted from that person's own last serving, whether or not they rated it.
@@ -44,5 +44,5 @@ Advice:
 - Everyone shares one set of ticks, which stay until they're changed. With nobody aboard, there's no advice.
 - A crew change brings one shift aboard and sends the other ashore. Relief crew stay where they are.
 - Suggestions come best liked first, and ties go by name.
-- Nobody can be invited under a current shipmate's name, or change their own to it.
+- An invitation or a change of name is refused if a current shipmate has that name. Someone who is enabled after theirs was taken gets a number, as in "Ola 2", and so does a second "Admin". They can change it.
 - Someone who is disabled, or whose invitation is withdrawn, can't be ticked aboard. Their dinners and ratings still count. Enabling them brings back their history, but inviting them after a withdrawal starts a new one.

@@ -41,7 +41,8 @@ export mutation join(
   if not anyone_may_join { fail calls.forbidden("You need an invitation to join.") }
   account_mail.check_can_send()
   backend.sign_up_with_code(edit session, email, password, code, database, (draft, user) => {
-    draft.state.crew.insert(user.id, state.CrewMember { name })
+    free_name = crew.free_name(draft.state, user.id, name)
+    draft.state.crew.insert(user.id, state.CrewMember { name: free_name })
   })
 }
 

@@ -3,10 +3,9 @@ import calls
 import extra/text_order
 import server/backend { Staff, Tx, User }
 import ../share/shifts { Shift }
-import ../share/spelling { look_key }
 import ./access
 import ./roles { Role }
-import ./state { CrewMember, State, Status }
+import ./state { CrewMember, State, Status, UserName }
 
 pub data Shipmate {
   key id: Text,
@@ -92,15 +91,25 @@ pub fn set_has_left(edit db: State, id: Str, has_left: Bool) {
   var member = access.crew_member(db, id)
   if has_left == (member.status is :left) { return }
   member.status = if has_left { :left } else { :ashore }
+  if not has_left { member.name = free_name(db, id, member.name) }
   db.crew.put(id, member)
 }
 
-// A cook ticks diners by name, so two of the same name would be given each other's dinners.
 pub fn check_name_is_free(db: State, id: Str, name: Str) {
-  for (other_id, other) in db.crew.all().to_list() {
-    if other_id == id or other.status is :left { continue }
-    if look_key(other.name) == look_key(name) {
-      fail calls.invalid("Someone in the crew already has that name. Add a surname or an initial.")
-    }
+  if db.has_namesake(id, name) {
+    fail calls.invalid("Someone in the crew already has that name. Add a surname or an initial.")
   }
+}
+
+// For when a name that's taken shouldn't keep someone out. This adds a number, as in "Ola 2".
+pub fn free_name(db: State, id: Str, wanted: UserName) -> UserName {
+  claim not db.has_namesake(id, result)
+
+  var name = copy wanted, number = 1
+  while db.has_namesake(id, name) {
+    number += 1
+    name = "{wanted.first_bytes(90)} {number}"  // A name may have 100 characters.
+  }
+
+  name
 }

@@ -76,3 +76,11 @@ test "nobody is invited under a shipmate's name, or takes it" {
       and e.message.contains("already has that name")
   })
 }
+
+test "a numbered name skips those that are taken, and still fits if the name was the longest" {
+  var db = State {}
+  longest = "Å".repeat(100)
+  for name in ["Ola", "ola 2", longest] { db.crew.insert(name, CrewMember { name }) }
+  expect free_name(db, "new", "Ola") == "Ola 3" and free_name(db, "Ola", "Ola") == "Ola"
+  expect free_name(db, "new", longest) == "{"Å".repeat(45)} 2"
+}

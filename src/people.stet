@@ -25,7 +25,8 @@ pub fn add_first_admin() {
     database,
     Role.admin.rank(),
     (draft, admin) => {
-      draft.state.crew.insert(admin.id, CrewMember { name: "Admin" })
+      name = crew.free_name(draft.state, admin.id, "Admin")
+      draft.state.crew.insert(admin.id, CrewMember { name })
     },
   )
 }
