@@ -1,6 +1,7 @@
 import test_tabs { css }
 import server/scenarios
 import ./account { joined }
+import ./ferry { hire_cook }
 import ./main { play }
 import ./people { invited }
 import ./tonight { a_month_at_sea }
@@ -51,6 +52,15 @@ test "a retired dish is left out of the advice until it's put back" with test_ta
     expect not tab.is_visible("Tacos")
     for button in ["Dishes", "Tacos", "Put back on the menu", "Tonight"] { tab.click(button) }
     expect tab.is_visible("Serve Tacos")
+  })
+}
+
+test "the dinner form says that a retired dish stays retired" with test_tabs {
+  play(() => {
+    cook = hire_cook()
+    cook.send(Server.dishes.set_retired(cook.send(Server.dishes.add("Tacos")), true))
+    expect cook.open_tab("/dinners/new?dish=Tacos").texts(css(".dish-field > .muted"))
+      == ["That dish is retired. You can log it, but it stays out of the advice."]
   })
 }
 
