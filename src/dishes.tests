@@ -1,7 +1,7 @@
 import test_tabs { css }
 import server/scenarios
 import ./account { joined }
-import ./ferry { hire_cook }
+import ./ferry { hire, hire_cook, serve }
 import ./main { play }
 import ./people { invited }
 import ./tonight { a_month_at_sea }
@@ -61,6 +61,24 @@ test "the dinner form says that a retired dish stays retired" with test_tabs {
     cook.send(Server.dishes.set_retired(cook.send(Server.dishes.add("Tacos")), true))
     expect cook.open_tab("/dinners/new?dish=Tacos").texts(css(".dish-field > .muted"))
       == ["That dish is retired. You can log it, but it stays out of the advice."]
+  })
+}
+
+test "what either dinner form says of a dish is what saving it does" with test_tabs {
+  (typed, is_correction) = (each("cod", "Fish  soup", "TACOS", "Komle"), each(false, true))
+  play(() => {
+    (cook, ola) = (hire_cook(), hire("Ola"))
+    dinner = serve(cook, "Cod", 1, [ola])
+    _ = cook.send(Server.dishes.add("Fish soup"))
+    cook.send(Server.dishes.set_retired(cook.send(Server.dishes.add("Tacos")), true))
+    tab = cook.open_tab(if is_correction { "/dinners/{dinner}/correct" } else { "/dinners/new" })
+    tab.click("Kari")
+    tab.type("Dish", typed)
+    hint = tab.texts(css(".dish-field > .muted"))[0]
+    tab.press_in(css("form .primary"), "enter")
+    tab.click("About this dish")
+    expect hint.contains("will be added") == (cook.send(Server.dishes.names()).size == 3)
+    expect hint.contains("retired") == tab.is_visible("Put back on the menu")
   })
 }
 
