@@ -39,7 +39,7 @@ Advice:
 - A day can have several dishes, each logged as a dinner with its own diners.
 - A new dinner starts with those aboard ticked. Only its own list decides who ate it, and who may rate it.
 - Logging a dish by a new name adds it to the menu. Capitals, extra spaces and invisible characters don't make a name new, whether it's a dish's or a person's.
-- A dish is retired, and never deleted. It keeps its history, and is left out of the advice.
+- A dish is retired, and never deleted. It keeps its history, and is left out of the advice. It can still be logged, which doesn't put it back on the menu.
 - A rated dinner's day can still be corrected, and so can its other diners. The gaps follow.
 - Everyone shares one set of ticks, which stay until they're changed. With nobody aboard, there's no advice.
 - A crew change brings one shift aboard and sends the other ashore. Relief crew stay where they are.

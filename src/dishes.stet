@@ -13,6 +13,10 @@ export query names(_user: User, db: State) -> List<Text> {
   db.dishes.all().values().filter(dish => not dish.is_retired).map(dish => Text(dish.name)).sorted()
 }
 
+export query retired_names(_cook: Staff, db: State) -> List<Text> {
+  db.dishes.all().values().filter(dish => dish.is_retired).map(dish => Text(dish.name))
+}
+
 export mutation add(_cook: Staff, edit db: State, edit tx: Tx, name: DishName) -> Text {
   if find(db, name) is not none { fail name_taken() }
   find_or_add(edit db, edit tx, name)

@@ -14,6 +14,7 @@ view NewDinnerScreen(dish: Text = "") at "/dinners/new" in Shell {
   live today = await Server.dinners.today()
   live shipmates = await Server.crew.list()
   live menu = await Server.dishes.names()
+  live retired = await Server.dishes.retired_names()
   var draft = Draft<Details>.blank().preset((edit new) => {
     new.date.set(@today)
     editing.enter(edit new.dish, dish)
@@ -31,11 +32,8 @@ view NewDinnerScreen(dish: Text = "") at "/dinners/new" in Shell {
       router.replace("/dinners/{id}")
     }
   >
-    <DinnerFields
-      dinner={edit @draft}
-      shipmates={@shipmates.filter(it => not it.has_left)}
-      menu={@menu}
-    />
+    <DishField dish={edit @draft.dish} menu={@menu} retired={@retired}/>
+    <DayAndDiners dinner={edit @draft} shipmates={@shipmates.filter(it => not it.has_left)}/>
     <footer>
       <button class="primary">"Log dinner"</button>
       <button type="button" on.click={router.return_to("/dinners")}>"Cancel"</button>
@@ -47,6 +45,7 @@ view CorrectionScreen(id: Text) at "/dinners/{id}/correct" in Shell {
   live saved = await Server.dinners.details(id)
   live shipmates = await Server.crew.list()
   live menu = await Server.dishes.names()
+  live retired = await Server.dishes.retired_names()
   live offered = @shipmates.filter(it => not it.has_left or @saved.diners.has(it.id))
   var draft = Draft.of(@saved)
 
@@ -61,7 +60,8 @@ view CorrectionScreen(id: Text) at "/dinners/{id}/correct" in Shell {
       router.return_to("/dinners/{id}")
     }
   >
-    <DinnerFields dinner={edit @draft} shipmates={@offered} menu={@menu}/>
+    <DishField dish={edit @draft.dish} menu={@menu} retired={@retired}/>
+    <DayAndDiners dinner={edit @draft} shipmates={@offered}/>
     <footer>
       <button class="primary">"Save"</button>
       <button type="button" on.click={router.return_to("/dinners/{id}")}>"Cancel"</button>
@@ -69,8 +69,7 @@ view CorrectionScreen(id: Text) at "/dinners/{id}/correct" in Shell {
   </form>
 }
 
-view DinnerFields(edit dinner: Draft<Details>, shipmates: List<Shipmate>, menu: List<Text>) {
-  <DishField dish={edit @dinner.dish} menu={menu}/>
+view DayAndDiners(edit dinner: Draft<Details>, shipmates: List<Shipmate>) {
   <Field label="Day" type="date" value={edit @dinner.date} required/>
   <fieldset name="diners" class="diners">
     <legend>"Who ate it?"</legend>
@@ -92,9 +91,10 @@ view DinnerFields(edit dinner: Draft<Details>, shipmates: List<Shipmate>, menu: 
   </fieldset>
 }
 
-view DishField(edit dish: Draft<DishName>, menu: List<Text>) {
+view DishField(edit dish: Draft<DishName>, menu: List<Text>, retired: List<Text>) {
   live typed = @dish.text()
   live is_on_menu = menu.any(name => look_key(name) == look_key(@typed))
+  live is_retired = retired.any(name => look_key(name) == look_key(@typed))
 
   <div class="stack dish-field">
     <label for="dish">"Dish"</label>
@@ -112,6 +112,8 @@ view DishField(edit dish: Draft<DishName>, menu: List<Text>) {
     <small class="muted">
       if @typed.is_blank() or @is_on_menu {
         "Pick one from the menu, or type a new one."
+      } else if @is_retired {
+        "That dish is retired. You can log it, but it stays out of the advice."
       } else {
         "That isn't on the menu, so it will be added."
       }
