@@ -3,6 +3,7 @@ import server/scenarios { wait }
 import ./crew
 import ./ferry { hire, hire_cook, rows, serve }
 import ./main { play }
+import ./people
 
 with scenarios
 
@@ -111,5 +112,20 @@ test "a cook corrects who ate a dinner, and then deletes it" with test_tabs {
     expect tab.is_visible("Its 1 rating will be deleted too.")
     tab.click("Delete dinner")
     expect tab.is_visible("No dinners have been logged yet.")
+  })
+}
+
+test "a ticked diner who leaves the crew stays on the form, and is told from a namesake"
+    with test_tabs {
+  play(() => {
+    (cook, ola) = (hire_cook(), hire("Ola"))
+    cook.send(Server.crew.change_shift(:a))
+    tab = cook.open_tab("/dinners/new")
+    tab.type("Dish", "Tacos")
+    cook.send(Server.people.set_disabled(ola.id, true))
+    cook.send(Server.people.invite("Ola", "other@example.com", :crew, :a))
+    wait(5s)
+    expect tab.texts(css(".tick")) == ["Ola (left)", "Ola", "Admin", "Kari"]
+    expect tab.is_checked("Ola (left)") and not tab.is_checked("Ola")
   })
 }
