@@ -1,6 +1,9 @@
+import calls { Edit }
 import test_tabs { BrowserTab, css }
 import server/scenarios { wait }
+import ./account
 import ./crew
+import ./dinners
 import ./ferry { hire, hire_cook, rows, serve }
 import ./main { play }
 import ./people
@@ -127,5 +130,39 @@ test "a ticked diner who leaves the crew stays on the form, and is told from a n
     wait(5s)
     expect tab.texts(css(".tick")) == ["Ola (left)", "Ola", "Admin", "Kari"]
     expect tab.is_checked("Ola (left)") and not tab.is_checked("Ola")
+  })
+}
+
+type Upheaval = leaves | is_replaced | changes_name | changes_shift | goes_ashore
+
+test "whatever happens to a diner meanwhile, a dinner form saves just the ticks that it shows"
+    with test_tabs {
+  (upheaval, is_correction) = (each(Upheaval.all), each(false, true))
+  play(() => {
+    (cook, ola, liv) = (hire_cook(), hire("Ola"), hire("Liv"))
+    first = serve(cook, "Cod", 1, [liv])
+    cook.send(Server.crew.set_aboard(liv.id, true))
+    tab = cook.open_tab(
+      if is_correction { "/dinners/{first}/correct" } else { "/dinners/new?dish=Cod" }
+    )
+    tab.click("Ola")
+    match upheaval {
+      :leaves | :is_replaced => cook.send(Server.people.set_disabled(ola.id, true))
+      :changes_name => _ = ola.client.send(Server.account.rename(Edit.of("Ola", "Olav")))
+      :changes_shift => cook.send(Server.crew.set_shift(ola.id, :b))
+      :goes_ashore => cook.send(Server.crew.change_shift(:b))
+    }
+
+    if upheaval is :is_replaced {
+      cook.send(Server.people.invite("Ola", "other@example.com", :crew, :a))
+    }
+
+    wait(5s)
+    labels = tab.texts(css(".tick"))
+    expect Set.of(labels).size == labels.size
+    ticked =
+      labels.filter(label => tab.is_checked(label)).map(label => label.replace(" (left)", ""))
+    tab.click(if is_correction { "Save" } else { "Log dinner" })
+    expect tab.texts(css("tbody td:first-child")).sorted() == ticked.sorted()
   })
 }
