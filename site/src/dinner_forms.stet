@@ -33,7 +33,7 @@ view NewDinnerScreen(dish: Text = "") at "/dinners/new" in Shell {
     }
   >
     <DishField dish={edit @draft.dish} menu={@menu} retired={@retired}/>
-    <DayAndDiners dinner={edit @draft} shipmates={@shipmates.filter(it => not it.has_left)}/>
+    <DayAndDiners dinner={edit @draft} shipmates={@shipmates} listed={[]}/>
     <footer>
       <button class="primary">"Log dinner"</button>
       <button type="button" on.click={router.return_to("/dinners")}>"Cancel"</button>
@@ -46,7 +46,6 @@ view CorrectionScreen(id: Text) at "/dinners/{id}/correct" in Shell {
   live shipmates = await Server.crew.list()
   live menu = await Server.dishes.names()
   live retired = await Server.dishes.retired_names()
-  live offered = @shipmates.filter(it => not it.has_left or @saved.diners.has(it.id))
   var draft = Draft.of(@saved)
 
   <title>"Correct a dinner"</title>
@@ -61,7 +60,7 @@ view CorrectionScreen(id: Text) at "/dinners/{id}/correct" in Shell {
     }
   >
     <DishField dish={edit @draft.dish} menu={@menu} retired={@retired}/>
-    <DayAndDiners dinner={edit @draft} shipmates={@offered}/>
+    <DayAndDiners dinner={edit @draft} shipmates={@shipmates} listed={@saved.diners}/>
     <footer>
       <button class="primary">"Save"</button>
       <button type="button" on.click={router.return_to("/dinners/{id}")}>"Cancel"</button>
@@ -69,12 +68,17 @@ view CorrectionScreen(id: Text) at "/dinners/{id}/correct" in Shell {
   </form>
 }
 
-view DayAndDiners(edit dinner: Draft<Details>, shipmates: List<Shipmate>) {
+// `listed` has the diners who are already saved.
+view DayAndDiners(edit dinner: Draft<Details>, shipmates: List<Shipmate>, listed: List<Text>) {
+  // A tick is saved whether or not it's drawn, so someone who leaves meanwhile keeps their box.
+  live ticked = @dinner.diners.map(diner => Text(diner.text()))
+  live offered = shipmates.filter(it => not it.has_left or listed.has(it.id) or @ticked.has(it.id))
+
   <Field label="Day" type="date" value={edit @dinner.date} required/>
   <fieldset name="diners" class="diners">
     <legend>"Who ate it?"</legend>
     for shift in Shift.all {
-      members = shipmates.filter(shipmate => shipmate.shift == shift)
+      members = @offered.filter(shipmate => shipmate.shift == shift)
       if members.is_empty() { continue }
       <div role="group" aria-label={shift.label}>
         <p class="shift-heading muted">{shift.label}</p>
@@ -82,7 +86,7 @@ view DayAndDiners(edit dinner: Draft<Details>, shipmates: List<Shipmate>) {
           for shipmate in members {
             <label class="tick">
               <input type="checkbox" value={shipmate.id} checked={edit @dinner.diners}/>
-              {shipmate.name}
+              if shipmate.has_left { "{shipmate.name} (left)" } else { "{shipmate.name}" }
             </label>
           }
         </div>
