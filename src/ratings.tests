@@ -186,3 +186,18 @@ test "a diner whose other phone got there first is told so" with test_tabs {
     expect scores_seen_by(cook, soup) == [5]
   })
 }
+
+test "a rating that's begun under Tonight stays when the cook logs a newer dinner, which comes next"
+    with test_tabs {
+  play(() => {
+    (cook, ola) = (hire_cook(), hire("Ola"))
+    _ = serve(cook, "Tacos", 1, [ola])
+    tab = ola.client.open_tab("/")
+    tab.click("1: Not again")
+    _ = serve(cook, "Cod", 0, [ola])
+    wait(5s)
+    expect tab.is_visible("How was “Tacos”?") and tab.is_checked("1: Not again")
+    tab.click("Send rating")
+    expect tab.is_visible("How was “Cod”?") and not tab.is_checked("1: Not again")
+  })
+}
