@@ -201,3 +201,41 @@ test "a rating that's begun under Tonight stays when the cook logs a newer dinne
     expect tab.is_visible("How was “Cod”?") and not tab.is_checked("1: Not again")
   })
 }
+
+type Interruption = newer_dinner | added_to_a_dinner | dinner_moved | dish_renamed
+
+test "on each screen, whatever the cook does meanwhile, a rating is saved as it was begun"
+    with test_tabs {
+  (screen, interruption) = (each("tonight", "rate", "dinner"), each(Interruption.all))
+  play(() => {
+    (cook, ola, liv) = (hire_cook(), hire("Ola"), hire("Liv"))
+    tacos = serve(cook, "Tacos", 2, [ola])
+    missed = dinner_of("Cod", 1, [liv])
+    too_old = dinner_of("Stew", 30, [ola])
+    (cod, stew) = (cook.send(Server.dinners.log(missed)), cook.send(Server.dinners.log(too_old)))
+    tab = ola.client.open_tab(match screen {
+      "tonight" => "/"
+      "rate" => "/rate"
+      else => "/dinners/{tacos}"
+    })
+
+    tab.click("2: Meh")
+    tab.type("A word to the cook", "Burnt")
+    match interruption {
+      :newer_dinner => _ = serve(cook, "Pizza", 0, [ola])
+      :added_to_a_dinner =>
+        _ = cook.send(Server.dinners.correct(cod, Edit.of(missed, dinner_of("Cod", 1, [liv, ola]))))
+      :dinner_moved =>
+        _ = cook.send(Server.dinners.correct(stew, Edit.of(too_old, dinner_of("Stew", 0, [ola]))))
+      :dish_renamed => {
+        dish_id = cook.send(Server.logbook.entry(tacos)).dish_id
+        _ = cook.send(Server.dishes.rename(dish_id, Edit.of("Tacos", "Taco night")))
+      }
+    }
+
+    wait(5s)
+    tab.click(css(".rating-form:has(:checked) button"))
+    expect ola.client.send(Server.logbook.entry(tacos)).own_rating
+      == logbook.Opinion { score: 2, note: "Burnt" }
+  })
+}
