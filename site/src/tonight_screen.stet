@@ -3,7 +3,7 @@ import icons { Icon }
 import locale
 import ../../src/account
 import ../../src/crew
-import ../../src/ratings
+import ../../src/ratings { Unrated }
 import ../../src/tonight
 import ./aboard { AboardPanel }
 import ./layout { Shell }
@@ -37,7 +37,7 @@ view TonightScreen() at "/" in Shell {
           <span>"On the table today: " <a href="/dinners/{served.id}">{served.dish}</a></span>
         </p>
       }
-      if @unrated.first() is some(dinner) { <RatingForm key={dinner.id} dinner={dinner}/> }
+      <NextRating unrated={@unrated}/>
       if @aboard_count == 0 {
         <div class="empty">
           <Icon name={icons.ship}/>
@@ -52,4 +52,12 @@ view TonightScreen() at "/" in Shell {
     </div>
     <AboardPanel shipmates={@shipmates} is_cook={@is_cook}/>
   </div>
+}
+
+// Asks about the newest dinner, but never takes away a form that the diner has begun.
+view NextRating(unrated: List<Unrated>) {
+  var begun: Text? = none
+
+  dinner = unrated.first_where(it => @begun == it.id) else unrated.first() else return
+  <div on.input={@begun = dinner.id}><RatingForm key={dinner.id} dinner={dinner}/></div>
 }
