@@ -84,3 +84,15 @@ test "so does an admin who is added beside the first" {
     expect current_names(account.signed_in("second")) == ["Admin", "Admin 2"]
   })
 }
+
+test "dishes and diners that go by name do so whatever their capitals" {
+  play(() => {
+    (cook, diners) = (hire_cook(), ["Ola", "eva", "Liv"].map(name => hire(name)))
+    for dish in ["Tacos", "bacalao", "Komle"] { feed(cook, dish, 10, diners, [4, 4, 4]) }
+    cook.send(Server.crew.change_shift(:a))
+    candidates = cook.send(Server.tonight.outlook()).candidates
+    expect candidates.map(it => Text(it.dish.name)) == ["bacalao", "Komle", "Tacos"]
+    expect candidates[0].appetites.map(it => copy it.name) == ["eva", "Liv", "Ola"]
+    expect cook.send(Server.dishes.names()) == ["bacalao", "Komle", "Tacos"]
+  })
+}
