@@ -1,6 +1,7 @@
 // The galley's menu, which only cooks can change.
 import calls { Edit }
 import unicode
+import extra/text_order
 import server/backend { Staff, Tx, User }
 import ../share/spelling { look_key, tidy }
 import ./access
@@ -10,7 +11,7 @@ pub type DishName = state.DishName
 
 // The names of the dishes that are on the menu.
 export query names(_user: User, db: State) -> List<Text> {
-  db.dishes.all().values().filter(dish => not dish.is_retired).map(dish => Text(dish.name)).sorted()
+  db.dishes.all().values().filter(dish => not dish.is_retired).map(dish => Text(dish.name)).sorted_by(name => text_order.sort_key(name))
 }
 
 export query retired_names(_cook: Staff, db: State) -> List<Text> {

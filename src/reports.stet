@@ -1,5 +1,6 @@
 // What the app has learned about each dish.
 import time
+import extra/text_order
 import server/backend { Now, User }
 import ../share/rest { Rest }
 import ../share/scores { Average }
@@ -57,7 +58,7 @@ pub fn appetites(
     }
   })
 
-  found.sorted_by(it => (it.days_since else Int.max_value(), it.name[..]))
+  found.sorted_by(it => (it.days_since else Int.max_value(), text_order.sort_key(it.name)))
 }
 
 pub data Report {

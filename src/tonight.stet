@@ -1,5 +1,6 @@
 // Tonight's advice, for the crew who are ticked as aboard.
 import time
+import extra/text_order
 import server/backend { Now, User }
 import ./access
 import ./advice { Verdict }
@@ -66,7 +67,7 @@ fn candidates(db: State, today: time.Date) -> List<Candidate> {
     found.push(judge(db, id, dish, aboard, today))
   }
 
-  found.sorted_by(it => (-(it.dish.liking?.tenths else 0), it.dish.name[..]))
+  found.sorted_by(it => (-(it.dish.liking?.tenths else 0), text_order.sort_key(it.dish.name)))
 }
 
 fn those_aboard(db: State) -> List<Text> {
