@@ -24,3 +24,12 @@ test "a dish that's served every day is quick to learn from" {
   record = TrackRecord(db, "potatoes")
   expect record.rest == :holds_up(1) and record.tastings.size == 4 * century
 }
+
+// A crew has `size` people, and each day the next of them eats. A crew that never comes round again
+// has only first servings, for which a search back through the log finds nothing.
+test "each gap is found quickly, however long ago its diner last ate" {
+  size = each(1, 30, 10_000, century)
+  record = TrackRecord(potatoes_daily(day => [day % size, size + day % size]), "potatoes")
+  expect record.tastings.count(it => it.gap is none) == 2 * size
+  expect record.tastings.count(it => it.gap == size) == 2 * (century - size)
+}
