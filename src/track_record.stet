@@ -5,6 +5,7 @@ import ./access
 import ./evidence { at_least }
 import ./gaps
 import ./learning { Tasting }
+import ./servings { Servings }
 import ./state { Dinner, State }
 import ./tally { Tally }
 
@@ -50,7 +51,7 @@ pub fn TrackRecord.new(db: State, dish_id: Str) -> TrackRecord {
   log = db.dinners_of(dish_id)
   dinners = log.map(((_, dinner)) => copy dinner)
   prove gaps.has_dinners_of(dinners, db, dish_id)
-  tastings = tastings_of(db, log, dinners)
+  tastings = tastings_of(db, dish_id, log, dinners)
   proof evidence.all_gaps_are_covered(tastings)
   learned = learning.learn(tastings)
   liking = match learned {
@@ -61,10 +62,12 @@ pub fn TrackRecord.new(db: State, dish_id: Str) -> TrackRecord {
   TrackRecord { dish_id, dinners, tastings, rest: learned, liking }
 }
 
-fn tastings_of(db: State, log: [(Text, Dinner)], dinners: [Dinner]) -> List<Tasting> {
-  proved require every (_, dinner) in log { gaps.has_dinners_of(dinners, db, dinner.dish_id) }
+fn tastings_of(db: State, dish_id: Str, log: [(Text, Dinner)], dinners: [Dinner]) -> List<Tasting> {
+  proved require gaps.has_dinners_of(dinners, db, dish_id)
+  proved require every (_, dinner) in log { dinner.dish_id == dish_id }
   claim pairs_in(result) == paired(db, log)
 
+  served = Servings.of(dinners, dish_id)
   var tastings = List<Tasting>()
   for at, (id, dinner) in log {
     invariant pairs_in(tastings) == paired(db, log[..at])
@@ -75,7 +78,8 @@ fn tastings_of(db: State, log: [(Text, Dinner)], dinners: [Dinner]) -> List<Tast
 
       score = access.score_for_average(db, id, diner) else continue
       proof gaps.one_dish_is_enough(db, dinners, diner, dinner)
-      tastings.push(Tasting { gap: gaps.gap_before(dinners, diner, dinner), score })
+      proof servings.same_as_a_search(served, dinners, diner, dinner)
+      tastings.push(Tasting { gap: served.gap_before(diner, dinner.date.day_number()), score })
     }
   }
 
