@@ -3,7 +3,6 @@ import test_tabs { BrowserTab, css }
 import server/scenarios { wait }
 import ./account
 import ./crew
-import ./dinners
 import ./ferry { hire, hire_cook, rows, serve }
 import ./main { play }
 import ./people
