@@ -1,12 +1,15 @@
 # Notes
 
 ## Open questions
+- **Should a dish that recovers in stages rest until the last stage?** It rests for its most convincing step alone, which can be too short. Six 3s after 3 days and six 5s after 20 give it 12 days. Add six 1s after 1 day, and it gets only 2, and is suggested at 4.0 on day 3. Resting until the last convincing step would be safer, but would hold dishes back for longer, and more often by chance.
+- **Should each diner be compared with their own rested scores?** All diners' ratings are pooled, so a difference in taste can pass for boredom. If one shift gives a quick repeat three 2s, and the other gives its first serving three 5s, both get a rest of weeks. Comparing like with like would need more ratings.
+- **Should a cook be able to correct an invitation's address?** They can only withdraw it and invite again, which starts a new history. If the person was already listed at dinners, they can't rate those, and yesterday's dish may be suggested to them, until a cook corrects each dinner.
 - **May the cook see who gave which score?** The brief doesn't say. Cooks do, since "Ola gave it 2, three days after his last bowl" is what they learn from. The rating form says so.
 - **Does "once each" allow a change of mind?** We took it that it doesn't, so a rating is final.
 - **May a dinner that has been rated be deleted?** It may, as the only cure for logging the wrong dish. Its ratings go with it, so a cook could use that to erase a bad night.
 - **What is the gap before someone's first serving?** There is none, and the rating counts as fully rested.
 - **Should a drop that's too weak to convince stop a dish from being called fine?** We took the safer answer: it does, even if it only shows against those who waited longest. Chance will sometimes keep a harmless dish at a week's rest for a while.
-- **Should a shipmate's averages take three other people, and not just three ratings?** They don't, so an average or a mark on the chart can be one person's scores. README.md lists what can be worked out.
+- **Should a shipmate's averages take three other people, and not just three ratings?** They don't, so an average or a mark on the chart can be one person's scores. A dinner's only rating can also be worked out from the dish's average, and the rating form doesn't warn of that. README.md lists what can be worked out.
 
 ## Rules that must always hold
 Who may see and do what:
@@ -37,12 +40,12 @@ Advice:
 - Scores run from 1 to 5, and may come with a note of up to 300 characters.
 - There's no deadline for rating, but people are only reminded of the last two weeks' dinners.
 - A day can have several dishes, each logged as a dinner with its own diners.
-- A new dinner starts with those aboard ticked. Only its own list decides who ate it, and who may rate it.
+- A new dinner starts with those aboard ticked. Only its own list decides who ate it, and who may rate it. Someone who has left is only offered if they're already listed or ticked, and is marked "(left)".
 - Logging a dish by a new name adds it to the menu. Capitals, extra spaces and invisible characters don't make a name new, whether it's a dish's or a person's.
 - A dish is retired, and never deleted. It keeps its history, and is left out of the advice. It can still be logged, which doesn't put it back on the menu.
 - A rated dinner's day can still be corrected, and so can its other diners. The gaps follow.
 - Everyone shares one set of ticks, which stay until they're changed. With nobody aboard, there's no advice.
 - A crew change brings one shift aboard and sends the other ashore. Relief crew stay where they are.
-- Suggestions come best liked first, and ties go by name.
+- Suggestions come best liked first, and ties go by name. Names are sorted without regard to capitals or accents, so Å goes with A.
 - An invitation or a change of name is refused if a current shipmate has that name. Someone who is enabled after theirs was taken gets a number, as in "Ola 2", and so does a second "Admin". They can change it.
 - Someone who is disabled, or whose invitation is withdrawn, can't be ticked aboard. Their dinners and ratings still count. Enabling them brings back their history, but inviting them after a withdrawal starts a new one.

@@ -9,7 +9,7 @@ Open http://127.0.0.1:8081, sign in, and invite cooks and crew under People. `st
 ## How it learns
 Each rating is paired with its *gap*: the days since that diner last ate that dish. A first serving counts as 42 days, and so does any longer gap. The app lines up a dish's ratings by gap, and looks for the place where they step up.
 
-- A dish **suffers from quick repeats** if those score at least half a point lower, with three or more ratings on each side. The fewer the ratings, the larger the drop has to be, as the table shows. Its rest is halfway between the two sides, rounded up. Of several such steps the most convincing counts, and of equals the earliest.
+- A dish **suffers from quick repeats** if those score at least half a point lower, with three or more ratings on each side. The fewer the ratings, the larger the drop has to be, as the table shows. Its rest is halfway between the two sides, rounded up. Of several such steps the most convincing counts, and of equals the earliest. So a dish that recovers in stages can be suggested before it has fully recovered.
 - Otherwise it's **fine after** the shortest gap, of a week or less, at which it has held up. That takes three or more ratings at that gap or under, and three or more beyond it. And for every longer wait, the quick repeats have to be less than half a point below the ratings that came after at least that wait, if there are three of those.
 - So a drop of half a point that's too weak to convince doesn't accuse a dish, but doesn't clear it at that gap either. It may still be fine after a longer one.
 - For any other dish the app is **still learning**, and gives it a week.
@@ -32,12 +32,13 @@ A dish is suggested if it has had its rest for everyone aboard, and its average,
 - A rating is never changed, moved to another dish or left without its diner. It goes only when its dinner is deleted.
 - Only a cook or an admin changes the dinners, the dishes or someone else's tick.
 - A dinner's dish and diners are known, and it isn't dated after today. Working out today in Norway is only tested.
+- Nobody gets the name of a current shipmate. Telling which names look the same is only tested.
 
 Those are about changes, so they don't vouch for rows that another release saved.
 
 The advice is proved from the saved rows to the server's reply:
-- A dish's saved scores are each paired with their own author's gap. That runs from the author's last serving, rated or not, and dinners that they didn't eat never change it (src/track_record.stet, src/gaps.stet).
-- A dish suffers, is fine or is still being learned exactly as described above, with that many days. Six ratings on each side of a whole point's drop are never ignored, and a dish that always gets the same score is never accused (src/learning.stet, src/evidence.stet). Choosing between equally convincing steps is only tested.
+- A dish's saved scores are each paired with their own author's gap. That runs from the author's last serving, rated or not, and dinners that they didn't eat never change it (src/track_record.stet, src/gaps.stet, src/servings.stet).
+- A dish suffers, is fine or is still being learned exactly as described above, with the days that were learned. Six ratings on each side of a whole point's drop always mark it as suffering, though a more convincing step may set a shorter rest. A dish that always gets the same score is never accused (src/learning.stet, src/evidence.stet). Choosing between equally convincing steps is only tested, and so is giving a week to a dish that's still being learned.
 - A dish's average is that of its ratings, or its rested ones if it suffers, to the nearest tenth (src/track_record.stet).
 - If anyone is aboard, every dish that isn't retired is judged. It's suggested exactly when that average was at least 3.45 before rounding, and nobody ticked aboard has eaten it within its rest. It's named as too soon exactly when it suffers and one of them has (src/tonight.stet, src/advice.stet).
 
@@ -52,7 +53,7 @@ And of single calls:
 The store refuses a second dish of one name, and a dish's second dinner of one day. Types refuse a score outside 1 to 5, a list of diners that's empty or has someone twice, and an average of fewer than three ratings.
 
 ## What's only tested
-`stet test --thorough --scripts` plays made-up voyages on the server and in a plain model (src/voyage.tests). Besides the advice, that covers the chart, each dinner's average and gaps, and for whom and how long a dish is too soon. Other tests cover the order of suggestions, the screens, accounts and invitations, races, lost replies, crashes, and ten years of dinners on the built server.
+`stet test --thorough --scripts` plays made-up voyages on the server and in a plain model (src/voyage.tests). Besides the advice, that covers the chart, each dinner's average and gaps, and for whom and how long a dish is too soon. Other tests cover the order of suggestions, dishes' names that differ only in spacing or invisible characters, the screens, accounts and invitations, races, lost replies, crashes, and ten years of dinners on the built server.
 
 ## What a shipmate can tell
 Scores are discreet, but not secret. Two scenes test that a shipmate's replies stay the same when others change their notes, or swap scores at one dinner **after the same gap**. One has a chart and a learned rest, and also changes the only two scores of a dish that the shipmate didn't eat (src/privacy.tests).
