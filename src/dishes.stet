@@ -11,7 +11,11 @@ pub type DishName = state.DishName
 
 // The names of the dishes that are on the menu.
 export query names(_user: User, db: State) -> List<Text> {
-  db.dishes.all().values().filter(dish => not dish.is_retired).map(dish => Text(dish.name)).sorted_by(name => text_order.sort_key(name))
+  db.dishes.all()
+    .values()
+    .filter(dish => not dish.is_retired)
+    .map(dish => Text(dish.name))
+    .sorted_by(name => text_order.sort_key(name))
 }
 
 export query retired_names(_cook: Staff, db: State) -> List<Text> {

@@ -59,5 +59,6 @@ view NextRating(unrated: List<Unrated>) {
   var begun: Text? = none
 
   dinner = unrated.first_where(it => @begun == it.id) else unrated.first() else return
+
   <div on.input={@begun = dinner.id}><RatingForm key={dinner.id} dinner={dinner}/></div>
 }
