@@ -207,9 +207,8 @@ test "of two steps that are equally convincing, the earlier sets the rest" {
   expect needed(after(2, [1, 1, 1]) + after(10, [3, 3, 3]) + after(30, [5, 5, 5])) == 6
 }
 
-// A limit that README.md owns up to, and NOTES.md asks about.
-test "a dish that recovers in two steps rests for just one, though the other is convincing too" {
+test "a dish that recovers in two steps rests for both, though the first is more convincing" {
   half_recovered = after(3, List.filled(6, 3)) + after(20, List.filled(6, 5))
   expect needed(half_recovered) == 12
-  expect needed(half_recovered + after(1, List.filled(6, 1))) == 2
+  expect needed(half_recovered + after(1, List.filled(6, 1))) == 12
 }

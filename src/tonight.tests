@@ -1,5 +1,6 @@
 import test_tabs { BrowserTab, css }
 import server/scenarios { TestClient, becomes_true, wait }
+import ../share/scores { Score }
 import ./crew
 import ./ferry { feed, hire, hire_cook, hire_shifts, Sailor, serve }
 import ./main { play }
@@ -111,5 +112,57 @@ test "a dish is suggested if its average rounds to 3.5, so from exactly 3.45" wi
     expect dishes_in(tab) == (["Cod", "Komle"], [])
     expect tab.texts(css(".suggested .stars")) == ["3.5", "3.5"]
     expect tab.texts(css(".others .stars")) == ["3.4"]
+  })
+}
+
+// ## Dishes that recover in stages
+
+fn six(score: Score) -> List<Score> { List.filled(6, score) }
+
+// Six diners are aboard. They ate each of these dinners, which are given by how long ago they were
+// and what they scored. Returns the cook's screen.
+fn tonight_after(dish: Str, dinners: List<(Int, List<Score>)>) -> BrowserTab {
+  (cook, (a, b)) = (hire_cook(), hire_shifts())
+  for sailor in a + b { cook.send(Server.crew.set_aboard(sailor.id, true)) }
+  for (ago, given) in dinners { feed(cook, dish, ago, a + b, given) }
+  cook.open_tab("/")
+}
+
+test "soup that's awful after a day and dull after three rests for 12" with test_tabs {
+  play(() => {
+    tab = tonight_after("Soup", [(27, []), (7, six(5)), (4, six(3)), (3, six(1))])
+    expect dishes_in(tab) == ([], ["Soup"]) and tab.is_visible("Ready Wed, Mar 10")
+    expect tab.is_visible("Falls from 5.0 to 2.0 when it's back in under 12 days.")
+    tab.click("Soup")
+    expect tab.texts(css(".stats dd"))[..3] == ["5.0", "from 6 ratings", "12 days"]
+    expect tab.texts(css(".lesson"))[0].contains("2.0 when it's back in under 12 days (12 ratings)")
+    expect tab.texts(css(".rest-meter")).count(it => it == "In 9 days") == 6
+    expect tab.count(css(".mark")) == 3 and tab.count(css(".mark.early")) == 2
+    for label in ["After 1 day: 1.0, from 6 ratings", "After 3 days: 3.0, from 6 ratings"] {
+      expect tab.count(css(`.mark.early[aria-label="` + label + `"]`)) == 1
+    }
+  })
+}
+
+test "a second step that's missing, or too weak to convince, doesn't lengthen the rest"
+    with test_tabs {
+  (after_three_days, liking) = each((six(5), "5.0"), ([4, 4, 4, 5, 5, 5], "4.8"))
+  play(() => {
+    tab = tonight_after("Soup", [(27, []), (7, six(5)), (4, after_three_days), (3, six(1))])
+    expect dishes_in(tab) == (["Soup"], []) and tab.texts(css(".suggested .stars")) == [liking]
+    tab.click("Soup")
+    expect tab.texts(css(".stats dd"))[..3] == [liking, "from 12 ratings", "2 days"]
+  })
+}
+
+test "komle that recovers in three steps rests until the last" with test_tabs {
+  play(() => {
+    tab = tonight_after("Komle", [(36, []), (16, six(5)), (7, six(4)), (4, six(3)), (3, six(1))])
+    expect dishes_in(tab) == ([], ["Komle"]) and tab.is_visible("Ready Sat, Mar 13")
+    expect tab.is_visible("Falls from 5.0 to 2.7 when it's back in under 15 days.")
+    tab.click("Komle")
+    expect tab.texts(css(".stats dd"))[..3] == ["5.0", "from 6 ratings", "15 days"]
+    expect tab.texts(css(".lesson"))[0].contains("2.7 when it's back in under 15 days (18 ratings)")
+    expect tab.texts(css(".rest-meter")).count(it => it == "In 12 days") == 6
   })
 }
