@@ -56,6 +56,11 @@ pub spec fn suffers_under(tastings: [Tasting], days: Int) -> Bool {
     and strength_at(tastings, days) >= 3_000_000
 }
 
+// The ratings that came after a gap of `days` or more.
+pub spec fn rested_for(tastings: [Tasting], days: Int) -> [Tasting] {
+  tastings.filter(it => counted_gap(it) >= days)
+}
+
 // The dish has come back within `days`, and no longer wait made it half a point better.
 pub spec fn is_fine_after(tastings: [Tasting], days: Int) -> Bool {
   soon = under(tastings, days + 1)

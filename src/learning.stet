@@ -5,8 +5,8 @@ part proofs/learning
 import ../share/rest { Finding, full_rest, Rest, usual_rest }
 import ../share/scores { Score }
 import ./evidence {
-  are_neighbors, at_least, between, counted_gap, falls, is_fine_after, is_halfway, Side, strength,
-  strength_at, suffers_under, under,
+  are_neighbors, at_least, between, counted_gap, falls, is_fine_after, is_halfway, rested_for, Side,
+  strength, strength_at, suffers_under, under,
 }
 import ./tally { Tally }
 
@@ -34,6 +34,11 @@ pub fn learn(tastings: [Tasting]) -> Rest {
           strength_at(tastings, days) <= strength_at(tastings, finding.days)
         }
       }
+  }
+
+  // Once a dish has had its rest, nothing convincing says that it's better after a longer one.
+  claim if result is :suffers(finding) {
+    every days in 2..=42 { not suffers_under(rested_for(tastings, finding.days), days) }
   }
 
   // Any other dish is fine after the first day that it has held up, if that's within a week.

@@ -143,8 +143,9 @@ fn plain_drop(soon: [Int], rested: [Int]) -> Int? {
   soon.sum(low => rested.sum(high => 1000 * (high - low))) / (soon.size * rested.size)
 }
 
-pub fn plain_rest(tastings: [Tasting]) -> Rest {
-  var strongest = 2_999_999, found = Rest.unknown
+// The rest that the most convincing step gives, if any convinces.
+fn plain_step(tastings: [Tasting]) -> Int? {
+  var strongest = 2_999_999, found: Int? = none
   for day in 1..42 {
     (soon, rested) = (scores_from(tastings, 1, day), scores_from(tastings, day + 1, 42))
     drop = plain_drop(soon, rested) else continue
@@ -152,14 +153,27 @@ pub fn plain_rest(tastings: [Tasting]) -> Rest {
     if drop < 500 or weight <= strongest { continue }
     next = tastings.map(plain_gap).filter(gap => gap > day).min() else never
     strongest = weight
-    found = :suffers(Finding {
-      days: (day + next + 1) / 2,
-      too_soon: plain_average(soon) else never,
-      rested: plain_average(rested) else never,
+    found = (day + next + 1) / 2
+  }
+
+  found
+}
+
+// The rest that each search gives.
+fn plain_steps(tastings: [Tasting]) -> List<Int> {
+  days = plain_step(tastings) else return []
+  [days] + plain_steps(tastings.filter(it => plain_gap(it) >= days))
+}
+
+pub fn plain_rest(tastings: [Tasting]) -> Rest {
+  if plain_steps(tastings).last() is some(days) {
+    return :suffers(Finding {
+      days,
+      too_soon: plain_average(scores_from(tastings, 1, days - 1)) else never,
+      rested: plain_average(scores_from(tastings, days, 42)) else never,
     })
   }
 
-  if found is :suffers(_) { return found }
   for day in 1..=7 {
     soon = scores_from(tastings, 1, day)
     waits = List.filled_by(42 - day, n => day + 1 + n)
@@ -201,6 +215,31 @@ test "borderline dishes get the plain model's answer, and each kind of answer is
   expect answers.count(it => it is :suffers(_)) >= 150
   expect answers.count(it => it is :holds_up(_)) >= 150
   expect answers.count(it => it is :unknown) >= 150
+}
+
+// Up to 120 ratings of a dish that's awful at first, and gains a point at each of three gaps.
+fn staged_tastings(seed: Int) -> List<Tasting> {
+  gaps = [some(1), some(2), some(3), some(6), some(7), some(15), some(41), some(42), some(43), none]
+  var dice = random.new(u64(seed)), tastings = List<Tasting>()
+  stages = List.filled_by(3, _ => gaps[dice.below(gaps.size)] else 42)
+  for _ in 0..dice.below(121) {
+    gap = gaps[dice.below(gaps.size)]
+    gained = stages.count(stage => (gap else 42) >= stage)
+    tastings.push(Tasting { gap, score: 1 + gained + dice.below(2) })
+  }
+
+  tastings
+}
+
+test "dishes that recover in stages get the plain model's answer, after any number of searches" {
+  var step_counts = List<Int>()
+  for seed in 0..500 {
+    tastings = staged_tastings(seed)
+    expect learn(tastings) == plain_rest(tastings)
+    step_counts.push(plain_steps(tastings).size)
+  }
+
+  for steps in 0..=3 { expect step_counts.count(it => it == steps) >= 5 }
 }
 
 test "of two steps that are equally convincing, the earlier sets the rest" {
