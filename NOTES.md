@@ -1,7 +1,6 @@
 # Notes
 
 ## Open questions
-- **Should a dish that recovers in stages rest until the last stage?** It rests for its most convincing step alone, which can be too short. Six 3s after 3 days and six 5s after 20 give it 12 days. Add six 1s after 1 day, and it gets only 2, and is suggested at 4.0 on day 3. Resting until the last convincing step would be safer, but would hold dishes back for longer, and more often by chance.
 - **Should each diner be compared with their own rested scores?** All diners' ratings are pooled, so a difference in taste can pass for boredom. If one shift gives a quick repeat three 2s, and the other gives its first serving three 5s, both get a rest of weeks. Comparing like with like would need more ratings.
 - **Should a cook be able to correct an invitation's address?** They can only withdraw it and invite again, which starts a new history. If the person was already listed at dinners, they can't rate those, and yesterday's dish may be suggested to them, until a cook corrects each dinner.
 - **May the cook see who gave which score?** The brief doesn't say. Cooks do, since "Ola gave it 2, three days after his last bowl" is what they learn from. The rating form says so.
@@ -32,6 +31,7 @@ Advice:
 - The gap before a repeat is counted from that person's own last serving, whether or not they rated it.
 - A dinner that you didn't eat never counts toward your boredom.
 - A dish is never suggested while it's too soon for someone aboard.
+- The ratings that came after a suffering dish's rest never show a convincing step of their own.
 - A dish is never called fine after a gap if its ratings up to that gap are half a point below those from some longer wait on, with three or more of each.
 - What someone ashore has eaten never holds a dish back.
 

@@ -7,9 +7,10 @@ A ferry crew's dinner ratings, which teach the cook how long each dish needs to 
 Open http://127.0.0.1:8081, sign in, and invite cooks and crew under People. `stet run` prints their invitations in place of mailing them. It starts without the two settings too, but nobody can sign in until there's an admin. Any admin can demote or disable another. Running and testing need Node 22.15 or later, and one test script needs Python 3.
 
 ## How it learns
-Each rating is paired with its *gap*: the days since that diner last ate that dish. A first serving counts as 42 days, and so does any longer gap. The app lines up a dish's ratings by gap, and looks for the place where they step up.
+Each rating is paired with its *gap*: the days since that diner last ate that dish. A first serving counts as 42 days, and so does any longer gap. The app lines up a dish's ratings by gap, and looks for the places where they step up.
 
-- A dish **suffers from quick repeats** if those score at least half a point lower, with three or more ratings on each side. The fewer the ratings, the larger the drop has to be, as the table shows. Its rest is halfway between the two sides, rounded up. Of several such steps the most convincing counts, and of equals the earliest. So a dish that recovers in stages can be suggested before it has fully recovered.
+- A dish **suffers from quick repeats** if those score at least half a point lower, with three or more ratings on each side. The fewer the ratings, the larger the drop has to be, as the table shows. Its rest is halfway between the two sides, rounded up. Of several such steps the most convincing counts, and of equals the earliest.
+- A dish can recover in stages. So the ratings whose gap is at least that rest are then searched by themselves, in the same way, until no step convinces. The last step sets the rest, and divides all the ratings into too soon and rested. Each search is another chance for noise to pass for a step, which makes a rest too long for about one simulated dish in 17.
 - Otherwise it's **fine after** the shortest gap, of a week or less, at which it has held up. That takes three or more ratings at that gap or under, and three or more beyond it. And for every longer wait, the quick repeats have to be less than half a point below the ratings that came after at least that wait, if there are three of those.
 - So a drop of half a point that's too weak to convince doesn't accuse a dish, but doesn't clear it at that gap either. It may still be fine after a longer one.
 - For any other dish the app is **still learning**, and gives it a week.
@@ -38,7 +39,7 @@ Those are about changes, so they don't vouch for rows that another release saved
 
 The advice is proved from the saved rows to the server's reply:
 - A dish's saved scores are each paired with their own author's gap. That runs from the author's last serving, rated or not, and dinners that they didn't eat never change it (src/track_record.stet, src/gaps.stet, src/servings.stet).
-- A dish suffers, is fine or is still being learned exactly as described above, with the days that were learned. Six ratings on each side of a whole point's drop always mark it as suffering, though a more convincing step may set a shorter rest. A dish that always gets the same score is never accused (src/learning.stet, src/evidence.stet). Choosing between equally convincing steps is only tested, and so is giving a week to a dish that's still being learned.
+- A dish suffers, is fine or is still being learned exactly as described above, with the days that were learned. The ratings after a suffering dish's rest never show a convincing step of their own, and those before it average at least half a point lower. Six ratings on each side of a whole point's drop always mark a dish as suffering. A dish that always gets the same score is never accused (src/learning.stet, src/evidence.stet). Choosing between equally convincing steps is only tested, and so is giving a week to a dish that's still being learned.
 - A dish's average is that of its ratings, or its rested ones if it suffers, to the nearest tenth (src/track_record.stet).
 - If anyone is aboard, every dish that isn't retired is judged. It's suggested exactly when that average was at least 3.45 before rounding, and nobody ticked aboard has eaten it within its rest. It's named as too soon exactly when it suffers and one of them has (src/tonight.stet, src/advice.stet).
 

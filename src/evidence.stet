@@ -61,6 +61,24 @@ pub spec fn rested_for(tastings: [Tasting], days: Int) -> [Tasting] {
   tastings.filter(it => counted_gap(it) >= days)
 }
 
+// `days` is the middle of a convincing step, and no other step is more convincing.
+pub spec fn is_best_step(tastings: [Tasting], days: Int) -> Bool {
+  suffers_under(tastings, days) and is_halfway(tastings, days) and every other in 2..=42 {
+    if suffers_under(tastings, other) {
+      strength_at(tastings, other) <= strength_at(tastings, days)
+    }
+  }
+}
+
+// `days` is the best step among all the ratings, or among those after a rest that was found so.
+pub spec fn is_found_by_searches(tastings: [Tasting], days: Int) -> Bool {
+  decreases max(days, 0)
+
+  is_best_step(tastings, days) or any earlier in 2..days {
+    is_found_by_searches(tastings, earlier) and is_best_step(rested_for(tastings, earlier), days)
+  }
+}
+
 // The dish has come back within `days`, and no longer wait made it half a point better.
 pub spec fn is_fine_after(tastings: [Tasting], days: Int) -> Bool {
   soon = under(tastings, days + 1)

@@ -1,12 +1,12 @@
 // Learns how long a dish needs to rest, by comparing its scores with the gaps before them. It lines
-// the scores up by gap, and looks for the place where they step up.
+// the scores up by gap, and looks for the places where they step up.
 part proofs/learning
 
 import ../share/rest { Finding, full_rest, Rest, usual_rest }
 import ../share/scores { Score }
 import ./evidence {
-  are_neighbors, at_least, between, counted_gap, falls, is_fine_after, is_halfway, rested_for, Side,
-  strength, strength_at, suffers_under, under,
+  are_neighbors, at_least, between, counted_gap, falls, is_best_step, is_fine_after,
+  is_found_by_searches, is_halfway, rested_for, Side, strength, strength_at, suffers_under, under,
 }
 import ./tally { Tally }
 
@@ -25,15 +25,11 @@ pub fn learn(tastings: [Tasting]) -> Rest {
   claim (result is :suffers(_)) == any days in 2..=42 { suffers_under(tastings, days) }
   claim if result is :suffers(finding) {
     2 <= finding.days <= 42
-      and suffers_under(tastings, finding.days)
+      and is_found_by_searches(tastings, finding.days)
       and is_halfway(tastings, finding.days)
+      and falls(under(tastings, finding.days), at_least(tastings, finding.days))
       and under(tastings, finding.days).averages(finding.too_soon)
       and at_least(tastings, finding.days).averages(finding.rested)
-      and every days in 2..=42 {
-        if suffers_under(tastings, days) {
-          strength_at(tastings, days) <= strength_at(tastings, finding.days)
-        }
-      }
   }
 
   // Once a dish has had its rest, nothing convincing says that it's better after a longer one.
@@ -56,7 +52,10 @@ pub fn learn(tastings: [Tasting]) -> Rest {
   proof every_drop_is_at_a_split(splits, tastings)
   if most_convincing(splits) is some(best) {
     proof middle_stands_for_split(best, tastings)
-    return :suffers(best.finding())
+    prove is_best_step(tastings, best.middle())
+    last = last_step(best, tastings)
+    proof middle_stands_for_split(last, tastings)
+    return :suffers(last.finding())
   }
 
   proof splits_show_where_it_is_fine(splits, tastings)
@@ -69,6 +68,32 @@ pub fn learn(tastings: [Tasting]) -> Rest {
   }
 
   if harmless is some(split) { :holds_up(split.soon.longest) } else { :unknown }
+}
+
+// A dish can recover in stages, so the ratings after each step are searched for another.
+fn last_step(first: Split, tastings: [Tasting]) -> Split {
+  proved require first.is_step_of(tastings)
+  claim result.is_step_of(tastings)
+  claim every days in 2..=42 {
+    not suffers_under(rested_for(tastings, result.middle()), days)
+  }
+
+  var step = first
+  loop {
+    invariant step.is_step_of(tastings)
+
+    days = step.finding().days
+    rested = tastings.filter(it => min(it.gap else full_rest, full_rest) >= days)
+    prove identical(rested, rested_for(tastings, days))
+    splits = splits_of(rested)
+    proof every_drop_is_at_a_split(splits, rested)
+    later = most_convincing(splits) else return step
+    proof middle_stands_for_split(later, rested)
+    prove is_best_step(rested, later.middle())
+    both = Split { soon: step.soon.joined(later.soon), rested: later.rested }
+    proof steps_join(step, later, both, tastings)
+    step = both
+  }
 }
 
 fn most_convincing(splits: [Split]) -> Split? {

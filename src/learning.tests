@@ -115,7 +115,10 @@ fn noisy_tastings(seed: Int, rest: Int) -> List<Tasting> {
 
 test "through noise, a true rest is found, and one is seldom imagined" {
   seeds = List.filled_by(200, seed => seed)
-  expect seeds.count(seed => needed(noisy_tastings(seed, 12)) is some(10..=14)) >= 190
+
+  // Noise can show the second search a step too, but that only ever makes the rest too long.
+  rests = seeds.map(seed => needed(noisy_tastings(seed, 12)))
+  expect rests.count(it => it is some(10..=14)) >= 188 and rests.all(it => it is some(10..=42))
   expect seeds.count(seed => needed(noisy_tastings(seed, 0)) is not none) <= 20
 }
 
@@ -217,15 +220,18 @@ test "borderline dishes get the plain model's answer, and each kind of answer is
   expect answers.count(it => it is :unknown) >= 150
 }
 
-// Up to 120 ratings of a dish that's awful at first, and gains a point at each of three gaps.
+// Up to 120 ratings of a dish that goes from 1 to 3, 4 and 5 at three gaps. A tenth are random.
 fn staged_tastings(seed: Int) -> List<Tasting> {
   gaps = [some(1), some(2), some(3), some(6), some(7), some(15), some(41), some(42), some(43), none]
   var dice = random.new(u64(seed)), tastings = List<Tasting>()
   stages = List.filled_by(3, _ => gaps[dice.below(gaps.size)] else 42)
   for _ in 0..dice.below(121) {
     gap = gaps[dice.below(gaps.size)]
-    gained = stages.count(stage => (gap else 42) >= stage)
-    tastings.push(Tasting { gap, score: 1 + gained + dice.below(2) })
+    usual = [1, 3, 4, 5][stages.count(stage => (gap else 42) >= stage)]
+    tastings.push(Tasting {
+      gap,
+      score: if dice.below(10) == 0 { dice.below(5) + 1 } else { usual },
+    })
   }
 
   tastings
@@ -242,8 +248,11 @@ test "dishes that recover in stages get the plain model's answer, after any numb
   for steps in 0..=3 { expect step_counts.count(it => it == steps) >= 5 }
 }
 
-test "of two steps that are equally convincing, the earlier sets the rest" {
-  expect needed(after(2, [1, 1, 1]) + after(10, [3, 3, 3]) + after(30, [5, 5, 5])) == 6
+test "of two steps that are equally convincing, the earlier counts, and the later is judged afresh" {
+  close = after(4, [3, 3, 3]) + after(10, [4, 4, 4]) + after(30, [5, 5, 5])
+  expect needed(close) == 7
+  expect needed(after(1, List.filled(9, 1)) + close) == 7
+  expect needed(after(2, [1, 1, 1]) + after(10, [3, 3, 3]) + after(30, [5, 5, 5])) == 20
 }
 
 test "a dish that recovers in two steps rests for both, though the first is more convincing" {

@@ -28,6 +28,35 @@ pub proof fn same_sides_between(tastings: [Tasting], last: Int, next: Int, days:
   claim at_least(tastings, days) == between(tastings, next, 42)
 }
 
+pub proof fn rested_sides(tastings: [Tasting], days: Int, shortest: Int, longest: Int) {
+  claim between(rested_for(tastings, days), shortest, longest)
+    == between(tastings, max(days, shortest), longest)
+
+  if tastings.size > 0 {
+    rested_sides(tastings[..tastings.size - 1], days, shortest, longest)
+  }
+}
+
+pub spec fn Side.plus(self, other: Side) -> Side {
+  Side { total: @total + other.total, count: @count + other.count }
+}
+
+// If the scores step up twice, the first two stages together are still below the third.
+pub proof fn falls_add_up(first: Side, second: Side, third: Side) {
+  require falls(first, second.plus(third)) and falls(second, third)
+
+  claim falls(first.plus(second), third)
+
+  (a, b, c) = (first.count, second.count, third.count)
+  (x, y, z) = (first.total, second.total, third.total)
+  prove a >= 3 and b >= 3 and c >= 3 and z * b >= y * c
+  prove 2 * ((y + z) * a - x * (b + c)) >= a * (b + c)
+  prove a * (z * b - y * c) >= 0
+  prove c * (2 * ((y + z) * a - x * (b + c)) - a * (b + c)) >= 0
+  prove (b + c) * (2 * (z * a - x * c) - a * c) >= 0
+  prove 2 * (z * a - x * c) >= a * c
+}
+
 pub proof fn steady_total(tastings: [Tasting], score: Int, shortest: Int, longest: Int) {
   require every tasting in tastings { tasting.score == score }
 

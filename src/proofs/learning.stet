@@ -177,3 +177,49 @@ spec fn Split.strength(self) -> Int { strength(@soon.side(), @rested.side()) }
 spec fn Split.shows_suffering(self) -> Bool {
   falls(@soon.side(), @rested.side()) and @strength() >= 3_000_000
 }
+
+// Whether one of the searches stops at this split, and its sides are all the ratings around it.
+spec fn Split.is_step_of(self, tastings: [Tasting]) -> Bool {
+  @divides(tastings)
+    and falls(@soon.side(), @rested.side())
+    and is_found_by_searches(tastings, @middle())
+}
+
+// A step among the ratings after an earlier one is a step among them all.
+proof fn steps_join(earlier: Split, later: Split, both: Split, tastings: [Tasting]) {
+  spec days = earlier.middle()
+  spec rested = rested_for(tastings, days)
+
+  require earlier.is_step_of(tastings)
+  require later.divides(rested) and is_best_step(rested, later.middle())
+  require both.soon.longest == later.soon.longest and both.rested == later.rested
+  require both.soon.side() == earlier.soon.side().plus(later.soon.side())
+
+  claim both.is_step_of(tastings)
+
+  (last, next) = (later.soon.longest, later.rested.shortest)
+  middle_stands_for_split(earlier, tastings)
+  middle_stands_for_split(later, rested)
+  evidence.rested_sides(tastings, days, last, last)
+  evidence.rested_sides(tastings, days, next, next)
+  evidence.untried_gaps_are_empty(rested, 1, days - 1)
+  prove days <= last
+  prove are_neighbors(tastings, last, next)
+  evidence.same_sides_between(rested, last, next, next)
+  evidence.rested_sides(tastings, days, 1, last)
+  evidence.rested_sides(tastings, days, next, 42)
+  evidence.sides_add_up(tastings, 1, days - 1, last)
+  prove both.soon.side() == between(tastings, 1, last)
+  prove both.rested.side() == between(tastings, next, 42)
+  prove every day in last + 1..=next {
+    under(tastings, day) == both.soon.side() and at_least(tastings, day) == both.rested.side()
+  } by {
+    evidence.same_sides_between(tastings, last, next, day)
+  }
+
+  evidence.sides_add_up(tastings, days, last, 42)
+  evidence.same_sides_between(tastings, last, next, last + 1)
+  prove earlier.rested.side() == later.soon.side().plus(later.rested.side())
+  evidence.falls_add_up(earlier.soon.side(), later.soon.side(), later.rested.side())
+  prove is_found_by_searches(tastings, both.middle())
+}
