@@ -1,11 +1,13 @@
 // Correcting the address of someone who has been invited.
 import test_tabs { BrowserTab, css }
-import server/scenarios { anonymous, checkpoint, TestClient }
+import server/scenarios {
+  anonymous, Checkpoint, checkpoint, kill, start, stored_rows, TestClient, wait,
+}
 import ./account { email_of, mailed_code, signed_in }
 import ./crew
-import ./ferry { feed, hire_cook, hire_shifts, Sailor, serve }
+import ./ferry { feed, hire, hire_cook, hire_shifts, Sailor, serve }
 import ./main { play }
-import ./people { id_of }
+import ./people { id_of, Person }
 import ./ratings
 import ./reset
 import ./roles { Role }
@@ -68,5 +70,100 @@ test "Nils keeps his shift, his tick and his dinner when his address is correcte
     cook.send(Server.crew.set_aboard(newcomer_id, true))
     appetites = cook.send(Server.tonight.outlook()).candidates[0].appetites
     expect appetites.map(it => (copy it.name, it.days_since)) == [("Nils", some(1)), ("Nlis", none)]
+  })
+}
+
+type Mailbox = nlis | nils | niels
+
+type Event =
+  | corrected(Mailbox)
+  | invited_again
+  | link_asked_for
+  | disabled_and_enabled
+  | expired
+  | restarted
+
+type History = List<Event> where it.size <= 6
+
+fn codes_since(since: Checkpoint) -> List<Text> {
+  wait(1m)
+  since.outgoing_calls("MAIL").map(mail => Text(mail.body.lines()[0].cut('#').1 else never))
+}
+
+fn galley_rows() -> List<scenarios.StoredRow> {
+  ["crew", "dishes", "dinners", "ratings"].flat_map(name => stored_rows(name))
+}
+
+// Checks that the address changes, and that nothing else about anyone does.
+fn check_correction(staff: TestClient, id: Str, from: Mailbox, to: Mailbox) {
+  (rows, everyone) = (galley_rows(), staff.send(Server.people.list()))
+  (tab, since) = (open_form(staff, email_of(from.name)), checkpoint())
+  save_form(tab, email_of(to.name))
+  tab.close()
+  expect codes_since(since) == [mailed_code(to.name, since)]
+  expect galley_rows() == rows
+  expect staff.send(Server.people.list()) == everyone.map(it => if it.id == id {
+    Person { ..it, email: email_of(to.name) }
+  } else {
+    copy it
+  })
+}
+
+test "whatever an invitation has been through, a correction keeps the person and ends every link" (
+  history: History,
+  last: Mailbox,
+) {
+  set_time_limit(2m)
+  play(() => {
+    (cook, ola, since) = (hire_cook(), hire("Ola"), checkpoint())
+    (id, _) = mistype_nils(cook)
+    ola.rate(serve(cook, "Cod", 1, [Sailor { client: anonymous(), id }, ola]), 4)
+    cook.send(Server.crew.set_aboard(id, true))
+    var current = Mailbox.nlis
+    for event in history {
+      match event {
+        :corrected(mailbox) => {
+          check_correction(cook, id, current, mailbox)
+          current = mailbox
+        }
+        :invited_again => cook.send(Server.people.invite("Nils", email_of(current.name), :crew, :a))
+        :link_asked_for => anonymous().send(Server.reset.send_link(email_of(current.name)))
+        :disabled_and_enabled => for is_disabled in [true, false] {
+          cook.send(Server.people.set_disabled(id, is_disabled))
+        }
+        :expired => wait(8 * 24h)
+        :restarted => {
+          kill()
+          start([])
+        }
+      }
+
+      wait(11m)  // so that any mail has gone, and another can be asked for
+    }
+
+    earlier_codes = codes_since(since)
+    check_correction(cook, id, current, last)
+    for code in earlier_codes { expect not accepts(code) }
+    expect accepts(mailed_code(last.name, since))
+    expect signed_in(last.name).send(Server.account.my_name()) == "Nils"
+    for freed in Mailbox.all.filter(it => it != last) {
+      cook.send(Server.people.invite("Another {freed.name}", email_of(freed.name), :crew, :b))
+      expect id_of(cook, freed.name) != id
+    }
+  })
+}
+
+test "whoever may withdraw an invitation may correct it" {
+  (staff_role, role) = (each(Role.cook, :admin), each(Role.all))
+  play(() => {
+    (staff, _) = people.invited("Kari", staff_role)
+    (id, _) = mistype_nils(signed_in("admin"), role: role)
+    if staff_role is :admin or role is :crew {
+      check_correction(staff, id, :nlis, :nils)
+      staff.send(Server.people.withdraw(id))
+    } else {
+      expect staff.open_tab("/people").is_disabled("Manage nlis@example.com")
+      expect staff.send(Server.people.withdraw(id)) fails e and e.kind is :forbidden
+    }
   })
 }
