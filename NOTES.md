@@ -2,7 +2,6 @@
 
 ## Open questions
 - **Should each diner be compared with their own rested scores?** All diners' ratings are pooled, so a difference in taste can pass for boredom. If one shift gives a quick repeat three 2s, and the other gives its first serving three 5s, both get a rest of weeks. Comparing like with like would need more ratings.
-- **Should a cook be able to correct an invitation's address?** They can only withdraw it and invite again, which starts a new history. If the person was already listed at dinners, they can't rate those, and yesterday's dish may be suggested to them, until a cook corrects each dinner.
 - **May the cook see who gave which score?** The brief doesn't say. Cooks do, since "Ola gave it 2, three days after his last bowl" is what they learn from. The rating form says so.
 - **Does "once each" allow a change of mind?** We took it that it doesn't, so a rating is final.
 - **May a dinner that has been rated be deleted?** It may, as the only cure for logging the wrong dish. Its ratings go with it, so a cook could use that to erase a bad night.
@@ -16,6 +15,8 @@ Who may see and do what:
 - The crew see the dishes, the dinners, who ate them, who is aboard, and the advice. They tick themselves aboard or ashore, and rate what they ate.
 - Only a cook logs, corrects or deletes a dinner, changes the menu, or ticks someone else aboard. Cooks also invite crew and put them on a shift.
 - An admin can do all that a cook can, and gives out roles.
+- Whoever may withdraw an invitation may correct its address. That never changes who ate what, and leaves no earlier link working.
+- Nobody can change the address of someone else who has accepted their invitation.
 - Only you and the cooks can read your rating and its note. Shipmates see averages, and never one of fewer than three ratings.
 
 Dinners and ratings:
@@ -48,4 +49,6 @@ Advice:
 - A crew change brings one shift aboard and sends the other ashore. Relief crew stay where they are.
 - Suggestions come best liked first, and ties go by name. Names are sorted without regard to capitals or accents, so Å goes with A.
 - An invitation or a change of name is refused if a current shipmate has that name. Someone who is enabled after theirs was taken gets a number, as in "Ola 2", and so does a second "Admin". They can change it.
+- Correcting an address keeps the person's name, role, shift, tick and dinners. It mails a link that lasts a new week, even if the address is the same or the invitation had expired, and frees the old address.
+- A correction is refused if the address is malformed or someone else's, or if the person has accepted, been withdrawn or is disabled. If someone else has corrected it since the form was opened, the form shows that before it saves.
 - Someone who is disabled, or whose invitation is withdrawn, can't be ticked aboard. Their dinners and ratings still count. Enabling them brings back their history, but inviting them after a withdrawal starts a new one.

@@ -4,7 +4,7 @@ A ferry crew's dinner ratings, which teach the cook how long each dish needs to 
 
     ADMIN_EMAIL=you@example.com ADMIN_PASSWORD=… stet run --watch
 
-Open http://127.0.0.1:8081, sign in, and invite cooks and crew under People. `stet run` prints their invitations in place of mailing them. It starts without the two settings too, but nobody can sign in until there's an admin. Any admin can demote or disable another. Running and testing need Node 22.15 or later, and one test script needs Python 3.
+Open http://127.0.0.1:8081, sign in, and invite cooks and crew under People. `stet run` prints their invitations in place of mailing them. It starts without the two settings too, but nobody can sign in until there's an admin. Any admin can demote or disable another. Until an invitation is accepted, whoever may withdraw it can correct its address, and so could send its link to themselves. Running and testing need Node 22.15 or later, and one test script needs Python 3.
 
 ## How it learns
 Each rating is paired with its *gap*: the days since that diner last ate that dish. A first serving counts as 42 days, and so does any longer gap. The app lines up a dish's ratings by gap, and looks for the places where they step up.
@@ -34,6 +34,7 @@ A dish is suggested if it has had its rest for everyone aboard, and its average,
 - Only a cook or an admin changes the dinners, the dishes or someone else's tick.
 - A dinner's dish and diners are known, and it isn't dated after today. Working out today in Norway is only tested.
 - Nobody gets the name of a current shipmate. Telling which names look the same is only tested.
+- Someone else's address is only changed while they're invited and not disabled, and only by a higher role or an admin. That changes no name, shift, tick, dinner or rating (src/main.stet, src/people.stet, src/access.stet). That it keeps their role, mails a new link and ends the earlier ones is only tested.
 
 Those are about changes, so they don't vouch for rows that another release saved.
 

@@ -1,7 +1,8 @@
 // Who may see and do what. Everyone who is signed in is one of the crew, and shares the galley's
 // log. An export that's only for cooks takes `Staff`, and every other test of the user is here.
 import calls
-import server/backend { User }
+import server/backend { Staff, User }
+import server/members { Member }
 import server/private_rows { Private }
 import ../share/scores { Score }
 import ./roles { Role }
@@ -11,6 +12,39 @@ pub fn is_cook(user: User) -> Bool { user.role >= Role.cook.rank() }
 
 pub fn may_tick(user_id: Str, role: Int, shipmate_id: Str) -> Bool {
   user_id == shipmate_id or role >= Role.cook.rank()
+}
+
+// Whether they may disable this person, or withdraw or correct their invitation.
+pub fn may_manage(staff: Staff, member: Member) -> Bool {
+  member.role < staff.role
+    or (member.role == staff.role and staff.role >= Role.admin.rank() and member.id != staff.id)
+}
+
+// Returns the invitee if their address may be corrected now. `account` is none after a withdrawal.
+pub fn invitee_to_correct(staff: Staff, take account: Member?) -> Member {
+  claim succeeds
+    == (account is some(invitee)
+      and invitee.invited
+      and not invitee.disabled
+      and (invitee.role < staff.role
+        or (staff.role >= Role.admin.rank()
+          and invitee.role == staff.role
+          and invitee.id != staff.id)))
+
+  member = account else fail calls.not_found("That invitation has been withdrawn.")
+  if not may_manage(staff, member) {
+    fail calls.forbidden("Only an admin can correct that invitation.")
+  }
+
+  if not member.invited {
+    fail calls.invalid("They've already accepted, so their address can't be changed.")
+  }
+
+  if member.disabled {
+    fail calls.invalid("They've been disabled. Enable them first.")
+  }
+
+  member
 }
 
 pub fn crew_member(db: State, id: Str) -> CrewMember {

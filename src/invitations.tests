@@ -1,7 +1,9 @@
 // Correcting the address of someone who has been invited.
+import calls { Edit }
+import tasks
 import test_tabs { BrowserTab, css }
 import server/scenarios {
-  anonymous, Checkpoint, checkpoint, kill, start, stored_rows, TestClient, wait,
+  anonymous, Checkpoint, checkpoint, kill, set_peer, start, stored_rows, TestClient, wait,
 }
 import ./account { email_of, mailed_code, signed_in }
 import ./crew
@@ -37,7 +39,7 @@ fn save_form(tab: BrowserTab, email: Str) {
 // Uses the link, and says whether it worked.
 fn accepts(code: Str) -> Bool {
   anonymous().send(Server.reset.set_password(code, "a-password")) catch e {
-    expect e.code == "bad_code"
+    expect e.code == "bad-link"
     return false
   }
 
@@ -115,7 +117,8 @@ test "whatever an invitation has been through, a correction keeps the person and
 ) {
   set_time_limit(2m)
   play(() => {
-    (cook, ola, since) = (hire_cook(), hire("Ola"), checkpoint())
+    var cook = hire_cook()
+    (ola, since) = (hire("Ola"), checkpoint())
     (id, _) = mistype_nils(cook)
     ola.rate(serve(cook, "Cod", 1, [Sailor { client: anonymous(), id }, ola]), 4)
     cook.send(Server.crew.set_aboard(id, true))
@@ -131,7 +134,10 @@ test "whatever an invitation has been through, a correction keeps the person and
         :disabled_and_enabled => for is_disabled in [true, false] {
           cook.send(Server.people.set_disabled(id, is_disabled))
         }
-        :expired => wait(8 * 24h)
+        :expired => {
+          wait(8 * 24h)
+          cook = signed_in("Kari")  // A session lasts only 30 days.
+        }
         :restarted => {
           kill()
           start([])
@@ -165,5 +171,153 @@ test "whoever may withdraw an invitation may correct it" {
       expect staff.open_tab("/people").is_disabled("Manage nlis@example.com")
       expect staff.send(Server.people.withdraw(id)) fails e and e.kind is :forbidden
     }
+  })
+}
+
+// ## Refusals
+
+// Returns the reason. Nothing may be saved or mailed.
+fn refusal(client: TestClient, id: Str, email: Str) -> Text {
+  admin = signed_in("admin")
+  (rows, everyone, since) = (galley_rows(), admin.send(Server.people.list()), checkpoint())
+  _ = client.send(Server.people.correct_address(id, Edit.of("nlis@example.com", email))) catch e {
+    expect codes_since(since).is_empty()
+    expect galley_rows() == rows and admin.send(Server.people.list()) == everyone
+    return e.message
+  }
+
+  panic("the address was changed to {email}")
+}
+
+test "an address that's malformed or someone else's is refused, and the first links still work" {
+  play(() => {
+    (cook, _, eva, since) = (hire_cook(), hire("Ola"), hire("Eva"), checkpoint())
+    cook.send(Server.people.set_disabled(eva.id, true))
+    cook.send(Server.people.invite("Liv", "liv@example.com", :crew, :b))
+    (id, code) = mistype_nils(cook)
+    for taken in ["ola", "OLA", "kari", "eva", "liv"] {
+      expect refusal(cook, id, "{taken}@example.com").contains("already has an account")
+    }
+
+    for malformed in ["nils", "", "nils@", "nils@example.com\r\nBcc: ola@example.com"] {
+      expect refusal(cook, id, malformed).contains("isn't a valid")
+    }
+
+    tab = open_form(cook, "nlis@example.com")
+    save_form(tab, "ola@example.com")
+    expect tab.is_visible("That name or email address already has an account.")
+    expect accepts(code) and accepts(mailed_code("liv", since))
+  })
+}
+
+test "the crew can't correct an invitation, and a cook can't correct a cook's or an admin's" {
+  role = each(Role.all)
+  play(() => {
+    (cook, ola) = (hire_cook(), hire("Ola"))
+    (id, code) = mistype_nils(signed_in("admin"), role: role)
+    expect refusal(ola.client, id, "nils@example.com") == "You don't have permission to do that."
+    if role is not :crew {
+      expect refusal(cook, id, "nils@example.com") == "Only an admin can correct that invitation."
+    }
+
+    expect accepts(code)
+  })
+}
+
+table Ending | reason: Str {
+  accepted   | "They've already accepted, so their address can't be changed."
+  withdrawn  | "That invitation has been withdrawn."
+  disabled   | "They've been disabled. Enable them first."
+}
+
+test "a form that was opened before an invitation ended is refused, and says why" {
+  (ending, email) = (each(Ending.all), each("nils@example.com", "nlis@example.com"))
+  play(() => {
+    (cook, admin) = (hire_cook(), signed_in("admin"))
+    (id, code) = mistype_nils(cook)
+    tab = open_form(cook, "nlis@example.com")
+    match ending {
+      :accepted => expect accepts(code)
+      :withdrawn => admin.send(Server.people.withdraw(id))
+      :disabled => admin.send(Server.people.set_disabled(id, true))
+    }
+
+    since = checkpoint()
+    wait(5s)
+    save_form(tab, email)
+    expect tab.is_visible(ending.reason) and codes_since(since).is_empty()
+    expect refusal(admin, id, email) == ending.reason
+    if ending is :accepted {
+      expect signed_in("nlis").send(Server.account.my_name()) == "Nils"
+    }
+  })
+}
+
+// ## Races and faults
+
+test "if Nils accepts while the cook corrects his address, just one of the two succeeds" {
+  play(() => {
+    cook = hire_cook()
+    (id, code) = mistype_nils(cook)
+    correcting = Server.people.correct_address(id, Edit.of("nlis@example.com", "nils@example.com"))
+    simulate(only: [], () => {
+      replies = tasks.map_index(2, i => if i == 0 {
+        anonymous().post_call(Server.reset.set_password(code, "a-password"))
+      } else {
+        cook.post_call(correcting)
+      })
+
+      expect replies.map(reply => reply.status()).sorted() == [200, 400]
+      nils = cook.send(Server.people.list()).first_where(it => it.id == id) else never
+      expect nils.is_invited == (replies[1].status() == 200)
+      expect nils.email == if nils.is_invited { "nils@example.com" } else { "nlis@example.com" }
+    })
+  })
+}
+
+test "a form that's been left open doesn't put back an address that someone else has corrected" {
+  play(() => {
+    (cook, admin) = (hire_cook(), signed_in("admin"))
+    (id, _) = mistype_nils(cook)
+    tab = open_form(cook, "nlis@example.com")
+    check_correction(admin, id, :nlis, :nils)
+    expect tab.value("Email") == "nils@example.com"
+    expect refusal(cook, id, "nlis@example.com").contains("changed")
+  })
+}
+
+test "while mail is down, earlier links end at once, and only the last address gets a new one" {
+  last = each(Mailbox.nlis, :nils)
+  play(() => {
+    cook = hire_cook()
+    (id, code) = mistype_nils(cook)
+    set_peer("smtp", :down)
+    _ = cook.send(
+      Server.people.correct_address(id, Edit.of("nlis@example.com", "nlis@example.com"))
+    )
+    expect not accepts(code)
+    _ = cook.send(
+      Server.people.correct_address(id, Edit.of("nlis@example.com", "niels@example.com"))
+    )
+    wait(1m)
+    _ = cook.send(
+      Server.people.correct_address(id, Edit.of("niels@example.com", email_of(last.name)))
+    )
+    since = checkpoint()
+    set_peer("smtp", :ok)
+    wait(2h)
+    expect codes_since(since) == [mailed_code(last.name, since)]
+    expect accepts(mailed_code(last.name, since))
+  })
+}
+
+test "a corrected address can reset a forgotten password" {
+  play(() => {
+    (cook, since) = (hire_cook(), checkpoint())
+    check_correction(cook, mistype_nils(cook).0, :nlis, :nils)
+    expect accepts(mailed_code("nils", since))
+    later = checkpoint()
+    anonymous().send(Server.reset.send_link("nils@example.com"))
+    expect accepts(mailed_code("nils", later))
   })
 }

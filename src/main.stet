@@ -10,6 +10,7 @@ import server/compression
 import server/config
 import server/earlier_pages
 import server/http
+import server/members
 import server/private_rows
 import server/saved_state
 import ./access
@@ -24,6 +25,10 @@ claim never uses private_rows.read_as except [access.rating, access.score_for_av
 
 // Other people's scores are only read to average a dinner, and to learn about a dish.
 claim never uses access.score_for_average except [logbook.tally_of, track_record.tastings_of]
+
+// Nothing else changes an address, or passes over the ranks.
+claim never uses members.set_name except [people.Correction.save]
+claim never uses members.allowed_by_app except [people.Correction.save]
 
 fn main() {
   system.private_file_modes()  // so that this machine's other users can't read what it saves

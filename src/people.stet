@@ -2,12 +2,15 @@
 // admins can also demote or disable each other. Nobody can change their own, so an admin is always
 // left.
 //
-// Nothing here sets a password or an address, since whoever can do that can sign in as anyone, and
-// read what's private to them. People choose their own passwords, by a link that's mailed to them.
+// Nothing here sets a password, or the address of someone who has accepted, since whoever can do
+// that can sign in as anyone, and read what's private to them. People choose their own passwords,
+// by a link that's mailed to them.
+import calls { Edit }
 import server/backend { After, Staff, Tx }
 import server/members
 import server/password_reset
 import ../share/shifts { Shift }
+import ./access
 import ./account
 import ./account { UserName }
 import ./account_mail
@@ -51,8 +54,7 @@ export query list(staff: Staff) -> List<Person> {
     shift: database.state().crew.get(member.id)?.shift else :relief,
     is_invited: member.invited,
     is_disabled: member.disabled,
-    may_change: member.role < staff.role
-      or (member.role == staff.role and staff.role >= Role.admin.rank() and member.id != staff.id),
+    may_change: access.may_manage(staff, member),
   })
 }
 
@@ -80,6 +82,35 @@ Invitation is backend.Change {
     crew.check_name_is_free(db, member.id, @name)
     status = db.crew.get(member.id)?.status else :ashore
     db.crew.put(member.id, CrewMember { name: @name, shift: @shift, status })
+  }
+}
+
+// Mails an invitee a new link at this address, and ends their earlier ones. They keep their id, and
+// so all that's saved about them.
+export mutation correct_address(_: Staff, id: Text, email: Edit<Text>) -> After<Correction, Text> {
+  account_mail.check_can_send()
+  After(Correction { id, email })
+}
+
+data Correction { id: Text, email: Edit<Text> }
+
+Correction is backend.Change {
+  fn save(self, staff: Staff, edit db: State, edit tx: Tx) -> Text {
+    claim identical(db, old db)
+    claim before members.set_name(_, id, _, _, _) {
+      (old tx).members.get(id) is some(member)
+        and member.invited
+        and not member.disabled
+        and access.may_manage(staff, member)
+    }
+
+    invitee = access.invitee_to_correct(staff, tx.members.get(@id))
+    email = @email.over(invitee.name)
+
+    // `as_staff` would stop an admin here if the invitee is one too, though they may withdraw that.
+    members.set_name(edit tx, @id, email, members.allowed_by_app(), database)
+    password_reset.queue_code(edit tx, @id, database)
+    email
   }
 }
 

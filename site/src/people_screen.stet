@@ -1,6 +1,8 @@
 // The cooks' list of accounts. For anyone else the query is refused, and they get the error page.
 import avatar { Avatar }
+import editing { Draft }
 import icons { Icon }
+import widgets/dialog
 import widgets/menus
 import widgets/toasts
 import ../../share/shifts { Shift }
@@ -14,6 +16,9 @@ view PeopleScreen() at "/people" in Shell {
   live everyone = await Server.people.list()
   live is_admin = await Server.account.is_admin()
 
+  // The form outlasts its row, so that it can say why an invitation that's withdrawn is refused.
+  var correcting: Person? = none
+
   <title>"People"</title>
   <hgroup>
     <h1>"People"</h1>
@@ -21,10 +26,18 @@ view PeopleScreen() at "/people" in Shell {
   </hgroup>
   <div class="with-aside">
     <ul class="list people">
-      for person in @everyone { <PersonRow person={person} is_admin={@is_admin}/> }
+      for person in @everyone {
+        <PersonRow person={person} is_admin={@is_admin} on.correct={@correcting = person}/>
+      }
     </ul>
     <InviteForm is_admin={@is_admin}/>
   </div>
+  if @correcting is some(opened) {
+    <AddressDialog
+      person={@everyone.first_where(it => it.id == opened.id) else opened}
+      on.close={@correcting = none}
+    />
+  }
 }
 
 view InviteForm(is_admin: Bool) {
@@ -60,7 +73,31 @@ view InviteForm(is_admin: Bool) {
   </form>
 }
 
-view PersonRow(person: Person, is_admin: Bool) {
+view AddressDialog(person: Person, on.close) {
+  var draft = Draft.of(person.email)
+
+  <dialog.Dialog aria-label="Correct {person.name}'s address" on.close={on.close()}>
+    <form
+      edits={edit @draft}
+      key={person.id}
+      on.submit={
+        await Server.people.correct_address(person.id, form)
+        toasts.show("A new link is on its way.", kind: :success)
+        on.close()
+      }
+    >
+      <h2>"Correct {person.name}'s address"</h2>
+      <Field label="Email" type="email" value={edit @draft} required autocomplete="off" autofocus/>
+      <p class="muted">"They keep their dinners, and their earlier links stop working."</p>
+      <footer>
+        <button class="primary">"Send a new link"</button>
+        <button type="button" on.click={on.close()}>"Cancel"</button>
+      </footer>
+    </form>
+  </dialog.Dialog>
+}
+
+view PersonRow(person: Person, is_admin: Bool, on.correct) {
   live shift = Server.crew.set_shift.pending_for(person.id)?.shift else person.shift
 
   <li tabindex="-1">
@@ -79,11 +116,11 @@ view PersonRow(person: Person, is_admin: Bool) {
     >
       for choice in Shift.all { <option value={choice}>{choice.label}</option> }
     </select>
-    <AccountMenu person={person} is_admin={is_admin}/>
+    <AccountMenu person={person} is_admin={is_admin} on.correct={on.correct()}/>
   </li>
 }
 
-view AccountMenu(person: Person, is_admin: Bool) {
+view AccountMenu(person: Person, is_admin: Bool, on.correct) {
   <menus.Menu
     class="ghost icon"
     aria-label="Manage {person.email}"
@@ -98,6 +135,9 @@ view AccountMenu(person: Person, is_admin: Bool) {
     <menus.MenuItem on.click={Server.people.set_disabled(person.id, not person.is_disabled)}>
       if person.is_disabled { "Enable" } else { "Disable" }
     </menus.MenuItem>
+    if person.is_invited and not person.is_disabled {
+      <menus.MenuItem on.click={on.correct()}>"Correct address"</menus.MenuItem>
+    }
     if person.is_invited {
       <menus.MenuItem on.click={Server.people.withdraw(person.id)}>
         "Withdraw invitation"
