@@ -4,11 +4,12 @@ import test_tabs { css }
 import server/scenarios { TestClient, anonymous, becomes_true, kill, start, wait }
 import server/two_worlds
 import ./dinners { Deletion }
-import ./ferry { dinner_of, hire, hire_cook, serve }
+import ./ferry { dinner_of, feed, hire, hire_cook, hire_shifts, serve }
 import ./logbook
 import ./main { play }
 import ./account
 import ./dishes
+import ./reports
 
 with scenarios
 
@@ -237,5 +238,21 @@ test "on each screen, whatever the cook does meanwhile, a rating is saved as it 
     tab.click(css(".rating-form:has(:checked) button"))
     expect ola.client.send(Server.logbook.entry(tacos)).own_rating
       == logbook.Opinion { score: 2, note: "Burnt" }
+  })
+}
+
+const privacy_words = "You rate once. Cooks see your rating. Shipmates see only averages, but can sometimes work out your score from them."
+
+test "a shipmate can work out a dinner's only rating, and the form warns of that" with test_tabs {
+  play(() => {
+    (cook, (a, b)) = (hire_cook(), hire_shifts())
+    feed(cook, "Cod", 9, a, [4, 4, 4])
+    cod = serve(cook, "Cod", 0, b[..1])
+    tab = b[0].client.open_tab("/")
+    warning = tab.texts(css(".rating-form small"))
+    b[0].rate(cod, 2)
+    liking = a[0].client.send(Server.reports.list())[0].liking else never
+    expect liking.tenths * liking.count / 10 - 3 * 4 == 2
+    expect warning == [privacy_words]
   })
 }
