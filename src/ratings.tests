@@ -256,3 +256,15 @@ test "a shipmate can work out a dinner's only rating, and the form warns of that
     expect warning == [privacy_words]
   })
 }
+
+test "every rating form, on each screen that has one, says who can learn the score" with test_tabs {
+  play(() => {
+    (cook, ola) = (hire_cook(), hire("Ola"))
+    (cod, _) = (serve(cook, "Cod", 0, [ola]), serve(cook, "Tacos", 1, [ola]))
+    screens: List<(Text, Int)> = [("/", 1), ("/rate", 2), ("/dinners/{cod}", 1)]
+    for (address, forms) in screens {
+      expect ola.client.open_tab(address).texts(css(".rating-form small"))
+        == List.filled(forms, Text(privacy_words))
+    }
+  })
+}
