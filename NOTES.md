@@ -7,7 +7,7 @@
 - **May a dinner that has been rated be deleted?** It may, as the only cure for logging the wrong dish. Its ratings go with it, so a cook could use that to erase a bad night.
 - **What is the gap before someone's first serving?** There is none, and the rating counts as fully rested.
 - **Should a drop that's too weak to convince stop a dish from being called fine?** We took the safer answer: it does, even if it only shows against those who waited longest. Chance will sometimes keep a harmless dish at a week's rest for a while.
-- **Should a shipmate's averages take three other people, and not just three ratings?** They don't, so an average or a mark on the chart can be one person's scores. A dinner's only rating can also be worked out from the dish's average, and the rating form doesn't warn of that. README.md lists what can be worked out.
+- **Should a shipmate's averages take three other people, and not just three ratings?** They don't, so an average or a mark on the chart can be one person's scores. README.md lists what can be worked out.
 
 ## Rules that must always hold
 Who may see and do what:

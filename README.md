@@ -60,10 +60,10 @@ The store refuses a second dish of one name, and a dish's second dinner of one d
 ## What a shipmate can tell
 Scores are discreet, but not secret. Two scenes test that a shipmate's replies stay the same when others change their notes, or swap scores at one dinner **after the same gap**. One has a chart and a learned rest, and also changes the only two scores of a dish that the shipmate didn't eat (src/privacy.tests).
 
-Nothing more is promised, and a shipmate may well work out your score:
+Nothing more is promised, and the rating form warns that a shipmate may work out your score:
 - The chart, the rest and the rested average count different gaps apart, and everyone can see each diner's gap. So a swap between different gaps can show.
 - An average takes three ratings, and not three people. They may all be yours, or include the shipmate's own.
-- Anyone can watch an average change, or compare two.
+- Anyone can watch an average change, or compare two. So a dinner's only rating can be worked out from the dish's average.
 
 ## The code
 src/ is the server. Start at state.stet, which has the data and its rules, and then read access, gaps, learning and advice.stet. evidence.stet defines what learning is proved to do, and src/proofs/ has the steps. site/ is the page, and share/ is what both use.

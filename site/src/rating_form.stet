@@ -50,7 +50,7 @@ pub view RatingForm(dinner: Unrated) {
       <button class="primary">"Send rating"</button>
     </div>
     <small class="muted">
-      "You rate once. Cooks see your rating, and shipmates see the average."
+      "You rate once. Cooks see your rating. Shipmates see only averages, but can sometimes work out your score from them."
     </small>
   </form>
 }
