@@ -1,13 +1,7 @@
 # Notes
 
 ## Open questions
-- **Should each diner be compared with their own rested scores?** All diners' ratings are pooled, so a difference in taste can pass for boredom. If one shift gives a quick repeat three 2s, and the other gives its first serving three 5s, both get a rest of weeks. Comparing like with like would need more ratings.
-- **May the cook see who gave which score?** The brief doesn't say. Cooks do, since "Ola gave it 2, three days after his last bowl" is what they learn from. The rating form says so.
-- **Does "once each" allow a change of mind?** We took it that it doesn't, so a rating is final.
-- **May a dinner that has been rated be deleted?** It may, as the only cure for logging the wrong dish. Its ratings go with it, so a cook could use that to erase a bad night.
-- **What is the gap before someone's first serving?** There is none, and the rating counts as fully rested.
-- **Should a drop that's too weak to convince stop a dish from being called fine?** We took the safer answer: it does, even if it only shows against those who waited longest. Chance will sometimes keep a harmless dish at a week's rest for a while.
-- **Should a shipmate's averages take three other people, and not just three ratings?** They don't, so an average or a mark on the chart can be one person's scores. README.md lists what can be worked out.
+- **May more bad ratings still shorten a rest, where the later step doesn't convince by itself?** They can, since earlier ratings take no part in a later search. Three 4s after 1 day, three 4s after 3 and six 5s after 20 give 12 days. Add six 1s after 1 day, and it gets 2, as the three 4s that are left are too few to convince.
 
 ## Rules that must always hold
 Who may see and do what:
@@ -17,11 +11,11 @@ Who may see and do what:
 - An admin can do all that a cook can, and gives out roles.
 - Whoever may withdraw an invitation may correct its address. That never changes who ate what, and leaves no earlier link working.
 - Nobody can change the address of someone else who has accepted their invitation.
-- Only you and the cooks can read your rating and its note. Shipmates see averages, and never one of fewer than three ratings.
+- Only you and the cooks can read your rating and its note, so cooks see who gave which score. Shipmates see averages, and never one of fewer than three ratings.
 
 Dinners and ratings:
 - Only people listed at a dinner can rate it, and only in their own name.
-- Nobody rates a dinner twice, and nobody changes a rating.
+- A rating is final. Nobody rates a dinner twice, and nobody changes a rating.
 - A rating stays for as long as its dinner does, and its author stays listed there.
 - A rating is never moved to another dish.
 - A dinner has a known dish and at least one diner. Each diner is one of the crew, and is listed once.
@@ -45,6 +39,11 @@ Advice:
 - Logging a dish by a new name adds it to the menu. Capitals, extra spaces and invisible characters don't make a name new, whether it's a dish's or a person's.
 - A dish is retired, and never deleted. It keeps its history, and is left out of the advice. It can still be logged, which doesn't put it back on the menu.
 - A rated dinner's day can still be corrected, and so can its other diners. The gaps follow.
+- A rated dinner may be deleted, and its ratings go with it.
+- All diners' ratings of a dish are pooled. Nobody is compared with just their own scores.
+- A first serving counts as fully rested.
+- A drop that's too weak to convince still stops a dish from being called fine after that gap.
+- An average takes three ratings, and not three people.
 - Everyone shares one set of ticks, which stay until they're changed. With nobody aboard, there's no advice.
 - A crew change brings one shift aboard and sends the other ashore. Relief crew stay where they are.
 - Suggestions come best liked first, and ties go by name. Names are sorted without regard to capitals or accents, so Å goes with A.

@@ -7,10 +7,10 @@ A ferry crew's dinner ratings, which teach the cook how long each dish needs to 
 Open http://127.0.0.1:8081, sign in, and invite cooks and crew under People. `stet run` prints their invitations in place of mailing them. It starts without the two settings too, but nobody can sign in until there's an admin. Any admin can demote or disable another. Until an invitation is accepted, whoever may withdraw it can correct its address, and so could send its link to themselves. Running and testing need Node 22.15 or later, and one test script needs Python 3.
 
 ## How it learns
-Each rating is paired with its *gap*: the days since that diner last ate that dish. A first serving counts as 42 days, and so does any longer gap. The app lines up a dish's ratings by gap, and looks for the places where they step up.
+Each rating is paired with its *gap*: the days since that diner last ate that dish. A first serving counts as 42 days, and so does any longer gap. The app lines up a dish's ratings by gap, and looks for the places where they step up. All diners' ratings are pooled, so a difference in taste can pass for boredom, as when the shift that likes a dish less is the one that gets its quick repeats.
 
 - A dish **suffers from quick repeats** if those score at least half a point lower, with three or more ratings on each side. The fewer the ratings, the larger the drop has to be, as the table shows. Its rest is halfway between the two sides, rounded up. Of several such steps the most convincing counts, and of equals the earliest.
-- A dish can recover in stages. So the ratings whose gap is at least that rest are then searched by themselves, in the same way, until no step convinces. The last step sets the rest, and divides all the ratings into too soon and rested. Each search is another chance for noise to pass for a step, which makes a rest too long for about one simulated dish in 17.
+- A dish can recover in stages. So the ratings whose gap is at least that rest are then searched by themselves, in the same way, until no step convinces. The last step sets the rest, and divides all the ratings into too soon and rested. Each search is another chance for noise to pass for a step, which makes a rest too long for about one simulated dish in 17. And a later step has to convince without the earlier ratings, so more bad ratings can still shorten a rest that relied on those.
 - Otherwise it's **fine after** the shortest gap, of a week or less, at which it has held up. That takes three or more ratings at that gap or under, and three or more beyond it. And for every longer wait, the quick repeats have to be less than half a point below the ratings that came after at least that wait, if there are three of those.
 - So a drop of half a point that's too weak to convince doesn't accuse a dish, but doesn't clear it at that gap either. It may still be fine after a longer one.
 - For any other dish the app is **still learning**, and gives it a week.

@@ -260,3 +260,10 @@ test "a dish that recovers in two steps rests for both, though the first is more
   expect needed(half_recovered) == 12
   expect needed(half_recovered + after(1, List.filled(6, 1))) == 12
 }
+
+// A limit that README.md owns up to, and NOTES.md asks about.
+test "a later step has to convince without the ratings before the first" {
+  dull = after(1, [4, 4, 4]) + after(3, [4, 4, 4]) + after(20, List.filled(6, 5))
+  expect needed(dull) == 12
+  expect needed(dull + after(1, List.filled(6, 1))) == 2
+}
