@@ -50,11 +50,9 @@ pub proof fn falls_add_up(first: Side, second: Side, third: Side) {
   (a, b, c) = (first.count, second.count, third.count)
   (x, y, z) = (first.total, second.total, third.total)
   prove a >= 3 and b >= 3 and c >= 3 and z * b >= y * c
-  prove 2 * ((y + z) * a - x * (b + c)) >= a * (b + c)
   prove a * (z * b - y * c) >= 0
   prove c * (2 * ((y + z) * a - x * (b + c)) - a * (b + c)) >= 0
   prove (b + c) * (2 * (z * a - x * c) - a * c) >= 0
-  prove 2 * (z * a - x * c) >= a * c
 }
 
 pub proof fn steady_total(tastings: [Tasting], score: Int, shortest: Int, longest: Int) {

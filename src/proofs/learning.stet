@@ -197,6 +197,7 @@ proof fn steps_join(earlier: Split, later: Split, both: Split, tastings: [Tastin
 
   claim both.is_step_of(tastings)
 
+  // The later step's two gaps are neighbors among all the ratings too.
   (last, next) = (later.soon.longest, later.rested.shortest)
   middle_stands_for_split(earlier, tastings)
   middle_stands_for_split(later, rested)
@@ -205,21 +206,19 @@ proof fn steps_join(earlier: Split, later: Split, both: Split, tastings: [Tastin
   evidence.untried_gaps_are_empty(rested, 1, days - 1)
   prove days <= last
   prove are_neighbors(tastings, last, next)
+
+  // The joined sides have all the ratings before and after them.
   evidence.same_sides_between(rested, last, next, next)
   evidence.rested_sides(tastings, days, 1, last)
   evidence.rested_sides(tastings, days, next, 42)
   evidence.sides_add_up(tastings, 1, days - 1, last)
-  prove both.soon.side() == between(tastings, 1, last)
-  prove both.rested.side() == between(tastings, next, 42)
   prove every day in last + 1..=next {
     under(tastings, day) == both.soon.side() and at_least(tastings, day) == both.rested.side()
   } by {
     evidence.same_sides_between(tastings, last, next, day)
   }
 
+  // The earlier step's rested side is the later one's two sides together.
   evidence.sides_add_up(tastings, days, last, 42)
-  evidence.same_sides_between(tastings, last, next, last + 1)
-  prove earlier.rested.side() == later.soon.side().plus(later.rested.side())
   evidence.falls_add_up(earlier.soon.side(), later.soon.side(), later.rested.side())
-  prove is_found_by_searches(tastings, both.middle())
 }
