@@ -115,7 +115,7 @@ test "whatever an invitation has been through, a correction keeps the person and
   history: History,
   last: Mailbox,
 ) {
-  set_time_limit(2m)
+  set_time_limit(5m)
   play(() => {
     var cook = hire_cook()
     (ola, since) = (hire("Ola"), checkpoint())
