@@ -1,13 +1,13 @@
 # Notes
 
 ## Open questions
-- **May more bad ratings still shorten a rest, where the later step doesn't convince by itself?** They can, since earlier ratings take no part in a later search. Three 4s after 1 day, three 4s after 3 and six 5s after 20 give 12 days. Add six 1s after 1 day, and it gets 2, as the three 4s that are left are too few to convince.
+None.
 
 ## Rules that must always hold
 Who may see and do what:
 - A visitor sees nothing. People get in only by invitation.
-- The crew see the dishes, the dinners, who ate them, who is aboard, and the advice. They tick themselves aboard or ashore, and rate what they ate.
-- Only a cook logs, corrects or deletes a dinner, changes the menu, or ticks someone else aboard. Cooks also invite crew and put them on a shift.
+- The crew see the dishes, the dinners, who ate them, who is aboard, the advice, and the plan with its stores. They tick themselves aboard or ashore, and rate what they ate.
+- Only a cook logs, corrects or deletes a dinner, changes the menu or the plan, or ticks someone else aboard. Cooks also invite crew and put them on a shift.
 - An admin can do all that a cook can, and gives out roles.
 - Whoever may withdraw an invitation may correct its address. That never changes who ate what, and leaves no earlier link working.
 - Nobody can change the address of someone else who has accepted their invitation.
@@ -30,6 +30,13 @@ Advice:
 - A dish is never called fine after a gap if its ratings up to that gap are half a point below those from some longer wait on, with three or more of each.
 - What someone ashore has eaten never holds a dish back.
 
+The plan:
+- Filling never plans a dish that's too soon for someone expected, never makes another planned day too soon, and never replaces a dish, even one that another cook has just planned.
+- A plan is never a dinner. Nobody can rate it, and it changes no tick, gap, rest, average or suggestion for tonight.
+- Nothing is planned outside today and the next 27 days. A planned day that has passed is dropped, and never counts as eaten.
+- A day has one planned dish at most, which wasn't retired when it was planned.
+- Someone who has left the crew is on no day's list.
+
 ## Other rules
 - Days are Norway's, wherever the server or the phone is.
 - Scores run from 1 to 5, and may come with a note of up to 300 characters.
@@ -43,6 +50,7 @@ Advice:
 - All diners' ratings of a dish are pooled. Nobody is compared with just their own scores.
 - A first serving counts as fully rested.
 - A drop that's too weak to convince still stops a dish from being called fine after that gap.
+- A later step has to convince by itself, without the ratings before it, even where more bad ratings then shorten a rest. Three 4s after 1 day, three 4s after 3 and six 5s after 20 give 12 days. Add six 1s after 1 day, and it gets 2.
 - An average takes three ratings, and not three people.
 - Everyone shares one set of ticks, which stay until they're changed. With nobody aboard, there's no advice.
 - A crew change brings one shift aboard and sends the other ashore. Relief crew stay where they are.
@@ -51,3 +59,19 @@ Advice:
 - Correcting an address keeps the person's name, role, shift, tick and dinners. It mails a link that lasts a new week, even if the address is the same or the invitation had expired, and frees the old address.
 - A correction is refused if the address is malformed or someone else's, or if the person has accepted, been withdrawn or is disabled. If someone else has corrected it since the form was opened, the form shows that before it saves.
 - Someone who is disabled, or whose invitation is withdrawn, can't be ticked aboard. Their dinners and ratings still count. Enabling them brings back their history, but inviting them after a withdrawal starts a new one.
+
+The plan:
+- Those expected today are those ticked aboard, whatever list the day had before it came. Later days start with nobody.
+- A list is set for a run of later days. It replaces their lists, even another cook's, and keeps their dishes.
+- A shift's shortcut ticks that shift and unticks the other, and leaves relief crew as they are. A list holds people, so it doesn't follow a change of shift.
+- Someone who is disabled, or whose invitation is withdrawn, is taken off every list. Enabling them doesn't put them back.
+- A run includes its first and last days. It's refused whole if it ends before it starts, or has a day outside the plan.
+- A dish can be planned by hand though nobody is expected, or it's too soon. If another cook has changed that day's dish since the form was opened, the form shows that before it saves.
+- A dish that's retired after it was planned stays, marked as retired. It still counts for warnings and stores.
+- A person's servings are the dinners that they ate, and the planned days on which they're expected. A planned dish is too soon for someone expected who has a serving of it fewer days earlier than the rest that Tonight uses. The day names them all, and the date when the last of their rests ends.
+- Fill takes a run's days in order, and chooses for each that has no dish and has someone expected. Each choice counts as a serving from then on.
+- A dish qualifies for Fill if it's well liked and not retired, and each serving for anyone expected, before or after, is at least its rest and at least 3 days away. The one whose nearest serving is furthest away wins, counting none or over 14 days as 14. Ties go to the best liked as shown, and then by name.
+- Fill tells the cook which days stayed empty because no dish qualified, and which because nobody is expected.
+- Stores list a run's planned dishes by name, with a portion for each person expected on each of their days. A dish that nobody is expected for is listed with 0.
+- Tonight shows today's planned dish with any warning, and a cook's "Serve" opens the dinner form with it.
+- While any dinner is logged for today, Plan shows that instead. Today's planned dish then counts for nothing, isn't on Tonight, and can't be set, cleared or filled. It comes back if no dinner is left on that day.
