@@ -86,12 +86,13 @@ export mutation set_shift(_cook: Staff, edit db: State, id: Text, shift: Shift) 
   db.crew.put(id, member)
 }
 
-// Someone who comes back to the crew starts ashore.
+// Someone who comes back to the crew starts ashore, and isn't expected on any day.
 pub fn set_has_left(edit db: State, id: Str, has_left: Bool) {
   var member = access.crew_member(db, id)
   if has_left == (member.status is :left) { return }
   member.status = if has_left { :left } else { :ashore }
   if not has_left { member.name = free_name(db, id, member.name) }
+  if has_left { _ = db.expected.remove_range(:under(id)) }
   db.crew.put(id, member)
 }
 

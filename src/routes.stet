@@ -8,6 +8,7 @@ import ./crew
 import ./dinners
 import ./logbook
 import ./people
+import ./plan
 import ./ratings
 import ./reports
 import ./reset
@@ -29,6 +30,7 @@ pub fn add(edit router: backend.Router) {
   dinners.add_routes(edit router)
   logbook.add_routes(edit router)
   people.add_routes(edit router)
+  plan.add_routes(edit router)
   ratings.add_routes(edit router)
   reports.add_routes(edit router)
   reset.add_routes(edit router)

@@ -57,6 +57,9 @@ pub DinnerIndexes is store.Indexes<Text, Dinner> {
 pub type Note = Text where it.char_count() <= 300, "Keep the note to 300 characters."
 pub data Rating { score: Score, note: Note }
 
+// The plan has today, and this many days after it.
+pub const days_ahead = 27
+
 pub type State {
   pub crew: store.Table<Text, CrewMember> = store.Table(),  // by account id
   pub dishes: store.Table<Text, Dish, store.InMemory, DishIndexes> = store.Table(),  // by id
@@ -64,6 +67,9 @@ pub type State {
 
   // By the dinner's id and then the diner's, so there's no room for a second rating.
   pub ratings: store.Table<(Text, Text), Private<Rating>> = store.Table(),
+
+  // The plan, which schedule.stet reads. It may still hold days that have passed.
+  pub expected: store.Table<(Text, time.DayNumber), ()> = store.Table(),  // by account id and day
 }
 
 pub State is store.Tables
@@ -119,7 +125,7 @@ pub State is saved_state.Stored {
   // nothing is saved. To add a rule, copy one of these, and test it in state.tests.
   fn rules(before: State, after: State, edit tx: saved_state.Tx) {
     // A new table won't compile until it's listed here. Give it a rule, or write `name: _`.
-    State { crew, dishes, dinners, ratings } = after
+    State { crew, dishes, dinners, ratings, expected } = after
     is_cook = tx.role >= Role.cook.rank()
 
     only_own_row = crew.all_changes(before.crew, (id, _, _) => id == tx.user_id)
@@ -198,5 +204,28 @@ pub State is saved_state.Stored {
 
     kept_fit = tx.keeps_rule("a rating keeps its dinner, its dish and its diner", still_fit)
     proved require kept_fit
+
+    same_plan = expected.all_changes(before.expected, (_, _, _) => false)
+    kept_plan = tx.keeps_rule("only a cook can change the plan", is_cook or same_plan)
+    proved require kept_plan
+
+    are_ahead = expected.all_changes(before.expected, ((_, day), _, listed) => {
+      listed is none or 1 <= day - ship_time.today(tx.now).day_number() <= days_ahead
+    })
+
+    kept_ahead = tx.keeps_rule("a list is for one of the next 27 days", are_ahead)
+    proved require kept_ahead
+
+    are_current = expected.all_changes(before.expected, ((id, _), _, listed) => {
+      listed is none or (crew.get(id) is some(member) and member.status is not :left)
+    })
+
+    leavers_are_off = crew.all_changes(before.crew, (id, old_member, new_member) => {
+      new_member?.status != :left or old_member?.status == :left or expected.count_under(id) == 0
+    })
+
+    kept_current =
+      tx.keeps_rule("only the current crew are expected", are_current and leavers_are_off)
+    proved require kept_current
   }
 }

@@ -5,6 +5,7 @@ import time
 import ./ferry { days_ago }
 
 // Ola and Liv had fish soup on Monday, while Per was ashore. Ola has rated it. Eva has left.
+// Per is expected tomorrow.
 fn sample_state() -> State {
   var sample = State {}
   sample.dishes.insert("soup", Dish { name: "Fish soup" })
@@ -13,8 +14,11 @@ fn sample_state() -> State {
   sample.crew.insert("eva", CrewMember { name: "eva", status: :left })
   sample.dinners.insert("monday", soup_for(["ola", "liv"]))
   sample.ratings.insert(("monday", "ola"), rating_by("ola"))
+  sample.expected.insert(("per", day(1)), ())
   sample
 }
+
+fn day(ahead: Int) -> time.DayNumber { days_ago(-ahead).day_number() }
 
 // Returns the name of the rule that stops `user_id` from making this edit. Kari is the cook.
 fn broken_rule(user_id: Str, make_edit: fn(edit State)) -> Text? {
@@ -120,4 +124,27 @@ test "no two dishes share a name, and no dish is logged twice for one day" {
   expect db.dinners.has_conflict("new", soup_for(["per"]))
   expect not db.dinners.has_conflict("new", soup_for(["per"], ago: 1))
   expect not db.dinners.has_conflict("new", Dinner { ..soup_for(["per"]), dish_id: "tacos" })
+}
+
+test "only a cook can change who is expected" {
+  rule = "only a cook can change the plan"
+  expect broken_rule("kari", db => db.expected.put(("ola", day(1)), ())) is none
+  expect broken_rule("ola", db => db.expected.put(("ola", day(1)), ())) == rule
+  expect broken_rule("per", db => db.expected.remove(("per", day(1)))) == rule
+}
+
+test "a list is for one of the next 27 days" {
+  expect broken_rule("kari", db => db.expected.put(("ola", day(27)), ())) is none
+  expect broken_rule("kari", db => db.expected.put(("ola", day(each(-1, 0, 28))), ()))
+    == "a list is for one of the next 27 days"
+}
+
+test "only the current crew are expected" {
+  (rule, leaver) = ("only the current crew are expected", CrewMember { name: "per", status: :left })
+  expect broken_rule("kari", db => db.expected.put((each("eva", "stowaway"), day(1)), ())) == rule
+  expect broken_rule("kari", db => db.crew.put("per", leaver)) == rule
+  expect broken_rule("kari", db => {
+    db.crew.put("per", leaver)
+    db.expected.remove(("per", day(1)))
+  }) is none
 }

@@ -1,0 +1,76 @@
+import server/scenarios { anonymous, wait }
+import ./crew
+import ./main { play }
+import ./people { id_of }
+import ./spell { day, run, Spell }
+
+with scenarios
+
+// ## Who is expected
+
+test "today goes by the ticks, and a list replaces those of its run and no others" {
+  play(() => {
+    spell = Spell()
+    expect spell.days().map(it => it.date) == day(0).through(day(27))
+    expect spell.lists() == List.filled(14, Text("Liv Ola Per")) + List.filled(14, Text(""))
+    spell.list(2, 3, spell.b + [spell.a[1], spell.a[1]])
+    spell.list(3, 3, [])
+    spell.cook.send(Server.crew.set_aboard(spell.a[0].id, false))
+    expect spell.lists()[..5] == ["Ola Per", "Liv Ola Per", "Eva Jon Ola Siv", "", "Liv Ola Per"]
+  })
+}
+
+test "when a day comes, the ticks take the place of its list" {
+  play(() => {
+    spell = Spell()
+    spell.list(1, 2, spell.b)
+    wait(24h)
+    expect spell.lists()[..3] == ["Liv Ola Per", "Eva Jon Siv", "Liv Ola Per"]
+  })
+}
+
+test "someone who leaves is taken off every list, and doesn't come back to them" {
+  play(() => {
+    spell = Spell()
+    spell.cook.send(Server.people.invite("Ann", "ann@example.com", :crew, :a))
+    (ann, ola) = (id_of(spell.cook, "Ann"), copy spell.a[1].id)
+    spell.cook.send(Server.plan.set_expected(run(27, 27), [ann, ola]))
+    expect spell.lists()[27] == "Ann Ola"
+    spell.cook.send(Server.people.withdraw(ann))
+    for is_disabled in [true, false] {
+      spell.cook.send(Server.people.set_disabled(ola, is_disabled))
+      expect spell.lists() == List.filled(14, Text("Liv Per")) + List.filled(14, Text(""))
+    }
+  })
+}
+
+test "a list that's refused gives its reason, and changes nothing" {
+  play(() => {
+    spell = Spell()
+    spell.cook.send(Server.people.set_disabled(spell.b[1].id, true))
+    (before, eva) = (spell.days(), spell.b[..1])
+    for (first, last, reason) in [
+      (0, 3, "Today goes by who is ticked aboard, so its list can't be set."),
+      (-1, 3, "That day has passed. The plan begins today."),
+      (5, 4, "The last day can't be before the first."),
+      (20, 28, "The plan only goes 27 days ahead."),
+    ] {
+      expect spell.list(first, last, eva) fails e and e.message == reason
+    }
+
+    expect spell.list(1, 3, spell.b) fails e and e.message == "Jon has left the crew."
+    expect spell.cook.send(Server.plan.set_expected(run(1, 3), ["stowaway"])) fails e
+      and e.message == "That person isn't one of the crew."
+    expect spell.days() == before
+  })
+}
+
+test "the crew read the plan but can't change it, and a visitor sees nothing" {
+  play(() => {
+    spell = Spell()
+    (ola, before) = (spell.a[1].client, spell.days())
+    expect ola.send(Server.plan.set_expected(run(1, 2), [])) fails e and e.kind is :forbidden
+    expect ola.send(Server.plan.days()) == before
+    expect anonymous().send(Server.plan.days()) fails e and e.kind is :signed_out
+  })
+}

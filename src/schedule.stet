@@ -1,0 +1,51 @@
+// What the plan's saved rows mean on a given day.
+import calls
+import time
+import ./gaps { Day }
+import ./state { days_ahead, State }
+
+// A run of days, which includes both ends.
+pub data Run { first: time.Date, last: time.Date }
+
+pub fn whole_plan(today: time.Date) -> Run {
+  Run { first: today, last: today.plus_days(days_ahead) else panic("the clock is far off") }
+}
+
+// Returns the run's days in order, or refuses it if it isn't all in the plan.
+pub fn Run.days(self, today: Day) -> List<Day> {
+  (first, last) = (day_in_plan(@first, today), day_in_plan(@last, today))
+  if last < first {
+    fail calls.invalid("The last day can't be before the first.")
+  }
+
+  List.filled_by(last - first + 1, at => Day(first + at))
+}
+
+pub fn day_in_plan(date: time.Date, today: Day) -> Day {
+  day = date.day_number()
+  if day < today {
+    fail calls.invalid("That day has passed. The plan begins today.")
+  }
+
+  if day > today + days_ahead {
+    fail calls.invalid("The plan only goes {days_ahead} days ahead.")
+  }
+
+  day
+}
+
+// Today goes by the ticks, whatever list it had before it came.
+pub fn expected_on(db: State, today: Day, day: Day) -> List<Text> {
+  db.crew.all().keys().filter(id => if day == today {
+    db.crew.get(id)?.status == :aboard
+  } else {
+    db.expected.has((id, day))
+  })
+}
+
+// Nothing reads the days that have passed, so this only frees their room.
+pub fn drop_past(edit db: State, today: Day) {
+  for (id, day) in db.expected.all().keys() {
+    if day < today { db.expected.remove((id, day)) }
+  }
+}

@@ -1,0 +1,40 @@
+// The spell that the plan's scenes start from. Day 0 is today, Monday 2027-03-01.
+import time
+import server/scenarios { TestClient }
+import ./crew
+import ./ferry { days_ago, feed, hire_cook, hire_shifts, Sailor }
+import ./plan { PlanDay, Run }
+
+// Shift A is Liv, Ola and Per, and shift B is Eva, Jon and Siv.
+pub data Spell { cook: TestClient, a: List<Sailor>, b: List<Sailor> }
+
+// Shift A is aboard, and is expected on days 1 to 13. Shift B has eaten nothing.
+pub fn Spell.new() -> Spell {
+  (cook, (a, b)) = (hire_cook(), hire_shifts())
+  feed(cook, "Soup", 28, a, [])
+  feed(cook, "Soup", 8, a, [5, 5, 5])
+  feed(cook, "Soup", 5, a, [3, 3, 3])    // 5.0, and a rest of 12 days
+  feed(cook, "Cod", 60, a, [4, 4, 5])    // 4.3, still learning
+  feed(cook, "Komle", 50, a, [4, 4, 4])  // 4.0, still learning
+  feed(cook, "Tacos", 41, a, [4, 4, 4])
+  feed(cook, "Tacos", 40, a, [4, 4, 4])     // 4.0, fine after 1 day
+  feed(cook, "Lutefisk", 45, a, [2, 2, 2])  // 2.0, still learning
+  cook.send(Server.crew.change_shift(:a))
+  spell = Spell { cook, a, b }
+  spell.list(1, 13, spell.a)
+  spell
+}
+
+pub fn day(ahead: Int) -> time.Date { days_ago(-ahead) }
+pub fn run(first: Int, last: Int) -> Run { Run { first: day(first), last: day(last) } }
+
+pub fn Spell.list(self, first: Int, last: Int, people: [Sailor]) {
+  @cook.send(Server.plan.set_expected(run(first, last), people.map(it => copy it.id)))
+}
+
+pub fn Spell.days(self) -> List<PlanDay> { @cook.send(Server.plan.days()) }
+
+// The names on each day's list.
+pub fn Spell.lists(self) -> List<Text> {
+  @days().map(it => it.expected.map(guest => copy guest.name).join(" "))
+}
