@@ -52,6 +52,15 @@
 .rest-meter .track span { display: block; height: 100%; background: var(--warning-mark) }
 .rest-meter.ready .track span { background: var(--success-mark) }
 
+/* The plan */
+.plan { max-width: 46rem }
+.plan > li { align-items: start }
+.plan > li > div { display: grid; gap: .25rem; justify-items: start; white-space: normal; overflow-wrap: anywhere }
+.plan small { white-space: normal }
+.plan-date { flex: none; width: 3.5rem; font-variant-numeric: tabular-nums }
+.plan-date strong { display: block }
+.run { display: grid; grid-template-columns: repeat(2, minmax(0, 1fr)); gap: .75rem; max-width: 26rem }
+
 /* Dinners */
 .dish-field { --gap: .375rem }
 .diners { display: grid; gap: 1rem }

@@ -35,8 +35,8 @@ export mutation set_expected(
   _cook: Staff,
   edit db: State,
   edit tx: Tx,
-  run: Run,
   people: List<Text>,
+  run: Run,
 ) {
   today = ship_time.today(tx.now).day_number()
   chosen = run.days(today)

@@ -1,5 +1,7 @@
+import test_tabs { css }
 import server/scenarios { anonymous, wait }
 import ./crew
+import ./ferry { hire_cook }
 import ./main { play }
 import ./people { id_of }
 import ./spell { day, run, Spell }
@@ -34,7 +36,7 @@ test "someone who leaves is taken off every list, and doesn't come back to them"
     spell = Spell()
     spell.cook.send(Server.people.invite("Ann", "ann@example.com", :crew, :a))
     (ann, ola) = (id_of(spell.cook, "Ann"), copy spell.a[1].id)
-    spell.cook.send(Server.plan.set_expected(run(27, 27), [ann, ola]))
+    spell.cook.send(Server.plan.set_expected([ann, ola], run(27, 27)))
     expect spell.lists()[27] == "Ann Ola"
     spell.cook.send(Server.people.withdraw(ann))
     for is_disabled in [true, false] {
@@ -59,18 +61,68 @@ test "a list that's refused gives its reason, and changes nothing" {
     }
 
     expect spell.list(1, 3, spell.b) fails e and e.message == "Jon has left the crew."
-    expect spell.cook.send(Server.plan.set_expected(run(1, 3), ["stowaway"])) fails e
+    expect spell.cook.send(Server.plan.set_expected(["stowaway"], run(1, 3))) fails e
       and e.message == "That person isn't one of the crew."
     expect spell.days() == before
   })
 }
 
-test "the crew read the plan but can't change it, and a visitor sees nothing" {
+test "a new plan has 28 days, with nobody on them" with test_tabs {
+  play(() => {
+    tab = hire_cook().open_tab("/")
+    tab.click("Plan")
+    dates = tab.texts(css(".plan-date"))
+    expect dates[..2] == ["Today Mar 1", "Tue Mar 2"] and dates[27..] == ["Sun Mar 28"]
+    expect tab.texts(css(".expected"))
+      == [Text("Nobody aboard")] + List.filled(27, Text("Nobody expected"))
+  })
+}
+
+test "a shift's shortcut takes the other's place, and leaves relief crew ticked" with test_tabs {
+  play(() => {
+    tab = Spell().cook.open_tab("/plan")
+    tab.click("Who is expected")
+    expect tab.value("First day") == "2027-03-02" and tab.value("Last day") == "2027-03-15"
+    for target in ["Kari", "Expect Shift A", "Expect Shift B", "Jon"] { tab.click(target) }
+    tab.type("First day", "2027-03-04")
+    tab.type("Last day", "2027-03-03")
+    tab.click("Save")
+    expect tab.is_visible("The last day can't be before the first.")
+    tab.type("Last day", "2027-03-05")
+    tab.click("Save")
+    (a, b) = ("3 expected: Liv, Ola, and Per", "3 expected: Eva, Kari, and Siv")
+    expect tab.texts(css(".expected"))[..6] == ["3 aboard: Liv, Ola, and Per", a, a, b, b, a]
+  })
+}
+
+test "a day's own form starts with its list, and marks someone who leaves meanwhile"
+    with test_tabs {
+  play(() => {
+    spell = Spell()
+    tab = spell.cook.open_tab("/plan")
+    tab.click("Who is expected on Mar 3")
+    spell.cook.send(Server.people.set_disabled(spell.a[1].id, true))
+    wait(10s)
+    tab.click("Per")
+    tab.click("Save")
+    expect tab.is_visible("Ola has left the crew.")
+    tab.click("Ola (left)")
+    tab.click("Save")
+    expect spell.lists()[1..4] == ["Liv Per", "Liv", "Liv Per"]
+    for target in ["Who is expected on Mar 3", "Liv", "Save"] { tab.click(target) }
+    expect spell.lists()[1..4] == ["Liv Per", "", "Liv Per"]
+  })
+}
+
+test "the crew read the plan but can't change it, and a visitor sees nothing" with test_tabs {
   play(() => {
     spell = Spell()
     (ola, before) = (spell.a[1].client, spell.days())
-    expect ola.send(Server.plan.set_expected(run(1, 2), [])) fails e and e.kind is :forbidden
+    expect ola.send(Server.plan.set_expected([], run(1, 2))) fails e and e.kind is :forbidden
     expect ola.send(Server.plan.days()) == before
     expect anonymous().send(Server.plan.days()) fails e and e.kind is :signed_out
+    phone = ola.open_tab("/plan")
+    expect phone.count(css(".plan > li")) == 28 and phone.count(css("main button")) == 0
+    expect anonymous().open_tab("/plan").count(css(".plan")) == 0
   })
 }

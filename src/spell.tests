@@ -29,7 +29,7 @@ pub fn day(ahead: Int) -> time.Date { days_ago(-ahead) }
 pub fn run(first: Int, last: Int) -> Run { Run { first: day(first), last: day(last) } }
 
 pub fn Spell.list(self, first: Int, last: Int, people: [Sailor]) {
-  @cook.send(Server.plan.set_expected(run(first, last), people.map(it => copy it.id)))
+  @cook.send(Server.plan.set_expected(people.map(it => copy it.id), run(first, last)))
 }
 
 pub fn Spell.days(self) -> List<PlanDay> { @cook.send(Server.plan.days()) }

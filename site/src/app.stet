@@ -11,6 +11,7 @@ import ./dinner_screen
 import ./rate_screen
 import ./dish_screen
 import ./people_screen
+import ./plan_screen
 import ./reset_screens
 import ./sign_in { SignInForm }
 import ./tonight_screen

@@ -50,6 +50,7 @@ pub view Shell(children: view()) in Layout {
       <a class="brand" href="/"><Icon name={icons.soup}/>"Too Soon for Fish Soup"</a>
       <nav>
         <NavLink section=""><Icon name={icons.cooking_pot}/>"Tonight"</NavLink>
+        <NavLink section="plan"><Icon name={icons.calendar_days}/>"Plan"</NavLink>
         <NavLink section="rate">
           <span class="counted">
             <Icon name={icons.star}/>

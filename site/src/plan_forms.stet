@@ -1,0 +1,100 @@
+// A cook's forms for changing the plan.
+import editing { Draft }
+import time
+import widgets/dialog
+import ../../share/shifts { Shift }
+import ../../src/crew { Shipmate }
+import ../../src/plan { Run }
+import ./layout { Field }
+
+// Stores are bought for a fortnight, so that's the run that a form starts with.
+pub fn fortnight_from(first: time.Date) -> Run {
+  Run { first, last: first.plus_days(13) else panic("the clock is far off") }
+}
+
+view RunFields(run: Run, within: Run) {
+  <div class="run">
+    <Field
+      label="First day"
+      name="first"
+      type="date"
+      value={run.first}
+      min="{within.first}"
+      max="{within.last}"
+      required
+    />
+    <Field
+      label="Last day"
+      name="last"
+      type="date"
+      value={run.last}
+      min="{within.first}"
+      max="{within.last}"
+      required
+    />
+  </div>
+}
+
+// `people` start ticked.
+pub view ListDialog(
+  run: Run,
+  within: Run,
+  people: List<Text>,
+  shipmates: List<Shipmate>,
+  on.close,
+) {
+  var draft = Draft<List<Text>>.blank().preset((edit new) => new.set(people))
+  live ticked = @draft.map(id => Text(id.text()))
+
+  // A tick is saved whether or not it's drawn, so someone who leaves meanwhile keeps their box.
+  live offered = shipmates.filter(it => not it.has_left or @ticked.has(it.id))
+
+  // As in a crew change, relief crew stay as they are.
+  fn tick_shift(shift: Shift) {
+    chosen = shipmates.filter(
+      it => not it.has_left and (it.shift == shift or (it.shift is :relief and @ticked.has(it.id)))
+    )
+    @draft.set(chosen.map(it => copy it.id))
+  }
+
+  <dialog.Dialog aria-label="Choose who is expected" on.close={on.close()}>
+    <form
+      edits={edit @draft}
+      key={run.first}
+      on.submit={
+        await Server.plan.set_expected(form)
+        on.close()
+      }
+    >
+      <h2>"Who is expected?"</h2>
+      <RunFields run={run} within={within}/>
+      for shift in Shift.all {
+        members = @offered.filter(shipmate => shipmate.shift == shift)
+        if members.is_empty() { continue }
+        <div role="group" aria-label={shift.label}>
+          <div class="row shift-heading">
+            <h3>{shift.label}</h3>
+            if shift is not :relief {
+              <button type="button" class="link end" on.click={tick_shift(shift)}>
+                "Expect {shift.label}"
+              </button>
+            }
+          </div>
+          <div class="ticks">
+            for shipmate in members {
+              <label class="tick">
+                <input type="checkbox" value={shipmate.id} checked={edit @draft}/>
+                if shipmate.has_left { "{shipmate.name} (left)" } else { "{shipmate.name}" }
+              </label>
+            }
+          </div>
+        </div>
+      }
+      <p class="muted">"This replaces those days' lists, and keeps their dishes."</p>
+      <footer>
+        <button class="primary">"Save"</button>
+        <button type="button" on.click={on.close()}>"Cancel"</button>
+      </footer>
+    </form>
+  </dialog.Dialog>
+}
