@@ -1,5 +1,5 @@
 // The plan for today and the days ahead, which everyone reads and only cooks change.
-import calls
+import calls { Edit }
 import time
 import extra/text_order
 import server/backend { Now, Staff, Tx, User }
@@ -8,11 +8,20 @@ import ./gaps { Day }
 import ./schedule
 import ./ship_time
 import ./state { State }
+import ./tonight { Served }
 
 pub type Run = schedule.Run
 
 pub data Guest { key id: Text, name: Text }
-pub data PlanDay { key date: time.Date, expected: List<Guest> }
+pub data MenuItem { key id: Text, name: Text, is_retired: Bool }
+
+// Only today can have anything in `served`, and it then has no `dish`.
+pub data PlanDay {
+  key date: time.Date,
+  expected: List<Guest>,
+  dish: MenuItem?,
+  served: List<Served>,
+}
 
 // Starts with today.
 export query days(_user: User, db: State, now: Now) -> List<PlanDay> {
@@ -21,7 +30,19 @@ export query days(_user: User, db: State, now: Now) -> List<PlanDay> {
   schedule.whole_plan(date).days(today).map(day => PlanDay {
     date: time.Date.from_day_number(day),
     expected: guests(db, schedule.expected_on(db, today, day)),
+    dish: schedule.dish_on(db, today, day).map(id => menu_item(db, id)),
+    served: if day == today { tonight.served_on(db, date) } else { [] },
   })
+}
+
+// This includes the retired dishes, since one may still be planned.
+export query menu(_user: User, db: State) -> List<MenuItem> {
+  db.dishes.all().keys().map(id => menu_item(db, id)).sorted_by(it => text_order.sort_key(it.name))
+}
+
+fn menu_item(db: State, id: Str) -> MenuItem {
+  dish = access.dish(db, id)
+  MenuItem { id, name: dish.name, is_retired: dish.is_retired }
 }
 
 fn guests(db: State, people: [Text]) -> List<Guest> {
@@ -55,4 +76,34 @@ export mutation set_expected(
       if people.has(id) { db.expected.put((id, day), ()) } else { db.expected.remove((id, day)) }
     }
   }
+}
+
+// Sets, changes or clears a day's dish, which is given by its id.
+export mutation set_dish(
+  _cook: Staff,
+  edit db: State,
+  edit tx: Tx,
+  date: time.Date,
+  change: Edit<Text?>,
+) -> Text? {
+  today = ship_time.today(tx.now).day_number()
+  day = schedule.day_in_plan(date, today)
+  if schedule.is_served(db, today, day) {
+    fail calls.invalid("Today's dinner has been logged, so its plan can't be changed.")
+  }
+
+  chosen = change.over(db.planned.get(day))
+  schedule.drop_past(edit db, today)
+  if chosen is some(id) {
+    dish = access.dish(db, id)
+    if dish.is_retired {
+      fail calls.invalid("{dish.name} is retired, so it can't be planned.")
+    }
+
+    db.planned.put(day, id)
+  } else {
+    db.planned.remove(day)
+  }
+
+  chosen
 }

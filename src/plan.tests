@@ -1,7 +1,8 @@
+import calls { Edit }
 import test_tabs { css }
 import server/scenarios { anonymous, wait }
 import ./crew
-import ./ferry { hire_cook }
+import ./ferry { hire_cook, serve }
 import ./main { play }
 import ./people { id_of }
 import ./spell { day, run, Spell }
@@ -114,10 +115,95 @@ test "a day's own form starts with its list, and marks someone who leaves meanwh
   })
 }
 
+// ## Planning by hand
+
+test "a cook sets a day's dish, changes it and clears it, and a new list keeps it" with test_tabs {
+  play(() => {
+    spell = Spell()
+    spell.retire("Lutefisk")
+    tab = spell.cook.open_tab("/plan")
+    for dish in ["Cod", "Tacos", "Nothing planned"] {
+      tab.click("Dish for Mar 3")
+      expect tab.texts(css("option")) == ["Nothing planned", "Cod", "Komle", "Soup", "Tacos"]
+      tab.type("Dish", dish)
+      tab.click("Save")
+      spell.list(1, 3, spell.b)
+      tab.reload()
+      expect tab.texts(css(".plan-dish"))[1..4] == ["Nothing planned", dish, "Nothing planned"]
+    }
+  })
+}
+
+test "a dish that's refused gives its reason, and changes nothing" {
+  play(() => {
+    spell = Spell()
+    spell.retire("Tacos")
+    before = spell.days()
+    expect spell.plan(-1, "Cod") fails e
+      and e.message == "That day has passed. The plan begins today."
+    expect spell.plan(28, "Cod") fails e and e.message == "The plan only goes 27 days ahead."
+    expect spell.plan(3, "Tacos") fails e
+      and e.message == "Tacos is retired, so it can't be planned."
+    expect spell.cook.send(Server.plan.set_dish(day(3), Edit<Text?>.of(none, "gruel"))) fails e
+      and e.message == "There's no such dish."
+    expect spell.days() == before
+  })
+}
+
+test "a dish can be planned for nobody, and stays, marked, once it's retired" with test_tabs {
+  play(() => {
+    spell = Spell()
+    spell.plan(27, "Cod")
+    spell.retire("Cod")
+    tab = spell.cook.open_tab("/plan")
+    expect tab.texts(css(".plan-dish"))[27] == "Cod retired"
+    tab.click("Dish for Mar 28")
+    expect tab.texts(css("option"))[1] == "Cod (retired)"
+    tab.type("Dish", "Nothing planned")
+    tab.click("Save")
+    expect spell.dishes() == ""
+  })
+}
+
+test "a form that's behind doesn't undo another cook's dish" {
+  play(() => {
+    spell = Spell()
+    spell.plan(2, "Cod")
+    expect spell.plan(2, "Komle") fails e and e.code == "changed_elsewhere"
+    expect spell.dishes() == "2 Cod"
+  })
+}
+
+test "today's dinners take the place of its planned dish, for as long as any is logged"
+    with test_tabs {
+  play(() => {
+    spell = Spell()
+    spell.plan(0, "Cod")
+    (komle, tacos) =
+      (serve(spell.cook, "Komle", 0, spell.a), serve(spell.cook, "Tacos", 0, spell.b))
+    tab = spell.cook.open_tab("/plan")
+    expect tab.texts(css(".plan-dish"))[0] == "Komle Tacos logged"
+    expect not tab.is_visible("Dish for Mar 1")
+    spell.delete(komle)
+    expect spell.dishes() == ""
+    expect spell.plan(0, "Soup") fails e
+      and e.message == "Today's dinner has been logged, so its plan can't be changed."
+    spell.delete(tacos)
+    expect spell.dishes() == "0 Cod"
+  })
+}
+
+// ## Who may do what
+
 test "the crew read the plan but can't change it, and a visitor sees nothing" with test_tabs {
   play(() => {
     spell = Spell()
-    (ola, before) = (spell.a[1].client, spell.days())
+    spell.plan(2, "Cod")
+    (ola, before, cod) = (spell.a[1].client, spell.days(), some(spell.id_of("Cod")))
+    expect ola.send(Server.plan.set_dish(day(1), Edit.of(none, cod))) fails e
+      and e.kind is :forbidden
+    expect ola.send(Server.plan.set_dish(day(2), Edit.of(cod, none))) fails e
+      and e.kind is :forbidden
     expect ola.send(Server.plan.set_expected([], run(1, 2))) fails e and e.kind is :forbidden
     expect ola.send(Server.plan.days()) == before
     expect anonymous().send(Server.plan.days()) fails e and e.kind is :signed_out

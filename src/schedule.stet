@@ -43,8 +43,22 @@ pub fn expected_on(db: State, today: Day, day: Day) -> List<Text> {
   })
 }
 
+// Any dinner that's logged for today takes the place of today's planned dish.
+pub fn is_served(db: State, today: Day, day: Day) -> Bool {
+  day == today and db.dinners.count_by(it => it.date, time.Date.from_day_number(today)) > 0
+}
+
+// Returns the id of the day's planned dish, if it has one that counts.
+pub fn dish_on(db: State, today: Day, day: Day) -> Text? {
+  if day < today or is_served(db, today, day) { none } else { db.planned.get(day) }
+}
+
 // Nothing reads the days that have passed, so this only frees their room.
 pub fn drop_past(edit db: State, today: Day) {
+  for day in db.planned.all().keys() {
+    if day < today { db.planned.remove(day) }
+  }
+
   for (id, day) in db.expected.all().keys() {
     if day < today { db.expected.remove((id, day)) }
   }

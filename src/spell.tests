@@ -1,8 +1,12 @@
 // The spell that the plan's scenes start from. Day 0 is today, Monday 2027-03-01.
+import calls { Edit, Seen }
 import time
 import server/scenarios { TestClient }
 import ./crew
+import ./dinners
+import ./dishes
 import ./ferry { days_ago, feed, hire_cook, hire_shifts, Sailor }
+import ./logbook
 import ./plan { PlanDay, Run }
 
 // Shift A is Liv, Ola and Per, and shift B is Eva, Jon and Siv.
@@ -37,4 +41,25 @@ pub fn Spell.days(self) -> List<PlanDay> { @cook.send(Server.plan.days()) }
 // The names on each day's list.
 pub fn Spell.lists(self) -> List<Text> {
   @days().map(it => it.expected.map(guest => copy guest.name).join(" "))
+}
+
+pub fn Spell.id_of(self, dish: Str) -> Text {
+  @cook.send(Server.plan.menu()).first_where(it => it.name == dish)?.id else panic("no such dish")
+}
+
+// Plans a dish for a day that has none.
+pub fn Spell.plan(self, ahead: Int, dish: Str) {
+  _ = @cook.send(Server.plan.set_dish(day(ahead), Edit<Text?>.of(none, @id_of(dish))))
+}
+
+pub fn Spell.retire(self, dish: Str) { @cook.send(Server.dishes.set_retired(@id_of(dish), true)) }
+
+pub fn Spell.delete(self, dinner_id: Str) {
+  deletion = @cook.send(Server.logbook.entry(dinner_id)).deletion else never
+  @cook.send(Server.dinners.delete(Seen.of(deletion)))
+}
+
+// Each planned dish after its day, as in "0 Cod, 2 Komle".
+pub fn Spell.dishes(self) -> Text {
+  @days().filter_map(it => "{time.days_between(day(0), it.date)} {try it.dish?.name}").join(", ")
 }

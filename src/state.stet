@@ -69,6 +69,7 @@ pub type State {
   pub ratings: store.Table<(Text, Text), Private<Rating>> = store.Table(),
 
   // The plan, which schedule.stet reads. It may still hold days that have passed.
+  pub planned: store.Table<time.DayNumber, Text> = store.Table(),  // each day's dish, as its id
   pub expected: store.Table<(Text, time.DayNumber), ()> = store.Table(),  // by account id and day
 }
 
@@ -125,7 +126,7 @@ pub State is saved_state.Stored {
   // nothing is saved. To add a rule, copy one of these, and test it in state.tests.
   fn rules(before: State, after: State, edit tx: saved_state.Tx) {
     // A new table won't compile until it's listed here. Give it a rule, or write `name: _`.
-    State { crew, dishes, dinners, ratings, expected } = after
+    State { crew, dishes, dinners, ratings, planned, expected } = after
     is_cook = tx.role >= Role.cook.rank()
 
     only_own_row = crew.all_changes(before.crew, (id, _, _) => id == tx.user_id)
@@ -205,9 +206,26 @@ pub State is saved_state.Stored {
     kept_fit = tx.keeps_rule("a rating keeps its dinner, its dish and its diner", still_fit)
     proved require kept_fit
 
-    same_plan = expected.all_changes(before.expected, (_, _, _) => false)
+    same_plan = planned.all_changes(before.planned, (_, _, _) => false)
+      and expected.all_changes(before.expected, (_, _, _) => false)
     kept_plan = tx.keeps_rule("only a cook can change the plan", is_cook or same_plan)
     proved require kept_plan
+
+    are_in_plan = planned.all_changes(before.planned, (day, _, dish_id) => {
+      dish_id is none or 0 <= day - ship_time.today(tx.now).day_number() <= days_ahead
+    })
+
+    kept_in_plan = tx.keeps_rule("a dish is planned for today or the next 27 days", are_in_plan)
+    proved require kept_in_plan
+
+    are_on_menu = planned.all_new_values(
+      before.planned,
+      dish_id => dish_id,
+      dish_id => dishes.get(dish_id) is some(dish) and not dish.is_retired,
+    )
+
+    kept_on_menu = tx.keeps_rule("a dish is planned from the menu", are_on_menu)
+    proved require kept_on_menu
 
     are_ahead = expected.all_changes(before.expected, ((_, day), _, listed) => {
       listed is none or 1 <= day - ship_time.today(tx.now).day_number() <= days_ahead

@@ -5,7 +5,7 @@ import time
 import ./ferry { days_ago }
 
 // Ola and Liv had fish soup on Monday, while Per was ashore. Ola has rated it. Eva has left.
-// Per is expected tomorrow.
+// Per is expected tomorrow, when tacos are planned. Lutefisk is retired.
 fn sample_state() -> State {
   var sample = State {}
   sample.dishes.insert("soup", Dish { name: "Fish soup" })
@@ -14,6 +14,8 @@ fn sample_state() -> State {
   sample.crew.insert("eva", CrewMember { name: "eva", status: :left })
   sample.dinners.insert("monday", soup_for(["ola", "liv"]))
   sample.ratings.insert(("monday", "ola"), rating_by("ola"))
+  sample.dishes.insert("lutefisk", Dish { name: "Lutefisk", is_retired: true })
+  sample.planned.insert(day(1), "tacos")
   sample.expected.insert(("per", day(1)), ())
   sample
 }
@@ -147,4 +149,20 @@ test "only the current crew are expected" {
     db.crew.put("per", leaver)
     db.expected.remove(("per", day(1)))
   }) is none
+}
+
+test "only a cook can set or clear a planned dish" {
+  rule = "only a cook can change the plan"
+  expect broken_rule("kari", db => db.planned.put(day(each(0, 1, 27)), "soup")) is none
+  expect broken_rule("ola", db => db.planned.put(day(each(1, 2)), "soup")) == rule
+  expect broken_rule("ola", db => db.planned.remove(day(1))) == rule
+}
+
+test "a dish is planned from the menu, for today or the next 27 days" {
+  expect broken_rule("kari", db => db.planned.put(day(each(-1, 28)), "soup"))
+    == "a dish is planned for today or the next 27 days"
+  expect broken_rule("kari", db => db.planned.put(day(1), each("lutefisk", "gruel")))
+    == "a dish is planned from the menu"
+  expect broken_rule("kari", db => db.dishes.put("tacos", Dish { name: "Tacos", is_retired: true }))
+    is none
 }

@@ -30,11 +30,14 @@ export query outlook(_user: User, db: State, now: Now) -> Outlook {
   }
 
   today = ship_time.today(now)
-  served_today = db.dinners
-    .all_with_key(it => it.date, today)
+  Outlook { today, served_today: served_on(db, today), candidates: candidates(db, today) }
+}
+
+pub fn served_on(db: State, date: time.Date) -> List<Served> {
+  db.dinners
+    .all_with_key(it => it.date, date)
     .to_list()
     .map(((id, dinner)) => Served { id, dish: access.dish(db, dinner.dish_id).name })
-  Outlook { today, served_today, candidates: candidates(db, today) }
 }
 
 fn candidates(db: State, today: time.Date) -> List<Candidate> {

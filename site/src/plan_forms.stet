@@ -4,8 +4,41 @@ import time
 import widgets/dialog
 import ../../share/shifts { Shift }
 import ../../src/crew { Shipmate }
-import ../../src/plan { Run }
+import ../../src/plan { MenuItem, PlanDay, Run }
+import ./figures { day_text }
 import ./layout { Field }
+
+pub view DishDialog(day: PlanDay, menu: List<MenuItem>, on.close) {
+  var draft = Draft.of(day.dish?.id)
+
+  <dialog.Dialog aria-label="Plan a dish" on.close={on.close()}>
+    <form
+      edits={edit @draft}
+      key={day.date}
+      on.submit={
+        await Server.plan.set_dish(day.date, form)
+        on.close()
+      }
+    >
+      <h2>"Dinner on {day_text(day.date)}"</h2>
+      <label>
+        "Dish"
+        <select value={edit @draft} autofocus>
+          <option value="">"Nothing planned"</option>
+          for dish in menu.filter(it => not it.is_retired or @draft.value() == it.id) {
+            <option value={dish.id}>
+              if dish.is_retired { "{dish.name} (retired)" } else { "{dish.name}" }
+            </option>
+          }
+        </select>
+      </label>
+      <footer>
+        <button class="primary">"Save"</button>
+        <button type="button" on.click={on.close()}>"Cancel"</button>
+      </footer>
+    </form>
+  </dialog.Dialog>
+}
 
 // Stores are bought for a fortnight, so that's the run that a form starts with.
 pub fn fortnight_from(first: time.Date) -> Run {

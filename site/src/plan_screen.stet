@@ -3,14 +3,15 @@ import icons { Icon }
 import locale
 import ../../src/account
 import ../../src/crew
-import ../../src/plan { PlanDay, Run }
+import ../../src/plan { MenuItem, PlanDay, Run }
 import ./layout { Shell }
-import ./plan_forms { fortnight_from, ListDialog }
+import ./plan_forms { DishDialog, fortnight_from, ListDialog }
 
-type Form = list(run: Run, people: List<Text>)
+type Form = dish(PlanDay) | list(run: Run, people: List<Text>)
 
 view PlanScreen() at "/plan" in Shell {
   live days = await Server.plan.days()
+  live menu = await Server.plan.menu()
   live shipmates = await Server.crew.list()
   live is_cook = await Server.account.is_cook()
   live ahead = Run { first: @days[1].date, last: @days[27].date }
@@ -31,6 +32,7 @@ view PlanScreen() at "/plan" in Shell {
         day={day}
         is_today={at == 0}
         is_cook={@is_cook}
+        on.dish={@open = :dish(day)}
         on.list={
           @open = :list(Run { first: day.date, last: day.date }, day.expected.map(it => copy it.id))
         }
@@ -38,6 +40,12 @@ view PlanScreen() at "/plan" in Shell {
     }
   </ol>
   match @open {
+    // The form outlasts its day, so that it can say why it's refused after midnight.
+    some(:dish(opened)) => <DishDialog
+      day={@days.first_where(it => it.date == opened.date) else opened}
+      menu={@menu}
+      on.close={@open = none}
+    />
     some(:list(run, people)) => <ListDialog
       run={run}
       within={@ahead}
@@ -49,7 +57,7 @@ view PlanScreen() at "/plan" in Shell {
   }
 }
 
-view DayRow(day: PlanDay, is_today: Bool, is_cook: Bool, on.list) {
+view DayRow(day: PlanDay, is_today: Bool, is_cook: Bool, on.dish, on.list) {
   live date = locale.date(day.date, :month_and_day)
   live who = if is_today { "aboard" } else { "expected" }
 
@@ -61,6 +69,7 @@ view DayRow(day: PlanDay, is_today: Bool, is_cook: Bool, on.list) {
       <span class="muted">{@date}</span>
     </span>
     <div>
+      <p class="plan-dish"><DayDish day={day}/></p>
       <small class="expected">
         if day.expected.is_empty() {
           "Nobody {@who}"
@@ -69,10 +78,33 @@ view DayRow(day: PlanDay, is_today: Bool, is_cook: Bool, on.list) {
         }
       </small>
     </div>
+    if is_cook and day.served.is_empty() {
+      <button class="ghost icon" aria-label="Dish for {@date}" on.click={on.dish()}>
+        <Icon name={icons.pencil}/>
+      </button>
+    }
     if is_cook and not is_today {
       <button class="ghost icon" aria-label="Who is expected on {@date}" on.click={on.list()}>
         <Icon name={icons.users}/>
       </button>
     }
   </li>
+}
+
+view DayDish(day: PlanDay) {
+  if day.dish is some(dish) {
+    <PlannedDish dish={dish}/>
+  } else if day.served.is_empty() {
+    <span class="muted">"Nothing planned"</span>
+  } else {
+    for served in day.served {
+      <a class="dish-name" href="/dinners/{served.id}">{served.dish}</a> " "
+    }
+    <span class="badge success">"logged"</span>
+  }
+}
+
+view PlannedDish(dish: MenuItem) {
+  <a class="dish-name" href="/dishes/{dish.id}">{dish.name}</a>
+  if dish.is_retired { " " <span class="badge">"retired"</span> }
 }
