@@ -58,6 +58,8 @@
 .plan > li > div { display: grid; gap: .25rem; justify-items: start; white-space: normal; overflow-wrap: anywhere }
 .plan small { white-space: normal }
 .plan-dish { display: flex; flex-wrap: wrap; align-items: center; gap: .25rem .75rem; margin: 0 }
+.plan-warning { display: flex; gap: .35rem; margin: 0; color: var(--warning); font-size: .875rem }
+.plan-warning svg { flex: none; margin-block-start: .15rem }
 .plan-date { flex: none; width: 3.5rem; font-variant-numeric: tabular-nums }
 .plan-date strong { display: block }
 .run { display: grid; grid-template-columns: repeat(2, minmax(0, 1fr)); gap: .75rem; max-width: 26rem }

@@ -9,17 +9,22 @@ import ./schedule
 import ./ship_time
 import ./state { State }
 import ./tonight { Served }
+import ./track_record { TrackRecord }
 
 pub type Run = schedule.Run
 
 pub data Guest { key id: Text, name: Text }
 pub data MenuItem { key id: Text, name: Text, is_retired: Bool }
 
-// Only today can have anything in `served`, and it then has no `dish`.
+// Whom a planned dish is too soon for, and when the last of their rests ends.
+pub data Warning { people: List<Guest>, until: time.Date }
+pub data Planned { dish: MenuItem, warning: Warning? }
+
+// Only today can have anything in `served`, and then nothing is `planned`.
 pub data PlanDay {
   key date: time.Date,
   expected: List<Guest>,
-  dish: MenuItem?,
+  planned: Planned?,
   served: List<Served>,
 }
 
@@ -27,12 +32,35 @@ pub data PlanDay {
 export query days(_user: User, db: State, now: Now) -> List<PlanDay> {
   date = ship_time.today(now)
   today = date.day_number()
-  schedule.whole_plan(date).days(today).map(day => PlanDay {
-    date: time.Date.from_day_number(day),
-    expected: guests(db, schedule.expected_on(db, today, day)),
-    dish: schedule.dish_on(db, today, day).map(id => menu_item(db, id)),
-    served: if day == today { tonight.served_on(db, date) } else { [] },
-  })
+  var found = List<PlanDay>(), records = Map<Text, TrackRecord>()
+  for day in schedule.whole_plan(date).days(today) {
+    var planned: Planned? = none
+    if schedule.dish_on(db, today, day) is some(id) {
+      if not records.has(id) { records[id] = TrackRecord(db, id) }
+      planned = Planned { dish: menu_item(db, id), warning: warning(db, today, records[id], day) }
+    }
+
+    found.push(PlanDay {
+      date: time.Date.from_day_number(day),
+      expected: guests(db, schedule.expected_on(db, today, day)),
+      planned,
+      served: if day == today { tonight.served_on(db, date) } else { [] },
+    })
+  }
+
+  found
+}
+
+fn warning(db: State, today: Day, record: TrackRecord, day: Day) -> Warning? {
+  var people = List<Text>(), until: Int = day
+  for person in schedule.expected_on(db, today, day) {
+    ends = schedule.too_soon_until(db, today, record, person, day) else continue
+    people.push(person)
+    until = max(until, ends)
+  }
+
+  if people.is_empty() { return none }
+  Warning { people: guests(db, people), until: time.Date.from_day_number(Day(until)) }
 }
 
 // This includes the retired dishes, since one may still be planned.

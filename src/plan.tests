@@ -1,11 +1,14 @@
 import calls { Edit }
 import test_tabs { css }
-import server/scenarios { anonymous, wait }
+import server/scenarios { anonymous, kill, start, wait }
 import ./crew
-import ./ferry { hire_cook, serve }
+import ./ferry { feed, hire_cook, serve }
 import ./main { play }
 import ./people { id_of }
+import ./ratings
+import ./reports
 import ./spell { day, run, Spell }
+import ./tonight
 
 with scenarios
 
@@ -190,6 +193,92 @@ test "today's dinners take the place of its planned dish, for as long as any is 
       and e.message == "Today's dinner has been logged, so its plan can't be changed."
     spell.delete(tacos)
     expect spell.dishes() == "0 Cod"
+  })
+}
+
+// ## Warnings
+
+test "soup on day 6 is too soon for those expected who had it, and on day 7 it isn't"
+    with test_tabs {
+  play(() => {
+    spell = Spell()
+    spell.plan(6, "Soup")
+    tab = spell.cook.open_tab("/plan")
+    expect tab.texts(css(".plan-warning")) == ["Too soon for Liv, Ola, and Per until Mon, Mar 8."]
+    expect tab.texts(css(".plan > li"))[6].contains("Too soon for")
+    spell.list(6, 6, spell.b + [spell.a[1]])
+    wait(10s)
+    expect tab.texts(css(".plan-warning")) == ["Too soon for Ola until Mon, Mar 8."]
+    spell.cook.send(Server.people.set_disabled(spell.a[1].id, true))
+    wait(10s)
+    expect tab.texts(css(".expected"))[6] == "3 expected: Eva, Jon, and Siv"
+    expect tab.count(css(".plan-warning")) == 0
+  })
+
+  play(() => {
+    spell = Spell()
+    spell.plan(7, "Soup")
+    expect spell.dishes() == "7 Soup" and spell.warnings() == []
+  })
+}
+
+test "a planned day counts toward a later one, and changes nothing about tonight" with test_tabs {
+  play(() => {
+    spell = Spell()
+    (cook, per) = (copy spell.cook, spell.a[2].client)
+    before = (
+      cook.open_tab("/").screen(),
+      per.send(Server.ratings.waiting()),
+      cook.send(Server.reports.list()),
+    )
+    for ahead in [2, 8] { spell.plan(ahead, "Cod") }
+    expect spell.warnings() == ["8: Liv Ola Per until 9"]
+    expect cook.send(Server.tonight.outlook()).candidates
+        .first_where(it => it.verdict is :suggested)?.dish.name
+      == "Cod"
+    expect before
+      == (
+        cook.open_tab("/").screen(),
+        per.send(Server.ratings.waiting()),
+        cook.send(Server.reports.list()),
+      )
+
+    _ = serve(cook, "Cod", 1, spell.a[2..])
+    expect spell.warnings() == ["2: Per until 6", "8: Liv Ola Per until 9"]
+  })
+}
+
+test "a warning lasts until the last rest ends, and follows the ticks and the ratings" {
+  play(() => {
+    spell = Spell()
+    for ahead in [0, 3] { spell.plan(ahead, "Komle") }
+    _ = serve(spell.cook, "Komle", 2, spell.a[..1])
+    for sailor in spell.a[..2] { spell.cook.send(Server.crew.set_aboard(sailor.id, false)) }
+    expect spell.warnings() == ["3: Liv Per until 7"]
+
+    // Shift B shows that komle is fine after four days, so Liv's five are enough.
+    for ago in [30, 26] { feed(spell.cook, "Komle", ago, spell.b, [4, 4, 4]) }
+    expect spell.warnings() == ["3: Per until 4"]
+  })
+}
+
+test "a planned day that has passed is dropped, and never counts as eaten" with test_tabs {
+  play(() => {
+    spell = Spell()
+    for ahead in [0, 3] { spell.plan(ahead, "Cod") }
+    dishes = spell.cook.send(Server.reports.list())
+    kill()
+    start([])
+    wait(13h + 50m)
+    expect spell.warnings() == ["3: Liv Ola Per until 7"]
+    tab = spell.cook.open_tab("/plan")
+    wait(15m)
+    expect tab.texts(css(".plan-date"))[0] == "Today Mar 2"
+    expect spell.days().map(it => it.date) == day(1).through(day(28))
+    expect spell.dishes() == "3 Cod" and spell.warnings() == [] and spell.lists()[27] == ""
+    expect spell.cook.send(Server.reports.list()) == dishes
+    spell.plan(28, "Cod")
+    expect spell.dishes() == "3 Cod, 28 Cod"
   })
 }
 

@@ -3,6 +3,7 @@ import calls
 import time
 import ./gaps { Day }
 import ./state { days_ahead, State }
+import ./track_record { TrackRecord }
 
 // A run of days, which includes both ends.
 pub data Run { first: time.Date, last: time.Date }
@@ -35,12 +36,13 @@ pub fn day_in_plan(date: time.Date, today: Day) -> Day {
 }
 
 // Today goes by the ticks, whatever list it had before it came.
+fn is_expected(db: State, today: Day, day: Day, person: Str) -> Bool {
+  member = db.crew.get(person) else return false
+  if day == today { member.status is :aboard } else { db.expected.has((person, day)) }
+}
+
 pub fn expected_on(db: State, today: Day, day: Day) -> List<Text> {
-  db.crew.all().keys().filter(id => if day == today {
-    db.crew.get(id)?.status == :aboard
-  } else {
-    db.expected.has((id, day))
-  })
+  db.crew.all().keys().filter(person => is_expected(db, today, day, person))
 }
 
 // Any dinner that's logged for today takes the place of today's planned dish.
@@ -51,6 +53,26 @@ pub fn is_served(db: State, today: Day, day: Day) -> Bool {
 // Returns the id of the day's planned dish, if it has one that counts.
 pub fn dish_on(db: State, today: Day, day: Day) -> Text? {
   if day < today or is_served(db, today, day) { none } else { db.planned.get(day) }
+}
+
+// The days on which any of these people ate the dish, or is expected to, in no order.
+pub fn servings(db: State, today: Day, record: TrackRecord, people: [Text]) -> List<Day> {
+  eaten = record.dinners
+    .filter(dinner => people.any(person => dinner.diners.has(person)))
+    .map(dinner => dinner.date.day_number())
+  planned = db.planned.all().keys().filter(day => {
+    dish_on(db, today, day) == record.dish_id
+      and people.any(person => is_expected(db, today, day, person))
+  })
+
+  eaten + planned
+}
+
+// If the dish is too soon for this person on this day, returns the day when their rest ends.
+pub fn too_soon_until(db: State, today: Day, record: TrackRecord, person: Str, day: Day) -> Int? {
+  last = try servings(db, today, record, [person]).filter(served => served < day).max()
+  ends = Int(last) + record.rest.days()
+  if day < ends { ends } else { none }
 }
 
 // Nothing reads the days that have passed, so this only frees their room.

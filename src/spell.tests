@@ -61,5 +61,16 @@ pub fn Spell.delete(self, dinner_id: Str) {
 
 // Each planned dish after its day, as in "0 Cod, 2 Komle".
 pub fn Spell.dishes(self) -> Text {
-  @days().filter_map(it => "{time.days_between(day(0), it.date)} {try it.dish?.name}").join(", ")
+  @days()
+    .filter_map(it => "{time.days_between(day(0), it.date)} {try it.planned?.dish.name}")
+    .join(", ")
+}
+
+// Each warning after its day, as in "6: Liv Ola until 7".
+pub fn Spell.warnings(self) -> List<Text> {
+  @days().filter_map(it => {
+    warning = try it.planned?.warning
+    names = warning.people.map(guest => copy guest.name).join(" ")
+    "{time.days_between(day(0), it.date)}: {names} until {time.days_between(day(0), warning.until)}"
+  })
 }

@@ -9,7 +9,7 @@ import ./figures { day_text }
 import ./layout { Field }
 
 pub view DishDialog(day: PlanDay, menu: List<MenuItem>, on.close) {
-  var draft = Draft.of(day.dish?.id)
+  var draft = Draft.of(day.planned?.dish.id)
 
   <dialog.Dialog aria-label="Plan a dish" on.close={on.close()}>
     <form

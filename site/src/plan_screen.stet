@@ -3,7 +3,8 @@ import icons { Icon }
 import locale
 import ../../src/account
 import ../../src/crew
-import ../../src/plan { MenuItem, PlanDay, Run }
+import ../../src/plan { MenuItem, PlanDay, Run, Warning }
+import ./figures { day_text }
 import ./layout { Shell }
 import ./plan_forms { DishDialog, fortnight_from, ListDialog }
 
@@ -77,6 +78,7 @@ view DayRow(day: PlanDay, is_today: Bool, is_cook: Bool, on.dish, on.list) {
           "{day.expected.size} {@who}: {locale.list(day.expected.map(it => copy it.name))}"
         }
       </small>
+      if day.planned?.warning is some(warning) { <TooSoon warning={warning}/> }
     </div>
     if is_cook and day.served.is_empty() {
       <button class="ghost icon" aria-label="Dish for {@date}" on.click={on.dish()}>
@@ -92,8 +94,8 @@ view DayRow(day: PlanDay, is_today: Bool, is_cook: Bool, on.dish, on.list) {
 }
 
 view DayDish(day: PlanDay) {
-  if day.dish is some(dish) {
-    <PlannedDish dish={dish}/>
+  if day.planned is some(planned) {
+    <PlannedDish dish={planned.dish}/>
   } else if day.served.is_empty() {
     <span class="muted">"Nothing planned"</span>
   } else {
@@ -107,4 +109,13 @@ view DayDish(day: PlanDay) {
 view PlannedDish(dish: MenuItem) {
   <a class="dish-name" href="/dishes/{dish.id}">{dish.name}</a>
   if dish.is_retired { " " <span class="badge">"retired"</span> }
+}
+
+view TooSoon(warning: Warning) {
+  live names = locale.list(warning.people.map(it => copy it.name))
+
+  <p class="plan-warning">
+    <Icon name={icons.hourglass}/>
+    <span>"Too soon for {@names} until {day_text(warning.until)}."</span>
+  </p>
 }
