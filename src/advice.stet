@@ -4,7 +4,7 @@ import ./tally { is_average_of }
 import ./track_record { TrackRecord }
 
 // A dish is well liked if its average is shown as 3.5 or more, which takes 3.45 before rounding.
-const well_liked_tenths = 35
+pub const well_liked_tenths = 35
 
 pub type Verdict =
   | suggested

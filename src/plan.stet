@@ -4,6 +4,7 @@ import time
 import extra/text_order
 import server/backend { Now, Staff, Tx, User }
 import ./access
+import ./filling { Filled }
 import ./gaps { Day }
 import ./schedule
 import ./ship_time
@@ -134,4 +135,11 @@ export mutation set_dish(
   }
 
   chosen
+}
+
+export mutation fill(_cook: Staff, edit db: State, edit tx: Tx, run: Run) -> Filled {
+  today = ship_time.today(tx.now).day_number()
+  chosen = run.days(today)
+  schedule.drop_past(edit db, today)
+  filling.fill(edit db, today, chosen)
 }

@@ -294,6 +294,7 @@ test "the crew read the plan but can't change it, and a visitor sees nothing" wi
     expect ola.send(Server.plan.set_dish(day(2), Edit.of(cod, none))) fails e
       and e.kind is :forbidden
     expect ola.send(Server.plan.set_expected([], run(1, 2))) fails e and e.kind is :forbidden
+    expect ola.send(Server.plan.fill(run(0, 9))) fails e and e.kind is :forbidden
     expect ola.send(Server.plan.days()) == before
     expect anonymous().send(Server.plan.days()) fails e and e.kind is :signed_out
     phone = ola.open_tab("/plan")

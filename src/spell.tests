@@ -6,6 +6,7 @@ import ./crew
 import ./dinners
 import ./dishes
 import ./ferry { days_ago, feed, hire_cook, hire_shifts, Sailor }
+import ./filling { Filled }
 import ./logbook
 import ./plan { PlanDay, Run }
 
@@ -34,6 +35,17 @@ pub fn run(first: Int, last: Int) -> Run { Run { first: day(first), last: day(la
 
 pub fn Spell.list(self, first: Int, last: Int, people: [Sailor]) {
   @cook.send(Server.plan.set_expected(people.map(it => copy it.id), run(first, last)))
+}
+
+// Shift B takes over on day 2, when Ola is still there. Nobody is expected on day 6.
+pub fn Spell.change_over(self) {
+  @list(2, 2, @b + [@a[1]])
+  @list(3, 5, @b)
+  @list(6, 6, [])
+}
+
+pub fn Spell.fill(self, first: Int, last: Int) -> Filled {
+  @cook.send(Server.plan.fill(run(first, last)))
 }
 
 pub fn Spell.days(self) -> List<PlanDay> { @cook.send(Server.plan.days()) }

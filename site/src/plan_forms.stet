@@ -1,11 +1,13 @@
 // A cook's forms for changing the plan.
 import editing { Draft }
+import locale
 import time
 import widgets/dialog
 import ../../share/shifts { Shift }
 import ../../src/crew { Shipmate }
+import ../../src/filling { Filled }
 import ../../src/plan { MenuItem, PlanDay, Run }
-import ./figures { day_text }
+import ./figures { day_text, days }
 import ./layout { Field }
 
 pub view DishDialog(day: PlanDay, menu: List<MenuItem>, on.close) {
@@ -130,4 +132,40 @@ pub view ListDialog(
       </footer>
     </form>
   </dialog.Dialog>
+}
+
+pub view FillDialog(within: Run, on.close) {
+  var outcome: Filled? = none
+
+  <dialog.Dialog aria-label="Fill the empty days" on.close={on.close()}>
+    if @outcome is some(filled) {
+      <div class="stack filled" role="status">
+        <p>"Planned {days(filled.count)}."</p>
+        <StayedEmpty reason="No dish qualifies for" dates={filled.without_dish}/>
+        <StayedEmpty reason="Nobody is expected on" dates={filled.without_people}/>
+        <footer><button class="primary" autofocus on.click={on.close()}>"Done"</button></footer>
+      </div>
+    } else {
+      <form on.submit={@outcome = await Server.plan.fill(form)}>
+        <h2>"Fill the empty days"</h2>
+        <RunFields run={fortnight_from(within.first)} within={within}/>
+        <p class="muted">
+          "Each gets a well-liked dish that has rested for everyone expected. Dishes that are already planned stay."
+        </p>
+        <footer>
+          <button class="primary">"Fill these days"</button>
+          <button type="button" on.click={on.close()}>"Cancel"</button>
+        </footer>
+      </form>
+    }
+  </dialog.Dialog>
+}
+
+view StayedEmpty(reason: Str, dates: List<time.Date>) {
+  live named = locale.list(dates.map(date => locale.date(date, :month_and_day)))
+  live they = if dates.size == 1 { "it" } else { "they" }
+
+  if not dates.is_empty() {
+    <p class="alert warning">"{reason} {@named}, so {@they} stayed empty."</p>
+  }
 }

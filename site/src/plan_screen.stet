@@ -6,9 +6,9 @@ import ../../src/crew
 import ../../src/plan { MenuItem, PlanDay, Run, Warning }
 import ./figures { day_text }
 import ./layout { Shell }
-import ./plan_forms { DishDialog, fortnight_from, ListDialog }
+import ./plan_forms { DishDialog, FillDialog, fortnight_from, ListDialog }
 
-type Form = dish(PlanDay) | list(run: Run, people: List<Text>)
+type Form = dish(PlanDay) | list(run: Run, people: List<Text>) | fill
 
 view PlanScreen() at "/plan" in Shell {
   live days = await Server.plan.days()
@@ -24,6 +24,9 @@ view PlanScreen() at "/plan" in Shell {
     if @is_cook {
       <button on.click={@open = :list(fortnight_from(@ahead.first), [])}>
         <Icon name={icons.users}/>"Who is expected"
+      </button>
+      <button class="primary" on.click={@open = :fill}>
+        <Icon name={icons.wand_sparkles}/>"Fill"
       </button>
     }
   </header>
@@ -52,6 +55,10 @@ view PlanScreen() at "/plan" in Shell {
       within={@ahead}
       people={people}
       shipmates={@shipmates}
+      on.close={@open = none}
+    />
+    some(:fill) => <FillDialog
+      within={Run { ..@ahead, first: @days[0].date }}
       on.close={@open = none}
     />
     none => {}
