@@ -62,6 +62,7 @@
 .plan-warning svg { flex: none; margin-block-start: .15rem }
 .plan-date { flex: none; width: 3.5rem; font-variant-numeric: tabular-nums }
 .plan-date strong { display: block }
+.stores { max-width: 26rem }
 .run { display: grid; grid-template-columns: repeat(2, minmax(0, 1fr)); gap: .75rem; max-width: 26rem }
 
 /* Dinners */

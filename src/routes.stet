@@ -13,6 +13,7 @@ import ./ratings
 import ./reports
 import ./reset
 import ./state { database }
+import ./stores
 import ./tonight
 
 // To keep one user from filling the server, add `calls_per_tenant` (`stet doc OVERLOAD`).
@@ -34,6 +35,7 @@ pub fn add(edit router: backend.Router) {
   ratings.add_routes(edit router)
   reports.add_routes(edit router)
   reset.add_routes(edit router)
+  stores.add_routes(edit router)
   tonight.add_routes(edit router)
   backend.add_sign_out(edit router, database)
   router.background(() => account_mail.send_codes(database))

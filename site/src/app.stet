@@ -14,6 +14,7 @@ import ./people_screen
 import ./plan_screen
 import ./reset_screens
 import ./sign_in { SignInForm }
+import ./stores_screen
 import ./tonight_screen
 
 // The page's settings, which an ordinary app leaves as they are.

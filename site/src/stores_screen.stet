@@ -1,0 +1,73 @@
+// What to buy for a run of days.
+import time
+import extra/data_table { Query }
+import ../../src/plan { Run }
+import ../../src/stores { Order }
+import ./layout { Field, Shell }
+import ./plan_forms { fortnight_from }
+
+view StoresScreen(
+  edit first: time.Date? = none,
+  edit last: time.Date? = none,
+) at "/plan/stores" in Shell {
+  live span = await Server.stores.span()
+  live usual = fortnight_from(@span.first)
+  live run = Run { first: @first else @usual.first, last: @last else @usual.last }
+  live orders = Server.stores.list(@run)
+
+  <title>"Stores"</title>
+  <header>
+    <hgroup>
+      <h1>"Stores"</h1><p>"A portion for each person expected, on each of a dish's days."</p>
+    </hgroup>
+    <a class="button" href="/plan">"Back to the plan"</a>
+  </header>
+  <div class="run">
+    <Field
+      label="First day"
+      type="date"
+      value={@run.first}
+      min="{@span.first}"
+      max="{@span.last}"
+      on.change={@first = value}
+    />
+    <Field
+      label="Last day"
+      type="date"
+      value={@run.last}
+      min="{@span.first}"
+      max="{@span.last}"
+      on.change={@last = value}
+    />
+  </div>
+  if @orders.failure is some(error) {
+    <p class="alert danger" role="alert">{error.message}</p>
+  } else {
+    <Orders orders={@orders}/>
+  }
+}
+
+view Orders(orders: List<Order>?) {
+  live columns = [
+    data_table.column("dish", "Dish", sortable: false, cell_class: "wrap"),
+    data_table.column("portions", "Portions", sortable: false),
+  ]
+
+  // There's a dish a day at most, so they all fit on one page.
+  live table = data_table.table(orders, order => order.id, @columns, Query { page_size: 28 })
+
+  <data_table.Table
+    table={@table}
+    label="Stores"
+    class="stores"
+    cards={false}
+    empty="No dish is planned for these days."
+  >
+    view cell(order, field) {
+      match field {
+        "dish" => if order.is_retired { "{order.dish} (retired)" } else { "{order.dish}" }
+        else => "{order.portions}"
+      }
+    }
+  </data_table.Table>
+}

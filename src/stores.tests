@@ -1,0 +1,53 @@
+import test_tabs { css }
+import server/scenarios
+import ./dishes
+import ./ferry { rows }
+import ./main { play }
+import ./spell { run, Spell }
+
+with scenarios
+
+test "the stores have a portion for each person expected on each of a dish's days" with test_tabs {
+  play(() => {
+    spell = Spell()
+    spell.change_over()
+    _ = spell.fill(0, 6)
+    for (ahead, dish) in [(7, "Cod"), (13, "Soup"), (14, "Lutefisk")] { spell.plan(ahead, dish) }
+    spell.retire("Tacos")
+    tab = spell.a[1].client.open_tab("/plan")
+    tab.click("Stores")
+    expect rows(tab, 2) == ["Cod | 9", "Komle | 6", "Soup | 6", "Tacos (retired) | 4"]
+    tab.type("Last day", "2027-03-07")
+    expect rows(tab, 2) == ["Cod | 6", "Komle | 6", "Soup | 3", "Tacos (retired) | 4"]
+    tab.type("First day", "2027-03-14")
+    expect tab.is_visible("The last day can't be before the first.") and rows(tab, 2) == []
+    tab.type("Last day", "2027-03-15")
+    tab.reload()
+    expect rows(tab, 2) == ["Lutefisk | 0", "Soup | 3"]
+  })
+}
+
+test "the stores show no dish, or all 28" with test_tabs {
+  play(() => {
+    spell = Spell()
+    tab = spell.cook.open_tab("/plan/stores?last=2027-03-28")
+    expect tab.is_visible("No dish is planned for these days.")
+    for ahead in 0..28 {
+      _ = spell.cook.send(Server.dishes.add("Stew {28 - ahead}"))
+      spell.plan(ahead, "Stew {28 - ahead}")
+    }
+
+    tab.reload()
+    expect rows(tab, 2) == List.filled_by(28, at => "Stew {at + 1} | {if at < 14 { 0 } else { 3 }}")
+  })
+}
+
+test "the stores are refused for a day outside the plan" {
+  play(() => {
+    cook = Spell().cook
+    expect cook.send(Server.stores.list(run(-1, 3))) fails e
+      and e.message == "That day has passed. The plan begins today."
+    expect cook.send(Server.stores.list(run(0, 28))) fails e
+      and e.message == "The plan only goes 27 days ahead."
+  })
+}
