@@ -60,6 +60,7 @@
 .plan-dish { display: flex; flex-wrap: wrap; align-items: center; gap: .25rem .75rem; margin: 0 }
 .plan-warning { display: flex; gap: .35rem; margin: 0; color: var(--warning); font-size: .875rem }
 .plan-warning svg { flex: none; margin-block-start: .15rem }
+.planned-today > div { flex: 1; min-width: 0; --gap: .25rem }
 .plan-date { flex: none; width: 3.5rem; font-variant-numeric: tabular-nums }
 .plan-date strong { display: block }
 .stores { max-width: 26rem }

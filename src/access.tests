@@ -54,7 +54,7 @@ fn set_up_users(name: Str) -> Customer {
       "/_calls/crew/set_shift",
       "/_calls/dinners/*",
       "/_calls/dishes/* except /_calls/dishes/names",
-      "/_calls/plan/* except /_calls/plan/days /_calls/plan/menu",
+      "/_calls/plan/* except /_calls/plan/days /_calls/plan/for_today /_calls/plan/menu",
     ],
     refused: [(signed_out, "/_calls/account/my_name"), (cook, only_for_admins)],
     leavers: [(leaver, admin.new_call(Server.people.set_disabled(leaver_id, true)))],

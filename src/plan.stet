@@ -52,6 +52,12 @@ export query days(_user: User, db: State, now: Now) -> List<PlanDay> {
   found
 }
 
+export query for_today(_user: User, db: State, now: Now) -> Planned? {
+  today = ship_time.today(now).day_number()
+  id = try schedule.dish_on(db, today, today)
+  Planned { dish: menu_item(db, id), warning: warning(db, today, TrackRecord(db, id), today) }
+}
+
 fn warning(db: State, today: Day, record: TrackRecord, day: Day) -> Warning? {
   var people = List<Text>(), until: Int = day
   for person in schedule.expected_on(db, today, day) {

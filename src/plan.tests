@@ -8,6 +8,7 @@ import ./people { id_of }
 import ./ratings
 import ./reports
 import ./spell { day, run, Spell }
+import ./stores
 import ./tonight
 
 with scenarios
@@ -279,6 +280,50 @@ test "a planned day that has passed is dropped, and never counts as eaten" with 
     expect spell.cook.send(Server.reports.list()) == dishes
     spell.plan(28, "Cod")
     expect spell.dishes() == "3 Cod, 28 Cod"
+  })
+}
+
+// ## When the day comes
+
+test "Tonight offers today's planned dish, until another is logged in its place" with test_tabs {
+  play(() => {
+    spell = Spell()
+    for ahead in [0, 3] { spell.plan(ahead, "Cod") }
+    expect spell.warnings() == ["3: Liv Ola Per until 7"]
+    tab = spell.cook.open_tab("/")
+    expect tab.texts(css(".planned-today p")) == ["Cod"]
+    tab.click("Serve Cod as planned")
+    expect tab.value("Dish") == "Cod"
+    expect ["Eva", "Jon", "Kari", "Liv", "Ola", "Per", "Siv"].filter(it => tab.is_checked(it))
+      == ["Liv", "Ola", "Per"]
+    tab.type("Dish", "Komle")
+    for target in ["Log dinner", "Tonight"] { tab.click(target) }
+    expect tab.is_visible("On the table today: Komle") and not tab.is_visible("Planned for today")
+    tab.click("Plan")
+    expect tab.texts(css(".plan-dish"))[0] == "Komle logged" and spell.warnings() == []
+    expect spell.cook.send(Server.stores.list(run(0, 3))).map(it => "{it.dish} {it.portions}")
+      == ["Cod 3"]
+
+    spell.delete(spell.days()[0].served[0].id)
+    expect spell.dishes() == "0 Cod, 3 Cod" and spell.warnings() == ["3: Liv Ola Per until 7"]
+    tab.click("Tonight")
+    expect tab.texts(css(".planned-today p")) == ["Cod"]
+  })
+}
+
+test "the crew see today's planned dish and its warning, with nothing to serve or rate"
+    with test_tabs {
+  play(() => {
+    spell = Spell()
+    ola = spell.a[1].client
+    before = (ola.send(Server.tonight.outlook()), ola.send(Server.ratings.waiting()))
+    spell.plan(0, "Soup")
+    expect before == (ola.send(Server.tonight.outlook()), ola.send(Server.ratings.waiting()))
+    spell.retire("Soup")
+    phone = ola.open_tab("/")
+    expect phone.texts(css(".planned-today p"))
+      == ["Soup retired", "Too soon for Liv, Ola, and Per until Mon, Mar 8."]
+    expect not phone.is_visible("Serve Soup as planned")
   })
 }
 

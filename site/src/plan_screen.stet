@@ -3,10 +3,10 @@ import icons { Icon }
 import locale
 import ../../src/account
 import ../../src/crew
-import ../../src/plan { MenuItem, PlanDay, Run, Warning }
-import ./figures { day_text }
+import ../../src/plan { PlanDay, Run }
 import ./layout { Shell }
 import ./plan_forms { DishDialog, FillDialog, fortnight_from, ListDialog }
+import ./planned_dish { PlannedDish, TooSoon }
 
 type Form = dish(PlanDay) | list(run: Run, people: List<Text>) | fill
 
@@ -112,18 +112,4 @@ view DayDish(day: PlanDay) {
     }
     <span class="badge success">"logged"</span>
   }
-}
-
-view PlannedDish(dish: MenuItem) {
-  <a class="dish-name" href="/dishes/{dish.id}">{dish.name}</a>
-  if dish.is_retired { " " <span class="badge">"retired"</span> }
-}
-
-view TooSoon(warning: Warning) {
-  live names = locale.list(warning.people.map(it => copy it.name))
-
-  <p class="plan-warning">
-    <Icon name={icons.hourglass}/>
-    <span>"Too soon for {@names} until {day_text(warning.until)}."</span>
-  </p>
 }

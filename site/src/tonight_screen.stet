@@ -3,15 +3,18 @@ import icons { Icon }
 import locale
 import ../../src/account
 import ../../src/crew
+import ../../src/plan
 import ../../src/ratings { Unrated }
 import ../../src/tonight
 import ./aboard { AboardPanel }
 import ./layout { Shell }
+import ./planned_dish { PlannedToday }
 import ./rating_form { RatingForm }
 import ./suggestions { Advice }
 
 view TonightScreen() at "/" in Shell {
   live outlook = await Server.tonight.outlook()
+  live planned = await Server.plan.for_today()
   live shipmates = await Server.crew.list()
   live unrated = await Server.ratings.waiting()
   live is_cook = await Server.account.is_cook()
@@ -37,6 +40,7 @@ view TonightScreen() at "/" in Shell {
           <span>"On the table today: " <a href="/dinners/{served.id}">{served.dish}</a></span>
         </p>
       }
+      if @planned is some(planned) { <PlannedToday planned={planned} is_cook={@is_cook}/> }
       <NextRating unrated={@unrated}/>
       if @aboard_count == 0 {
         <div class="empty">
