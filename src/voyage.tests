@@ -1,5 +1,6 @@
 // Made-up voyages, played on the real server and in a plain notebook, which have to agree. People
 // eat different dinners and skip ratings, and the log is written out of order and corrected.
+// Meanwhile the cook keeps changing the plan.
 import calls { Edit, Seen }
 import random
 import server/scenarios { TestClient, wait }
@@ -12,12 +13,16 @@ import ./crew
 import ./dinners
 import ./dishes
 import ./ferry { days_ago, dinner_of, hire, hire_cook, Sailor }
+import ./filling { Filled }
 import ./learning { plain_average, plain_rest, scores_from, Tasting }
 import ./logbook
 import ./main { play }
 import ./people
+import ./plan
 import ./reports { Appetite }
+import ./spell { run }
 import ./state { Status }
+import ./stores
 import ./tonight
 
 with scenarios
@@ -34,6 +39,8 @@ data Notebook {
   menu: List<MenuItem>,
   meals: List<Meal> = [],
   today: Int = 0,
+  planned: Map<Int, Int> = Map(),      // each day's dish
+  lists: Map<Int, List<Int>> = Map(),  // who is expected on each day
 }
 
 fn Notebook.new() -> Notebook {
@@ -73,13 +80,22 @@ fn Notebook.tastings(self, dish: Int) -> List<Tasting> {
   tastings
 }
 
-fn Notebook.appetites(self, dish: Int, learned: Rest) -> List<Appetite> {
-  needed = match learned {
+fn days_needed(learned: Rest) -> Int {
+  match learned {
     :unknown => 7
     :holds_up(days) => days
     :suffers(finding) => finding.days
   }
+}
 
+fn Notebook.liking(self, dish: Int) -> Average? {
+  tastings = @tastings(dish)
+  rested_from = if plain_rest(tastings) is :suffers(finding) { finding.days } else { 1 }
+  plain_average(scores_from(tastings, rested_from, 42))
+}
+
+fn Notebook.appetites(self, dish: Int, learned: Rest) -> List<Appetite> {
+  needed = days_needed(learned)
   var found = List<Appetite>()
   for person, hand in @hands {
     if hand.status is :left { continue }
@@ -106,6 +122,58 @@ fn plain_verdict(learned: Rest, liking: Average?, aboard: [Appetite]) -> Verdict
   }
 }
 
+// ## What the notebook says of the plan
+
+fn Notebook.expected(self, day: Int) -> List<Int> {
+  if day > @today { return @lists.get(day) else [] }
+  List.filled_by(@hands.size, it => it).filter(it => @hands[it].status is :aboard)
+}
+
+fn Notebook.is_logged(self, day: Int) -> Bool { @meals.any(meal => meal.day == day) }
+
+fn Notebook.dish_on(self, day: Int) -> Int? {
+  if @is_logged(day) { none } else { @planned.get(day) }
+}
+
+fn Notebook.servings(self, person: Int, dish: Int) -> List<Int> {
+  var days =
+    @meals.filter(meal => meal.dish == dish and meal.scores.has(person)).map(meal => meal.day)
+  for day in @today..=@today + 27 {
+    if @dish_on(day) == dish and @expected(day).has(person) { days.push(day) }
+  }
+
+  days
+}
+
+// The names of those for whom the day's dish is too soon, and the day when the last rest ends.
+fn Notebook.warning(self, day: Int) -> (List<Text>, Int)? {
+  dish = try @dish_on(day)
+  needed = days_needed(plain_rest(@tastings(dish)))
+  var names = Set<Text>(), ends = List<Int>()
+  for person in @expected(day) {
+    for served in @servings(person, dish).filter(it => 0 < day - it < needed) {
+      _ = names.add(@hands[person].name)
+      ends.push(served + needed)
+    }
+  }
+
+  (names.keys().sorted(), try ends.max())
+}
+
+fn Notebook.choice(self, day: Int) -> Int? {
+  var ranked = List<(Int, Int, Text, Int)>()
+  for dish, item in @menu {
+    tenths = @liking(dish)?.tenths else 0
+    needed = days_needed(plain_rest(@tastings(dish)))
+    away = @expected(day).flat_map(person => @servings(person, dish)).map(it => (it - day).abs())
+    if not item.is_retired and tenths >= 35 and away.all(it => it >= needed and it >= 3) {
+      ranked.push((-((away + [14]).min() else never), -tenths, copy item.name, dish))
+    }
+  }
+
+  ranked.sorted().first()?.3
+}
+
 // ## Comparing it with the server
 
 // Returns tonight's verdicts.
@@ -115,7 +183,7 @@ fn Notebook.check_dishes(self) -> List<Verdict> {
     (report, tastings) = (@cook.send(Server.reports.one(item.id)), @tastings(dish))
     learned = plain_rest(tastings)
     rested_from = if learned is :suffers(finding) { finding.days } else { 1 }
-    liking = plain_average(scores_from(tastings, rested_from, 42))
+    liking = @liking(dish)
     expect report.dish.rest == learned and report.dish.liking == liking
     expect report.appetites == @appetites(dish, learned)
 
@@ -155,6 +223,35 @@ fn Notebook.check_dinners(self) {
     )
     expect entry.average == plain_average(meal.scores.values().filter_map(score => Int(try score)))
   }
+}
+
+fn Notebook.check_plan(self) {
+  shown = @cook.send(Server.plan.days())
+  expect shown.size == 28 and @cook.send(Server.plan.for_today()) == shown[0].planned
+  for ahead, row in shown {
+    day = @today + ahead
+    expect row.date == days_ago(-day)
+    expect row.expected.map(it => copy it.name)
+      == @expected(day).map(it => copy @hands[it].name).sorted()
+    expect row.served.size == @meals.count(meal => meal.day == day)
+    expect row.planned.map(it => (copy it.dish.name, it.dish.is_retired))
+      == @dish_on(day).map(dish => (copy @menu[dish].name, @menu[dish].is_retired))
+    expect row.planned?.warning.map(it => (it.people.map(guest => copy guest.name), it.until))
+      == @warning(day).map(((names, until)) => (copy names, days_ago(-until)))
+  }
+}
+
+fn Notebook.check_stores(self, days: [Int]) {
+  var wanted = List<(Text, Int)>()
+  for dish, item in @menu {
+    its_days = days.filter(day => @dish_on(day) == dish)
+    if not its_days.is_empty() {
+      wanted.push((copy item.name, its_days.sum(day => @expected(day).size)))
+    }
+  }
+
+  orders = @cook.send(Server.stores.list(run(days[0], days[days.size - 1])))
+  expect orders.map(it => (copy it.dish, it.portions)) == wanted.sorted()
 }
 
 // ## What happens on a voyage
@@ -206,6 +303,7 @@ fn Notebook.leave_or_return(edit self, person: Int) {
   @cook.send(Server.people.set_disabled(hand.sailor.id, is_leaving))
   hand.status = if is_leaving { :left } else { :ashore }
   if not is_leaving { hand.sailor.client = signed_in(hand.name) }
+  for day in @lists.keys() { @lists[day].retain(other => other != person) }
 }
 
 fn Notebook.change_shift(edit self, arriving: Shift) {
@@ -255,12 +353,68 @@ fn Notebook.take_a_step(edit self, edit dice: random.Rng) {
   }
 }
 
+fn Notebook.set_dish(edit self, day: Int, dish: Int?) {
+  change =
+    Edit.of(@planned.get(day).map(it => copy @menu[it].id), dish.map(it => copy @menu[it].id))
+  is_refused = @is_logged(day) or (dish is some(chosen) and @menu[chosen].is_retired)
+  reply = @cook.post_call(Server.plan.set_dish(days_ago(-day), change))
+  expect (reply.status() == 200) == not is_refused
+  if is_refused { return }
+  if dish is some(chosen) { @planned[day] = chosen } else { _ = @planned.swap_remove(day) }
+}
+
+fn Notebook.set_lists(edit self, days: [Int], people: List<Int>) {
+  ids = people.map(it => copy @hands[it].sailor.id)
+  is_refused = days.has(@today) or people.any(it => @hands[it].status is :left)
+  reply = @cook.post_call(Server.plan.set_expected(ids, run(days[0], days[days.size - 1])))
+  expect (reply.status() == 200) == not is_refused
+  if is_refused { return }
+  for day in days { @lists[day] = people }
+}
+
+fn Notebook.fill(edit self, days: [Int]) {
+  var outcome = Filled {}
+  for day in days {
+    if @is_logged(day) or @planned.has(day) { continue }
+    if @expected(day).is_empty() {
+      outcome.without_people.push(days_ago(-day))
+    } else if @choice(day) is some(dish) {
+      @planned[day] = dish
+      outcome.count += 1
+    } else {
+      outcome.without_dish.push(days_ago(-day))
+    }
+  }
+
+  // Whatever it chooses, filling brings no warning and changes none.
+  before = @cook.send(Server.plan.days()).map(it => copy it.planned?.warning)
+  expect @cook.send(Server.plan.fill(run(days[0], days[days.size - 1]))) == outcome
+  expect @cook.send(Server.plan.days()).map(it => copy it.planned?.warning) == before
+}
+
+// Runs often start near today, where the plan meets the log.
+fn Notebook.change_the_plan(edit self, edit dice: random.Rng) {
+  ahead = dice.below(1 + dice.below(28))
+  days = List.filled_by(1 + dice.below(28 - ahead), it => @today + ahead + it)
+  match dice.below(6) {
+    0 => @set_dish(days[0], dice.below(3))
+    1 | 2 => @set_dish(days[0], none)
+    3 | 4 => @set_lists(days, List.filled_by(5, it => it).filter(_ => dice.below(3) == 0))
+    else => @fill(days)
+  }
+
+  @check_stores(days)
+}
+
 // Returns all the verdicts that were given on the way.
 fn sail(seed: u64, steps: Int) -> List<Verdict> {
   var notebook = Notebook(), dice = random.new(seed), verdicts = List<Verdict>()
+  var plan_dice = random.new(~seed)
   notebook.change_shift(:a)
   for _ in 0..steps {
     notebook.take_a_step(edit dice)
+    notebook.change_the_plan(edit plan_dice)
+    notebook.check_plan()
     verdicts.append(notebook.check_dishes())
   }
 
