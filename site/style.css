@@ -53,7 +53,6 @@
 .rest-meter.ready .track span { background: var(--success-mark) }
 
 /* The plan */
-.plan { max-width: 46rem }
 .plan > li { align-items: start }
 .plan > li > div { display: grid; gap: .25rem; justify-items: start; white-space: normal; overflow-wrap: anywhere }
 .plan small { white-space: normal }

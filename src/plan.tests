@@ -283,6 +283,17 @@ test "a planned day that has passed is dropped, and never counts as eaten" with 
   })
 }
 
+test "a day that had its own list doesn't count either, once it has passed" {
+  play(() => {
+    spell = Spell()
+    for ahead in [1, 4] { spell.plan(ahead, "Cod") }
+    wait(24h)
+    expect spell.warnings() == ["4: Liv Ola Per until 8"]
+    wait(24h)
+    expect spell.dishes() == "4 Cod" and spell.warnings() == []
+  })
+}
+
 // ## When the day comes
 
 test "Tonight offers today's planned dish, until another is logged in its place" with test_tabs {

@@ -10,7 +10,10 @@ import ./dishes
 import ./ferry { feed, hire, hire_cook, Sailor, serve }
 import ./logbook
 import ./main { play }
+import ./plan
 import ./reports { Report }
+import ./spell { day, run }
+import ./stores
 
 with scenarios
 
@@ -59,11 +62,19 @@ test "no reply shows a note, a swap between diners with the same gap, or a dish'
       },
     )
 
+    // The plan is filled from the scores, and its warning shows a rest.
+    supper.cook.send(Server.plan.set_expected([copy supper.per.id], run(1, 27)))
+    soup = supper.report_for_per().dish.id
+    _ = supper.cook.send(Server.plan.set_dish(day(1), Edit<Text?>.of(none, soup)))
+    expect supper.cook.send(Server.plan.fill(run(0, 27))).count > 0
+    expect per.send(Server.plan.days())[1].planned?.warning is not none
+
     // There really is a chart and a learned rest for a score to leak through.
     report = supper.report_for_per()
     expect report.dish.rest is :suffers(_) and report.points.map(it => it.average.count) == [3, 8]
 
     // The test can't make up these calls by itself.
+    _ = per.send(Server.stores.list(run(0, 27)))
     entry = supper.cook.send(Server.logbook.entry(supper.id))
     _ = per.post_call(Server.dishes.rename(entry.dish_id, Edit.of("Fish soup", "Gruel")))
     _ = per.post_call(Server.dinners.delete(Seen.of(entry.deletion else never)))

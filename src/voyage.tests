@@ -413,6 +413,7 @@ fn sail(seed: u64, steps: Int) -> List<Verdict> {
   notebook.change_shift(:a)
   for _ in 0..steps {
     notebook.take_a_step(edit dice)
+    notebook.check_plan()
     notebook.change_the_plan(edit plan_dice)
     notebook.check_plan()
     verdicts.append(notebook.check_dishes())

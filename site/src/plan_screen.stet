@@ -20,7 +20,7 @@ view PlanScreen() at "/plan" in Shell {
 
   <title>"Plan"</title>
   <header>
-    <hgroup><h1>"Plan"</h1><p>"Dinners for today and the next four weeks."</p></hgroup>
+    <hgroup><h1>"Plan"</h1><p>"Dinners for today and the next 27 days."</p></hgroup>
     <a class="button" href="/plan/stores"><Icon name={icons.shopping_cart}/>"Stores"</a>
     if @is_cook {
       <button on.click={@open = :list(fortnight_from(@ahead.first), [])}>
