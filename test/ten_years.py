@@ -1,5 +1,5 @@
 #!/usr/bin/env python3
-"""Fills the built server with ten years of dinners, restarts it, and checks tonight's advice."""
+"""Fills the built server with ten years of dinners, restarts it, and checks the advice and the plan."""
 import contextlib
 import datetime
 import http.client
@@ -104,8 +104,28 @@ def verdict_on_soup(admin, shift):
     return next(it["verdict"] for it in candidates if it["dish"]["name"] == "Fish soup")
 
 
+def timed(admin, path, **arguments):
+    started = time.monotonic()
+    result = call(admin, path, **arguments)
+    print(f"{path} took {time.monotonic() - started:.3f} s.")
+    return result
+
+
+def check_a_whole_plan(admin):
+    """This starts in two days, in case midnight comes meanwhile."""
+    dates = [day["date"] for day in call(admin, "plan/days")][2:]
+    run = {"first": dates[0], "last": dates[-1]}
+    everyone = [person["id"] for person in call(admin, "crew/list")]
+    timed(admin, "plan/set_expected", people=everyone, run=run)
+    assert timed(admin, "plan/fill", run=run)["count"] == 26
+    planned = [day["planned"] for day in timed(admin, "plan/days") if day["date"] in dates]
+    assert len(planned) == 26 and not any(it.get("warning") for it in planned)
+    assert sum(order["portions"] for order in timed(admin, "stores/list", run=run)) == 26 * 9
+
+
 with running_server() as admin:
     fill(admin)
 with running_server() as admin:
     assert verdict_on_soup(admin, "a") == "too_soon"
     assert verdict_on_soup(admin, "b") == "suggested"
+    check_a_whole_plan(admin)
