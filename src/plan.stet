@@ -6,7 +6,7 @@ import server/backend { Now, Staff, Tx, User }
 import ./access
 import ./filling { Filled }
 import ./gaps { Day }
-import ./schedule
+import ./schedule { is_current, is_too_soon }
 import ./ship_time
 import ./state { State }
 import ./tonight { Served }
@@ -31,14 +31,23 @@ pub data PlanDay {
 
 // Starts with today.
 export query days(_user: User, db: State, now: Now) -> List<PlanDay> {
+  claim if succeeds {
+    every row in result {
+      is_sound(row.planned, db, ship_time.today(now).day_number(), row.date.day_number())
+    }
+  }
+
   date = ship_time.today(now)
   today = date.day_number()
   var found = List<PlanDay>(), records = Map<Text, TrackRecord>()
   for day in schedule.whole_plan(date).days(today) {
+    invariant every row in found { is_sound(row.planned, db, today, row.date.day_number()) }
+    invariant every id, record in records { record.dish_id == id and is_current(record, db) }
+
     var planned: Planned? = none
     if schedule.dish_on(db, today, day) is some(id) {
       if not records.has(id) { records[id] = TrackRecord(db, id) }
-      planned = Planned { dish: menu_item(db, id), warning: warning(db, today, records[id], day) }
+      planned = planned_on(db, today, records[id], day)
     }
 
     found.push(PlanDay {
@@ -53,14 +62,36 @@ export query days(_user: User, db: State, now: Now) -> List<PlanDay> {
 }
 
 export query for_today(_user: User, db: State, now: Now) -> Planned? {
+  spec day = ship_time.today(now).day_number()
+  claim if succeeds { is_sound(result, db, day, day) }
+
   today = ship_time.today(now).day_number()
   id = try schedule.dish_on(db, today, today)
-  Planned { dish: menu_item(db, id), warning: warning(db, today, TrackRecord(db, id), today) }
+  planned_on(db, today, TrackRecord(db, id), today)
+}
+
+fn planned_on(db: State, today: Day, record: TrackRecord, day: Day) -> Planned {
+  proved require is_current(record, db) and schedule.dish_on(db, today, day) == record.dish_id
+  claim if succeeds { is_sound(result, db, today, day) }
+
+  Planned { dish: menu_item(db, record.dish_id), warning: warning(db, today, record, day) }
 }
 
 fn warning(db: State, today: Day, record: TrackRecord, day: Day) -> Warning? {
+  proved require is_current(record, db) and schedule.dish_on(db, today, day) == record.dish_id
+  claim if succeeds {
+    names_just_those(result, db, today, record.dish_id, record.rest.days(), day)
+  }
+
   var people = List<Text>(), until: Int = day
-  for person in schedule.expected_on(db, today, day) {
+  expected = schedule.expected_on(db, today, day)
+  for at, person in expected {
+    invariant every other: Text {
+      people.has(other)
+        == (expected[..at].has(other)
+          and is_too_soon(db, today, other, record.dish_id, record.rest.days(), day))
+    }
+
     ends = schedule.too_soon_until(db, today, record, person, day) else continue
     people.push(person)
     until = max(until, ends)
@@ -81,6 +112,12 @@ fn menu_item(db: State, id: Str) -> MenuItem {
 }
 
 fn guests(db: State, people: [Text]) -> List<Guest> {
+  claim if succeeds {
+    every person: Text {
+      people.has(person) == any guest in result { guest.id == person }
+    }
+  }
+
   people
     .map(id => Guest { id, name: access.crew_member(db, id).name })
     .sorted_by(guest => text_order.sort_key(guest.name))
@@ -94,6 +131,8 @@ export mutation set_expected(
   people: List<Text>,
   run: Run,
 ) {
+  claim schedule.only_the_plan_differs(db, old db)
+
   today = ship_time.today(tx.now).day_number()
   chosen = run.days(today)
   if chosen.has(today) {
@@ -121,6 +160,8 @@ export mutation set_dish(
   date: time.Date,
   change: Edit<Text?>,
 ) -> Text? {
+  claim schedule.only_the_plan_differs(db, old db)
+
   today = ship_time.today(tx.now).day_number()
   day = schedule.day_in_plan(date, today)
   if schedule.is_served(db, today, day) {
@@ -144,8 +185,70 @@ export mutation set_dish(
 }
 
 export mutation fill(_cook: Staff, edit db: State, edit tx: Tx, run: Run) -> Filled {
+  spec start = ship_time.today((old tx).now).day_number()
+  claim schedule.only_the_plan_differs(db, old db)
+
+  // No dish is replaced, whoever planned it.
+  claim every day: Day {
+    if day >= start and (old db).planned.row(day) is some(dish_id) {
+      db.planned.row(day) == dish_id
+    }
+  }
+
+  // No day is too soon for anyone unless it already was, whether it's filled now or not.
+  claim if succeeds {
+    every dish_id: Text {
+      if TrackRecord(old db, dish_id) returns record {
+        filling.harms_nobody(db, old db, start, dish_id, record.rest.days())
+      }
+    }
+  }
+
   today = ship_time.today(tx.now).day_number()
   chosen = run.days(today)
+  filled = filling.fill(edit db, today, chosen)
+  spec with_past = db
   schedule.drop_past(edit db, today)
-  filling.fill(edit db, today, chosen)
+  prove every dish_id: Text {
+    if TrackRecord(old db, dish_id) returns record {
+      filling.harms_nobody(db, old db, today, dish_id, record.rest.days())
+    }
+  } by {
+    if TrackRecord(old db, dish_id) returns record {
+      filling.the_past_makes_no_difference(
+        db,
+        with_past,
+        old db,
+        today,
+        dish_id,
+        record.rest.days(),
+      )
+    }
+  }
+
+  filled
+}
+
+// ## What the claims above mean
+
+spec fn is_sound(shown: Planned?, db: State, today: Day, day: Day) -> Bool {
+  opaque
+  shown?.dish.id == schedule.dish_on(db, today, day)
+    and if shown is some(planned) and TrackRecord(db, planned.dish.id) returns record {
+      names_just_those(planned.warning, db, today, planned.dish.id, record.rest.days(), day)
+    }
+}
+
+spec fn names_just_those(
+  shown: Warning?,
+  db: State,
+  today: Day,
+  dish_id: Str,
+  rest: Int,
+  day: Day,
+) -> Bool {
+  shown?.people.size != 0 and every person: Text {
+    is_too_soon(db, today, person, dish_id, rest, day)
+      == (shown is some(warned) and any guest in warned.people { guest.id == person })
+  }
 }

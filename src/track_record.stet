@@ -36,6 +36,7 @@ spec fn pairs_in(tastings: [Tasting]) -> [(Int?, Score)] { tastings.map(it => (i
 
 pub fn TrackRecord.new(db: State, dish_id: Str) -> TrackRecord {
   claim result.dish_id == dish_id and gaps.has_dinners_of(result.dinners, db, dish_id)
+  claim every dinner in result.dinners { dinner.dish_id == dish_id }
   claim pairs_in(result.tastings) == paired(db, db.dinners_of(dish_id))
   claim result.rest == learning.learn(result.tastings)
 

@@ -146,6 +146,7 @@ pub view FillDialog(within: Run, on.close) {
         <footer><button class="primary" autofocus on.click={on.close()}>"Done"</button></footer>
       </div>
     } else {
+      // allow(unchecked-edit): The dates are only a suggestion, and filling replaces nothing.
       <form on.submit={@outcome = await Server.plan.fill(form)}>
         <h2>"Fill the empty days"</h2>
         <RunFields run={fortnight_from(within.first)} within={within}/>
