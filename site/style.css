@@ -7,6 +7,8 @@
 
 /* The frame */
 .brand { font-family: var(--font-heading) }
+/* On a tablet, the bar has no room for both the app's name and a cook's six links. */
+@media (48rem < width < 62rem) { .brand span { position: absolute; clip-path: inset(50%) } }
 .account-link { color: inherit; text-decoration: none; --gap: .5rem }
 .gangway { max-width: 32rem; margin-inline: auto }
 .error-page { padding: 4rem 1rem; text-align: center }

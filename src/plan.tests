@@ -178,6 +178,33 @@ test "a form that's behind doesn't undo another cook's dish" {
   })
 }
 
+test "an open form shows another cook's dish before it saves, and one that's canceled leaves nothing"
+    with test_tabs {
+  play(() => {
+    spell = Spell()
+    tab = hire_cook("Nils").open_tab("/plan")
+    tab.click("Dish for Mar 3")
+    tab.type("Dish", "Komle")
+    spell.plan(2, "Cod")
+    wait(10s)
+    tab.click("Save")
+    expect spell.dishes() == "2 Cod"
+      and tab.texts(css("dialog"))[0].contains("This changed to “Cod”")
+    for target in ["Cancel", "Dish for Mar 4", "Save"] { tab.click(target) }
+    for target in [
+      "Who is expected on Mar 3",
+      "Expect Shift B",
+      "Cancel",
+      "Who is expected on Mar 4",
+      "Save",
+    ] {
+      tab.click(target)
+    }
+
+    expect spell.dishes() == "2 Cod" and spell.lists()[2..4] == ["Liv Ola Per", "Liv Ola Per"]
+  })
+}
+
 test "today's dinners take the place of its planned dish, for as long as any is logged"
     with test_tabs {
   play(() => {

@@ -47,7 +47,7 @@ pub view Shell(children: view()) in Layout {
 
   <div class="shell">
     <header>
-      <a class="brand" href="/"><Icon name={icons.soup}/>"Too Soon for Fish Soup"</a>
+      <a class="brand" href="/"><Icon name={icons.soup}/><span>"Too Soon for Fish Soup"</span></a>
       <nav>
         <NavLink section=""><Icon name={icons.cooking_pot}/>"Tonight"</NavLink>
         <NavLink section="plan"><Icon name={icons.calendar_days}/>"Plan"</NavLink>
