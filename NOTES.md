@@ -72,6 +72,7 @@ The plan:
 - Fill takes a run's days in order, and chooses for each that has no dish and has someone expected. Each choice counts as a serving from then on.
 - A dish qualifies for Fill if it's well liked and not retired, and each serving for anyone expected, before or after, is at least its rest and at least 3 days away. The one whose nearest serving is furthest away wins, counting none or over 14 days as 14. Ties go to the best liked as shown, and then by name.
 - Fill tells the cook which days stayed empty because no dish qualified, and which because nobody is expected.
+- The forms for lists, Fill and Stores start with a fortnight.
 - Stores list a run's planned dishes by name, with a portion for each person expected on each of their days. A dish that nobody is expected for is listed with 0.
 - Tonight shows today's planned dish with any warning, and a cook's "Serve" opens the dinner form with it.
 - While any dinner is logged for today, Plan shows that instead. Today's planned dish then counts for nothing, isn't on Tonight, and can't be set, cleared or filled. It comes back if no dinner is left on that day.

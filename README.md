@@ -1,6 +1,6 @@
 # Too Soon for Fish Soup
 
-A ferry crew's dinner ratings, which teach the cook how long each dish needs to rest. The cook logs each dinner and who ate it, and the diners rate it. For those ticked as aboard tonight, the app suggests well-liked dishes, and names the ones that it's too soon for, for whom, and until when.
+A ferry crew's dinner ratings, which teach the cook how long each dish needs to rest. The cook logs each dinner and who ate it, and the diners rate it. For those ticked as aboard tonight, the app suggests well-liked dishes, and names the ones that it's too soon for, for whom, and until when. The cook can also plan the next four weeks' dinners, and list the stores for them.
 
     ADMIN_EMAIL=you@example.com ADMIN_PASSWORD=… stet run --watch
 
@@ -27,12 +27,18 @@ In general, with *a* and *b* ratings on the two sides, drop² × *ab* / (*a* + *
 
 A dish is suggested if it has had its rest for everyone aboard, and its average, rounded to a tenth as on the screen, is 3.5 or more. So 3.45 is enough, as from six 3s and five 4s. If the dish suffers, that average leaves out the ratings that came too soon. The app can't tell boredom from a burnt pot, so each dish's screen charts the ratings behind its verdict.
 
+## Planning
+Plan has today and the next 27 days. Everyone can read it, and cooks change it. Today's diners are those ticked aboard, and a cook ticks who is expected on later days.
+
+A person's *servings* are the dinners that they ate, and the planned days on which they're expected. A cook may plan a dish that's too soon after one, and the day then says for whom and until when. **Fill** takes the empty days in order, and gives each the well-liked dish whose nearest serving, before or after, is furthest away for those expected. That has to be at least the dish's rest, and at least 3 days. **Stores** adds up each dish's portions. Once a dinner is logged for today, it takes the place of today's planned dish. NOTES.md has the details.
+
 ## What's proved
 `stet prove --thorough` shows that, whichever mutation is called:
 - Only someone listed at a dinner can rate it, in their own name, and once.
 - A rating is never changed, moved to another dish or left without its diner. It goes only when its dinner is deleted.
-- Only a cook or an admin changes the dinners, the dishes or someone else's tick.
+- Only a cook or an admin changes the dinners, the dishes, the plan or someone else's tick.
 - A dinner's dish and diners are known, and it isn't dated after today. Working out today in Norway is only tested.
+- A dish is only planned for today or the next 27 days, and while it isn't retired. A list is only set for the next 27, and only has current crew. Whoever leaves is taken off them all.
 - Nobody gets the name of a current shipmate. Telling which names look the same is only tested.
 - Someone else's address is only changed while they're invited and not disabled, and only by a higher role or an admin. That changes no name, shift, tick, dinner or rating (src/main.stet, src/people.stet, src/access.stet). That it keeps their role, mails a new link and ends the earlier ones is only tested.
 
@@ -46,6 +52,14 @@ The advice is proved from the saved rows to the server's reply:
 
 These proofs take the store's word for what it returns. They say that a reply is right if there is one. That there is one is only tested, and so is that a dish's dinners are fetched once each, newest first.
 
+Of the plan (src/plan.stet, src/filling.stet, src/schedule.stet):
+- Setting a dish, setting a list and filling change no dinner, rating, dish or tick, which are all that the advice above depends on.
+- Filling never replaces or clears a dish from today on. Afterwards no day is too soon for anyone, unless it already was.
+- Each day that it fills is at least the dish's rest, and at least 3 days, from every other serving for everyone expected.
+- A day's warning names exactly those for whom its dish is too soon, on Plan and on Tonight.
+
+Those claims share with the code the functions that say who is expected on a day and whether its planned dish counts, which are only tested. So are which dish Fill takes, that it fills every day that it can, a warning's date, and the stores.
+
 And of single calls:
 - A tick changes just that person, and is accepted from them or a cook unless they've left. A crew change brings one shift aboard and sends the other ashore, apart from leavers, and moves nobody else (src/crew.stet).
 - A listed diner who hasn't rated passes the check on who may rate, and an accepted rating is saved as it was given (src/access.stet, src/ratings.stet).
@@ -55,7 +69,7 @@ And of single calls:
 The store refuses a second dish of one name, and a dish's second dinner of one day. Types refuse a score outside 1 to 5, a list of diners that's empty or has someone twice, and an average of fewer than three ratings.
 
 ## What's only tested
-`stet test --thorough --scripts` plays made-up voyages on the server and in a plain model (src/voyage.tests). Besides the advice, that covers the chart, each dinner's average and gaps, and for whom and how long a dish is too soon. Other tests cover the order of suggestions, dishes' names that differ only in spacing or invisible characters, the screens, accounts and invitations, races, lost replies, crashes, and ten years of dinners on the built server.
+`stet test --thorough --scripts` plays made-up voyages on the server and in a plain model (src/voyage.tests). Besides the advice, that covers the chart, each dinner's average and gaps, and for whom and how long a dish is too soon. The cook changes the plan at every step, so it covers the lists, the warnings, filling and the stores too. Other tests cover the order of suggestions, dishes' names that differ only in spacing or invisible characters, the screens, accounts and invitations, races, lost replies, crashes, and ten years of dinners on the built server.
 
 ## What a shipmate can tell
 Scores are discreet, but not secret. Two scenes test that a shipmate's replies stay the same when others change their notes, or swap scores at one dinner **after the same gap**. One has a chart and a learned rest, and also changes the only two scores of a dish that the shipmate didn't eat (src/privacy.tests).
@@ -66,9 +80,9 @@ Nothing more is promised, and the rating form warns that a shipmate may work out
 - Anyone can watch an average change, or compare two. So a dinner's only rating can be worked out from the dish's average.
 
 ## The code
-src/ is the server. Start at state.stet, which has the data and its rules, and then read access, gaps, learning and advice.stet. evidence.stet defines what learning is proved to do, and src/proofs/ has the steps. site/ is the page, and share/ is what both use.
+src/ is the server. Start at state.stet, which has the data and its rules, and then read access, gaps, learning and advice.stet, and for the plan, schedule and filling.stet. evidence.stet defines what learning is proved to do, and src/proofs/ has the steps. site/ is the page, and share/ is what both use.
 
-The page uses Stet's look, data tables, combobox, dialogs, menus, toasts, tooltips and icons. Diners are checkboxes and not a MultiSelect, so that the cook sees who is left out too. The chart is plain SVG, since Stet has no part for charts.
+The page uses Stet's look, data tables, combobox, dialogs, menus, toasts, tooltips and icons. Diners and those expected are checkboxes and not a MultiSelect, so that the cook sees who is left out too. A planned dish is picked with a plain select and not the combobox, since it has to be on the menu, and a phone has its own picker. A run of days is two date fields and not the range slider, whose 28 steps are hard to hit on a phone. The plan's days are a list and not a data table, since they're never sorted or searched. The chart is plain SVG, since Stet has no part for charts.
 
 ## Putting it online
 Stet's pages are experimental, and `stet doc KNOWN.pages` lists their known bugs.
