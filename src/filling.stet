@@ -145,6 +145,7 @@ pub spec fn is_spread_out(db: State, was: State, today: Day, dish_id: Str, rest:
   }
 }
 
+// This dish is only too soon where it already was, and for the same people.
 pub spec fn harms_nobody(db: State, was: State, today: Day, dish_id: Str, rest: Int) -> Bool {
   every person: Text {
     every day: Day {
@@ -155,6 +156,7 @@ pub spec fn harms_nobody(db: State, was: State, today: Day, dish_id: Str, rest: 
   }
 }
 
+// `was` is filled, and then loses its past days to become `db`. Those were never servings.
 pub proof fn the_past_makes_no_difference(
   db: State,
   filled: State,
