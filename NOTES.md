@@ -1,13 +1,13 @@
 # Notes
 
 ## Open questions
-None.
+- Should "Was ashore" do more about a dinner that the person has rated, or where they're the only diner? It was asked to take them off every dinner, but a rating's author stays listed, and a dinner has at least one diner. For now those rules win: it leaves such a dinner as it is, names it to the cook, and takes them off the rest. Doing more would mean deleting a rating or a dinner.
 
 ## Rules that must always hold
 Who may see and do what:
 - A visitor sees nothing. People get in only by invitation.
 - The crew see the dishes, the dinners, who ate them, who is aboard, the advice, and the plan with its stores. They tick themselves aboard or ashore, and rate what they ate.
-- Only a cook logs, corrects or deletes a dinner, changes the menu or the plan, or ticks someone else aboard. Cooks also invite crew and put them on a shift.
+- Only a cook logs, corrects or deletes a dinner, uses "Was ashore", changes the menu or the plan, or ticks someone else aboard. Cooks also invite crew and put them on a shift.
 - An admin can do all that a cook can, and gives out roles.
 - Whoever may withdraw an invitation may correct its address. That never changes who ate what, and leaves no earlier link working.
 - Nobody can change the address of someone else who has accepted their invitation.
@@ -20,6 +20,7 @@ Dinners and ratings:
 - A rating is never moved to another dish.
 - A dinner has a known dish and at least one diner. Each diner is one of the crew, and is listed once.
 - No dinner is logged for a day that hasn't come, and no dish is logged twice for one day.
+- "Was ashore" takes nobody off a dinner but the chosen person, and changes no dinner outside the chosen days.
 - No two dishes have the same name, and nobody gets a current shipmate's.
 
 Advice:
@@ -47,6 +48,10 @@ The plan:
 - A dish is retired, and never deleted. It keeps its history, and is left out of the advice. It can still be logged, which doesn't put it back on the menu.
 - A rated dinner's day can still be corrected, and so can its other diners. The gaps follow.
 - A rated dinner may be deleted, and its ratings go with it.
+- "Was ashore" takes one person off the dinners from a first to a last day, both included, and tells the cook how many that was, or that they were at none. Someone who has left can be chosen, and is marked "(left)". The form starts with nobody and no days chosen.
+- It's refused, with the reason, if the last day is before the first or hasn't come, or if there are more than 28 days. They may include today, or be any time ago.
+- The person stays listed at a dinner that they've rated, or where they're the only diner. Those aren't counted, and each is named with its reason and a link.
+- It changes no tick and none of the plan's lists, and remembers nothing, so the person can be listed on those days again.
 - All diners' ratings of a dish are pooled. Nobody is compared with just their own scores.
 - A first serving counts as fully rested.
 - A drop that's too weak to convince still stops a dish from being called fine after that gap.
@@ -74,5 +79,6 @@ The plan:
 - Fill tells the cook which days stayed empty because no dish qualified, and which because nobody is expected.
 - The forms for lists, Fill and Stores start with a fortnight.
 - Stores list a run's planned dishes by name, with a portion for each person expected on each of their days. A dish that nobody is expected for is listed with 0.
+- Stores also name the run's days on which someone is expected and no dish is planned, apart from today once a dinner is logged for it.
 - Tonight shows today's planned dish with any warning, and a cook's "Serve" opens the dinner form with it.
 - While any dinner is logged for today, Plan shows that instead. Today's planned dish then counts for nothing, isn't on Tonight, and can't be set, cleared or filled. It comes back if no dinner is left on that day.
