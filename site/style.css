@@ -70,6 +70,9 @@
 /* Dinners */
 .dish-field { --gap: .375rem }
 .diners { display: grid; gap: 1rem }
+/* A long list scrolls by itself, so that the count stays in view. */
+.taken-off ul { max-height: 45dvh; overflow-y: auto }
+.taken-off :is(p, a, small) { white-space: normal; overflow-wrap: anywhere }
 .stars { display: inline-flex; align-items: center; gap: .25em; font-weight: 600; font-variant-numeric: tabular-nums; vertical-align: bottom }
 .stars svg { width: .9em; height: .9em; color: #dd9a1b; fill: currentColor }
 

@@ -1,12 +1,13 @@
 // Taking someone off the dinners that they were ashore for.
 import calls { Edit, ExportCall }
 import tasks
+import test_tabs { BrowserTab, css }
 import time
 import server/scenarios { anonymous, wait }
 import ./account { signed_in }
 import ./crew
 import ./dinners { TakenOff }
-import ./ferry { days_ago, dinner_of, feed, hire_cook, hire_shifts, Sailor, serve }
+import ./ferry { days_ago, dinner_of, feed, hire_cook, hire_shifts, rows, Sailor, serve }
 import ./logbook
 import ./main { play }
 import ./people
@@ -257,5 +258,109 @@ test "when two cooks each take off one of a dinner's two diners at once, one sta
       stayer = outcomes.first_where(it => it.count == 0)?.name else never
       expect ship.line(ship.ids[2]) == "Tacos 4: {stayer}"
     })
+  })
+}
+
+// ## The form
+
+fn fill_in(tab: BrowserTab, name: Str, first: Int, last: Int) {
+  tab.type("Person", name)
+  tab.type("First day", "{days_ago(first)}")
+  tab.type("Last day", "{days_ago(last)}")
+}
+
+// Returns what the cook is told.
+fn use_the_form(tab: BrowserTab, name: Str, first: Int, last: Int) -> List<Text> {
+  tab.click("Was ashore")
+  fill_in(tab, name, first, last)
+  tab.click("Save")
+  tab.texts(css(".taken-off :is(p, a, small)"))
+}
+
+test "a cook on a phone is told how many dinners it was, whatever the network does" with test_tabs {
+  play(() => {
+    ship = SickLeave()
+    phone = ship.spell.cook.open_tab("/dinners")
+    phone.resize(390, 800)
+    phone.click("Was ashore")
+    fill_in(phone, "Ola", 5, 3)
+    phone.set_network(each(:ok, :lost_reply(1), :repeat(5s)))
+    phone.click("Save")
+    wait(45s)
+    expect phone.texts(css(".taken-off p")) == ["Ola was taken off 3 dinners."]
+    phone.click("Done")
+    expect ship.log() == without_ola
+    expect rows(phone, 5)[2] == "Komle | Fri, Feb 26, 2027 | 2 of 2 | Too few ratings | Didn't eat"
+  })
+}
+
+test "the form says when there were no dinners, and offers someone who has left" with test_tabs {
+  play(() => {
+    ship = SickLeave()
+    ship.spell.cook.send(Server.people.set_disabled(ship.ola.id, true))
+    tab = ship.spell.cook.open_tab("/dinners")
+    for (name, first, last, told) in [
+      ("Eva", 5, 3, "Eva wasn't listed at any dinner on those days, so nothing changed."),
+      ("Ola (left)", 29, 2, "Ola was taken off 5 dinners."),
+      ("Per", 2, 2, "Per was taken off 1 dinner."),
+    ] {
+      expect use_the_form(tab, name, first, last) == [told]
+      tab.click("Done")
+    }
+  })
+}
+
+test "the form names each dinner where he's still listed, and links to it" with test_tabs {
+  play(() => {
+    ship = SickLeave()
+    toast = serve(ship.spell.cook, "Toast", 4, [ship.ola])
+    tab = ship.spell.cook.open_tab("/dinners")
+    still_listed: List<Text> = [
+      "Ola is still listed at 2 dinners.",
+      "Toast, Thu, Feb 25",
+      "Nobody else is listed. Correct it or delete it.",
+      "Cod, Sun, Feb 28",
+      "They've rated it, and a rating is final.",
+    ]
+    expect use_the_form(tab, "Ola", 5, 1) == ["Ola was taken off 4 dinners."] + still_listed
+    tab.click("Done")
+    expect use_the_form(tab, "Ola", 5, 1)
+      == ["Ola couldn't be taken off any dinner, so nothing changed."] + still_listed
+    tab.click("Toast, Thu, Feb 25")
+    expect tab.address() == "/dinners/{toast}"
+  })
+}
+
+test "the form starts empty, and shows why it's refused" with test_tabs {
+  play(() => {
+    ship = SickLeave()
+    (before, tab) = (ship.log(), ship.spell.cook.open_tab("/dinners"))
+    tab.click("Was ashore")
+    expect ["Person", "First day", "Last day"].all(field => tab.value(field) == "")
+    for (first, last, reason) in [
+      (3, 5, "The last day can't be before the first."),
+      (0, -1, "The last day hasn't come yet."),
+      (70, 42, "That's 29 days. Choose 28 or fewer."),
+    ] {
+      fill_in(tab, "Ola", first, last)
+      tab.click("Save")
+      expect tab.is_visible(reason)
+    }
+
+    tab.click("Cancel")
+    expect not tab.is_visible("Who was ashore?") and ship.log() == before
+  })
+}
+
+test "Ola has no such button, and his open rating forms follow the change" with test_tabs {
+  play(() => {
+    ship = SickLeave()
+    phone = ship.ola.client.open_tab("/dinners")
+    expect phone.texts(css("h1")) == ["Dinners"] and not phone.is_visible("Was ashore")
+    phone.visit("/rate")
+    expect phone.count(css(".rating-form")) == 5
+    _ = ship.take_off(ship.ola, 5, 3)
+    wait(10s)
+    expect phone.texts(css(".rating-form h2")) == ["How was “Pizza”?", "How was “Komle”?"]
   })
 }

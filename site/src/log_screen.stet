@@ -2,7 +2,9 @@
 import icons { Icon }
 import extra/data_table { DataTable, Query }
 import ../../src/account
+import ../../src/crew
 import ../../src/logbook { Line }
+import ./ashore_form { AshoreDialog }
 import ./figures { AverageScore, day_text, Stars }
 import ./layout { Shell }
 
@@ -22,6 +24,7 @@ view LogScreen(
   })
 
   live is_cook = await Server.account.is_cook()
+  live shipmates = await Server.crew.list()
   live query = Query {
     search: @search,
     filter: @filter,
@@ -48,10 +51,13 @@ view LogScreen(
     on.query: (@search, @filter, @sort, @page, @page_size) = value.parts(),
   )
 
+  var is_ashore_open = false
+
   <title>"Dinners"</title>
   <header>
     <hgroup><h1>"Dinners"</h1><p>"What was served, and how it went down."</p></hgroup>
     if @is_cook {
+      <button on.click={@is_ashore_open = true}><Icon name={icons.user_minus}/>"Was ashore"</button>
       <a class="button primary" href="/dinners/new"><Icon name={icons.plus}/>"Log a dinner"</a>
     }
   </header>
@@ -61,6 +67,9 @@ view LogScreen(
     empty="No dinners have been logged yet."
     cell={LogCell}
   />
+  if @is_ashore_open {
+    <AshoreDialog shipmates={@shipmates} on.close={@is_ashore_open = false}/>
+  }
 }
 
 view LogCell(line: Line, field: Text) {

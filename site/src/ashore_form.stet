@@ -1,0 +1,77 @@
+// The form where a cook takes someone off the dinners that they were ashore for.
+import widgets/dialog
+import ../../src/crew { Shipmate }
+import ../../src/dinners { TakenOff }
+import ./figures { day_text }
+import ./layout { Field }
+
+pub view AshoreDialog(shipmates: List<Shipmate>, on.close) {
+  var outcome: TakenOff? = none
+
+  <dialog.Dialog aria-label="Take someone off dinners" on.close={on.close()}>
+    if @outcome is some(taken_off) {
+      <div class="stack taken-off" role="status">
+        <Outcome outcome={taken_off}/>
+        <footer><button class="primary" autofocus on.click={on.close()}>"Done"</button></footer>
+      </div>
+    } else {
+      <form on.submit={@outcome = await Server.dinners.take_off(form)}>
+        <h2>"Who was ashore?"</h2>
+        <label>
+          "Person"
+          <select name="person" required autofocus>
+            <option value="">"Choose someone"</option>
+            for shipmate in shipmates {
+              <option value={shipmate.id}>
+                if shipmate.has_left { "{shipmate.name} (left)" } else { "{shipmate.name}" }
+              </option>
+            }
+          </select>
+        </label>
+        <div class="run">
+          <Field label="First day" name="first" type="date" required/>
+          <Field label="Last day" name="last" type="date" required/>
+        </div>
+        <p class="muted">
+          "This takes them off the dinners of those days, both included. Their tick and the plan stay as they are."
+        </p>
+        <footer>
+          <button class="primary">"Save"</button>
+          <button type="button" on.click={on.close()}>"Cancel"</button>
+        </footer>
+      </form>
+    }
+  </dialog.Dialog>
+}
+
+view Outcome(outcome: TakenOff) {
+  <p>
+    if outcome.count > 0 {
+      "{outcome.name} was taken off {outcome.count.with_noun("dinner", "dinners")}."
+    } else if outcome.still_listed.is_empty() {
+      "{outcome.name} wasn't listed at any dinner on those days, so nothing changed."
+    } else {
+      "{outcome.name} couldn't be taken off any dinner, so nothing changed."
+    }
+  </p>
+  if not outcome.still_listed.is_empty() {
+    <p class="alert warning">
+      "{outcome.name} is still listed at {outcome.still_listed.size.with_noun("dinner", "dinners")}."
+    </p>
+    <ul class="list">
+      for dinner in outcome.still_listed {
+        <li>
+          <div>
+            <a href="/dinners/{dinner.id}">"{dinner.dish}, {day_text(dinner.date)}"</a>
+            <small>
+              match dinner.reason {
+                :has_rated => "They've rated it, and a rating is final."
+                :is_only_diner => "Nobody else is listed. Correct it or delete it."
+              }
+            </small>
+          </div>
+        </li>
+      }
+    </ul>
+  }
+}
