@@ -339,7 +339,8 @@ test "Tonight offers today's planned dish, until another is logged in its place"
     expect tab.is_visible("On the table today: Komle") and not tab.is_visible("Planned for today")
     tab.click("Plan")
     expect tab.texts(css(".plan-dish"))[0] == "Komle logged" and spell.warnings() == []
-    expect spell.cook.send(Server.stores.list(run(0, 3))).map(it => "{it.dish} {it.portions}")
+    expect spell.cook.send(Server.stores.list(run(0, 3))).orders
+        .map(it => "{it.dish} {it.portions}")
       == ["Cod 3"]
 
     spell.delete(spell.days()[0].served[0].id)

@@ -1,7 +1,8 @@
 import test_tabs { css }
 import server/scenarios
+import ./ashore { SickLeave }
 import ./dishes
-import ./ferry { rows }
+import ./ferry { rows, serve }
 import ./main { play }
 import ./spell { run, Spell }
 
@@ -39,6 +40,26 @@ test "the stores show no dish, or all 28" with test_tabs {
 
     tab.reload()
     expect rows(tab, 2) == List.filled_by(28, at => "Stew {at + 1} | {if at < 14 { 0 } else { 3 }}")
+  })
+}
+
+test "the stores name the days on which someone is expected and no dish is planned" with test_tabs {
+  play(() => {
+    spell = SickLeave().spell
+    tab = spell.cook.open_tab("/plan/stores?last=2027-03-05")
+    expect rows(tab, 2) == ["Soup | 3"]
+      and tab.texts(css("main .alert")) == [
+        "No dish is planned for Mar 1, Mar 2, and Mar 4, so these stores don't cover those 3 days.",
+      ]
+    _ = serve(spell.cook, "Tacos", 0, spell.a)
+    tab.reload()
+    expect tab.texts(css("main .alert"))
+      == ["No dish is planned for Mar 2 and Mar 4, so these stores don't cover those 2 days."]
+    tab.type("First day", "2027-03-03")
+    expect tab.texts(css("main .alert"))
+      == ["No dish is planned for Mar 4, so these stores don't cover that day."]
+    tab.type("Last day", "2027-03-03")
+    expect rows(tab, 2) == ["Soup | 3"] and tab.count(css("main .alert")) == 0
   })
 }
 

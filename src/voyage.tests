@@ -250,8 +250,14 @@ fn Notebook.check_stores(self, days: [Int]) {
     }
   }
 
-  orders = @cook.send(Server.stores.list(run(days[0], days[days.size - 1])))
-  expect orders.map(it => (copy it.dish, it.portions)) == wanted.sorted()
+  shown = @cook.send(Server.stores.list(run(days[0], days[days.size - 1])))
+  expect shown.orders.map(it => (copy it.dish, it.portions)) == wanted.sorted()
+  expect shown.without_dish
+    == days
+      .filter(
+        day => not @expected(day).is_empty() and not @planned.has(day) and not @is_logged(day)
+      )
+      .map(day => days_ago(-day))
 }
 
 // ## What happens on a voyage

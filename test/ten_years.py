@@ -117,10 +117,12 @@ def check_a_whole_plan(admin):
     run = {"first": dates[0], "last": dates[-1]}
     everyone = [person["id"] for person in call(admin, "crew/list")]
     timed(admin, "plan/set_expected", people=everyone, run=run)
+    assert timed(admin, "stores/list", run=run)["without_dish"] == dates
     assert timed(admin, "plan/fill", run=run)["count"] == 26
     planned = [day["planned"] for day in timed(admin, "plan/days") if day["date"] in dates]
     assert len(planned) == 26 and not any(it.get("warning") for it in planned)
-    assert sum(order["portions"] for order in timed(admin, "stores/list", run=run)) == 26 * 9
+    stores = timed(admin, "stores/list", run=run)
+    assert sum(order["portions"] for order in stores["orders"]) == 26 * 9 and stores["without_dish"] == []
 
 
 with running_server() as admin:

@@ -1,4 +1,5 @@
 // What to buy for a run of days.
+import locale
 import time
 import extra/data_table { Query }
 import ../../src/plan { Run }
@@ -13,7 +14,7 @@ view StoresScreen(
   live span = await Server.stores.span()
   live usual = fortnight_from(@span.first)
   live run = Run { first: @first else @usual.first, last: @last else @usual.last }
-  live orders = Server.stores.list(@run)
+  live needed = Server.stores.list(@run)
 
   <title>"Stores"</title>
   <header>
@@ -40,10 +41,22 @@ view StoresScreen(
       on.change={@last = value}
     />
   </div>
-  if @orders.failure is some(error) {
+  if @needed.failure is some(error) {
     <p class="alert danger" role="alert">{error.message}</p>
   } else {
-    <Orders orders={@orders}/>
+    if @needed is some(known) { <WithoutDish dates={known.without_dish}/> }
+    <Orders orders={@needed?.orders}/>
+  }
+}
+
+view WithoutDish(dates: List<time.Date>) {
+  live named = locale.list(dates.map(date => locale.date(date, :month_and_day)))
+  live those = if dates.size == 1 { "that day" } else { "those {dates.size} days" }
+
+  if not dates.is_empty() {
+    <p class="alert warning" role="status">
+      "No dish is planned for {@named}, so these stores don't cover {@those}."
+    </p>
   }
 }
 
