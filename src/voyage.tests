@@ -1,6 +1,6 @@
 // Made-up voyages, played on the real server and in a plain notebook, which have to agree. People
 // eat different dinners and skip ratings, and the log is written out of order and corrected.
-// Meanwhile the cook keeps changing the plan.
+// Meanwhile the cook keeps changing the plan, and takes people off the days that they were ashore.
 import calls { Edit, Seen }
 import random
 import server/scenarios { TestClient, wait }
@@ -359,6 +359,36 @@ fn Notebook.take_a_step(edit self, edit dice: random.Rng) {
   }
 }
 
+// Some of these runs are backwards, too long, or end on a day that hasn't come.
+fn Notebook.was_ashore(edit self, edit dice: random.Rng) {
+  (person, last) = (dice.below(5), @today + 2 - dice.below(50))
+  first = last + 2 - dice.below(34)
+  call = Server.dinners.take_off(@hands[person].sailor.id, days_ago(-first), days_ago(-last))
+  if last < first or last > @today or last - first + 1 > 28 {
+    expect @cook.send(call) fails e and e.kind is :invalid
+  } else {
+    var count = 0, stays = List<(Text, dinners.Hindrance)>()
+    for edit meal in @meals {
+      if meal.day < first or meal.day > last { continue }
+      match meal.scores.get(person) {
+        none => {}
+        some(some(_)) => stays.push((copy meal.id, :has_rated))
+        some(none) if meal.scores.size == 1 => stays.push((copy meal.id, :is_only_diner))
+        some(none) => {
+          meal.scores.retain((diner, _) => diner != person)
+          count += 1
+        }
+      }
+    }
+
+    outcome = @cook.send(call)
+    expect outcome.count == count and outcome.still_listed.size == stays.size
+    expect outcome.still_listed.all(it => stays.has((copy it.id, it.reason)))
+  }
+
+  @check_dinners()
+}
+
 fn Notebook.set_dish(edit self, day: Int, dish: Int?) {
   change =
     Edit.of(@planned.get(day).map(it => copy @menu[it].id), dish.map(it => copy @menu[it].id))
@@ -415,10 +445,11 @@ fn Notebook.change_the_plan(edit self, edit dice: random.Rng) {
 // Returns all the verdicts that were given on the way.
 fn sail(seed: u64, steps: Int) -> List<Verdict> {
   var notebook = Notebook(), dice = random.new(seed), verdicts = List<Verdict>()
-  var plan_dice = random.new(~seed)
+  var plan_dice = random.new(~seed), ashore_dice = random.new(seed +% 1)
   notebook.change_shift(:a)
   for _ in 0..steps {
     notebook.take_a_step(edit dice)
+    if ashore_dice.below(5) == 0 { notebook.was_ashore(edit ashore_dice) }
     notebook.check_plan()
     notebook.change_the_plan(edit plan_dice)
     notebook.check_plan()

@@ -1,5 +1,5 @@
 #!/usr/bin/env python3
-"""Fills the built server with ten years of dinners, restarts it, and checks the advice and the plan."""
+"""Fills the built server with ten years of dinners, restarts it, and checks its heaviest calls."""
 import contextlib
 import datetime
 import http.client
@@ -125,9 +125,21 @@ def check_a_whole_plan(admin):
     assert sum(order["portions"] for order in stores["orders"]) == 26 * 9 and stores["without_dish"] == []
 
 
+def check_four_weeks_ashore(admin):
+    """Adds a lunch and a supper a day that nobody rates. They've rated their own spell's 14 dinners."""
+    everyone = {person["name"]: person["id"] for person in call(admin, "crew/list")}
+    dates = [str(TODAY - datetime.timedelta(ago)) for ago in range(28, 0, -1)]
+    for date in dates:
+        for dish in ("Lunch", "Supper"):
+            call(admin, "dinners/log", entered={"date": date, "dish": dish, "diners": list(everyone.values())})
+    outcome = timed(admin, "dinners/take_off", person=everyone["a0"], first=dates[0], last=dates[-1])
+    assert outcome["count"] == 56 and [it["reason"] for it in outcome["still_listed"]] == ["has_rated"] * 14
+
+
 with running_server() as admin:
     fill(admin)
 with running_server() as admin:
     assert verdict_on_soup(admin, "a") == "too_soon"
     assert verdict_on_soup(admin, "b") == "suggested"
     check_a_whole_plan(admin)
+    check_four_weeks_ashore(admin)
