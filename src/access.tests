@@ -50,6 +50,7 @@ fn set_up_users(name: Str) -> Customer {
     staff: [copy admin, copy cook],  // They may see every user's data.
     staff_only: [
       "/_calls/people/*",
+      "/_calls/ashore/*",
       "/_calls/crew/change_shift",
       "/_calls/crew/set_shift",
       "/_calls/dinners/*",

@@ -1,4 +1,3 @@
-// Taking someone off the dinners that they were ashore for.
 import calls { Edit, ExportCall }
 import tasks
 import test_tabs { BrowserTab, css }
@@ -6,12 +5,11 @@ import time
 import server/scenarios { anonymous, wait }
 import ./account { signed_in }
 import ./crew
-import ./dinners { TakenOff }
+import ./dinners
 import ./ferry { days_ago, dinner_of, feed, hire_cook, hire_shifts, rows, Sailor, serve }
 import ./logbook
 import ./main { play }
 import ./people
-import ./plan
 import ./ratings
 import ./reports
 import ./spell { Spell }
@@ -48,7 +46,7 @@ pub fn SickLeave.new() -> SickLeave {
 
 // `first` and `last` are days ago.
 fn was_ashore(person: Sailor, first: Int, last: Int) -> ExportCall<TakenOff> {
-  Server.dinners.take_off(person.id, days_ago(first), days_ago(last))
+  Server.ashore.take_off(person.id, days_ago(first), days_ago(last))
 }
 
 fn SickLeave.take_off(self, person: Sailor, first: Int, last: Int) -> TakenOff {
@@ -198,7 +196,7 @@ test "any two dates are either refused, or at most 28 days that have come" (
 ) {
   play(() => {
     (cook, ola) = (hire_cook(), hire_shifts().0[1])
-    reply = cook.post_call(Server.dinners.take_off(ola.id, first, last))
+    reply = cook.post_call(Server.ashore.take_off(ola.id, first, last))
     is_allowed = last <= days_ago(0) and 0 <= time.days_between(first, last) < 28
     expect reply.status() < 500 and (reply.status() == 200) == is_allowed
   })

@@ -59,56 +59,6 @@ fn check_ratings_fit(db: State, id: Str, saved: Dinner, corrected: Dinner) {
   }
 }
 
-// The most days that someone can be taken off at once.
-const most_days_ashore = 28
-
-// A rating's author stays listed, and a dinner keeps at least one diner.
-pub type Hindrance = has_rated | is_only_diner
-pub data StillListed { key id: Text, date: time.Date, dish: Text, reason: Hindrance }
-
-// How many dinners someone was taken off, and those that they couldn't be, oldest first.
-pub data TakenOff { name: Text, count: Int = 0, still_listed: List<StillListed> = [] }
-
-// Takes someone who was ashore off the dinners from `first` to `last`, both included.
-export mutation take_off(
-  _cook: Staff,
-  edit db: State,
-  edit tx: Tx,
-  person: Text,
-  first: time.Date,
-  last: time.Date,
-) -> TakenOff {
-  check_days_ashore(first, last, ship_time.today(tx.now))
-  var outcome = TakenOff { name: access.crew_member(db, person).name }
-  for (id, dinner) in db.dinners.all_by(it => it.date).from(first).through(last).to_list() {
-    if not dinner.diners.has(person) { continue }
-    others = dinner.diners.filter(diner => diner != person)
-    has_rated = db.ratings.has((id, person))
-    if has_rated or others.is_empty() {
-      outcome.still_listed.push(StillListed {
-        id,
-        date: dinner.date,
-        dish: access.dish(db, dinner.dish_id).name,
-        reason: if has_rated { :has_rated } else { :is_only_diner },
-      })
-    } else {
-      db.dinners.put(id, Dinner { ..dinner, diners: others })
-      outcome.count += 1
-    }
-  }
-
-  outcome
-}
-
-fn check_days_ashore(first: time.Date, last: time.Date, today: time.Date) {
-  if last < first { fail calls.invalid("The last day can't be before the first.") }
-  if last > today { fail calls.invalid("The last day hasn't come yet.") }
-  count = time.days_between(first, last) + 1
-  if count > most_days_ashore {
-    fail calls.invalid("That's {count} days. Choose {most_days_ashore} or fewer.")
-  }
-}
-
 // What a cook saw when they chose to delete a dinner.
 pub data Deletion { id: Text, details: Details, rating_count: Int }
 

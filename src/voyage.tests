@@ -9,6 +9,7 @@ import ../share/scores { Average, Score }
 import ../share/shifts { Shift }
 import ./account { signed_in }
 import ./advice { Verdict }
+import ./ashore
 import ./crew
 import ./dinners
 import ./dishes
@@ -363,11 +364,11 @@ fn Notebook.take_a_step(edit self, edit dice: random.Rng) {
 fn Notebook.was_ashore(edit self, edit dice: random.Rng) {
   (person, last) = (dice.below(5), @today + 2 - dice.below(50))
   first = last + 2 - dice.below(34)
-  call = Server.dinners.take_off(@hands[person].sailor.id, days_ago(-first), days_ago(-last))
+  call = Server.ashore.take_off(@hands[person].sailor.id, days_ago(-first), days_ago(-last))
   if last < first or last > @today or last - first + 1 > 28 {
     expect @cook.send(call) fails e and e.kind is :invalid
   } else {
-    var count = 0, stays = List<(Text, dinners.Hindrance)>()
+    var count = 0, stays = List<(Text, ashore.Hindrance)>()
     for edit meal in @meals {
       if meal.day < first or meal.day > last { continue }
       match meal.scores.get(person) {

@@ -132,7 +132,7 @@ def check_four_weeks_ashore(admin):
     for date in dates:
         for dish in ("Lunch", "Supper"):
             call(admin, "dinners/log", entered={"date": date, "dish": dish, "diners": list(everyone.values())})
-    outcome = timed(admin, "dinners/take_off", person=everyone["a0"], first=dates[0], last=dates[-1])
+    outcome = timed(admin, "ashore/take_off", person=everyone["a0"], first=dates[0], last=dates[-1])
     assert outcome["count"] == 56 and [it["reason"] for it in outcome["still_listed"]] == ["has_rated"] * 14
 
 

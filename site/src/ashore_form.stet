@@ -1,7 +1,7 @@
 // The form where a cook takes someone off the dinners that they were ashore for.
 import widgets/dialog
+import ../../src/ashore { TakenOff }
 import ../../src/crew { Shipmate }
-import ../../src/dinners { TakenOff }
 import ./figures { day_text }
 import ./layout { Field }
 
@@ -15,7 +15,7 @@ pub view AshoreDialog(shipmates: List<Shipmate>, on.close) {
         <footer><button class="primary" autofocus on.click={on.close()}>"Done"</button></footer>
       </div>
     } else {
-      <form on.submit={@outcome = await Server.dinners.take_off(form)}>
+      <form on.submit={@outcome = await Server.ashore.take_off(form)}>
         <h2>"Who was ashore?"</h2>
         <label>
           "Person"
