@@ -27,10 +27,13 @@ In general, with *a* and *b* ratings on the two sides, drop² × *ab* / (*a* + *
 
 A dish is suggested if it has had its rest for everyone aboard, and its average, rounded to a tenth as on the screen, is 3.5 or more. So 3.45 is enough, as from six 3s and five 4s. If the dish suffers, that average leaves out the ratings that came too soon. The app can't tell boredom from a burnt pot, so each dish's screen charts the ratings behind its verdict.
 
+## Someone who was ashore
+If someone was listed at dinners that they never ate, a cook presses **Was ashore** on Dinners, and chooses the person and up to 28 days that have come. That takes them off those days' dinners, and the gaps, advice, warnings and reminders follow. They stay at a dinner that they've rated, or where nobody else is listed, and the cook is shown each of those. Their tick and the plan's lists don't change.
+
 ## Planning
 Plan has today and the next 27 days. Everyone can read it, and cooks change it. Today's diners are those ticked aboard, and a cook ticks who is expected on later days.
 
-A person's *servings* are the dinners that they ate, and the planned days on which they're expected. A cook may plan a dish that's too soon after one, and the day then says for whom and until when. **Fill** takes the empty days in order, and gives each the well-liked dish whose nearest serving, before or after, is furthest away for those expected. That has to be at least the dish's rest, and at least 3 days. **Stores** adds up each dish's portions. Once a dinner is logged for today, it takes the place of today's planned dish. NOTES.md has the details.
+A person's *servings* are the dinners that they ate, and the planned days on which they're expected. A cook may plan a dish that's too soon after one, and the day then says for whom and until when. **Fill** takes the empty days in order, and gives each the well-liked dish whose nearest serving, before or after, is furthest away for those expected. That has to be at least the dish's rest, and at least 3 days. **Stores** adds up each dish's portions, and names the days on which someone is expected and no dish is planned. Once a dinner is logged for today, it takes the place of today's planned dish. NOTES.md has the details.
 
 ## What's proved
 `stet prove --thorough` shows that, whichever mutation is called:
@@ -60,6 +63,11 @@ Of the plan (src/plan.stet, src/filling.stet, src/schedule.stet):
 
 Those claims share with the code the functions that say who is expected on a day and whether its planned dish counts, which are only tested. So are which dish Fill takes, that it fills every day that it can, a warning's date, and the stores.
 
+Of "Was ashore" (src/ashore.stet):
+- It changes no dinner outside the chosen days. Within them it changes no dinner's day or dish, and nobody else's place on a list. It changes no rating, dish or tick, and nothing in the plan.
+- Once it's accepted, the person is still listed at just those of the days' dinners that they've rated or that have nobody else. The reply names exactly those, and counts the ones that they were taken off. The reason, day and dish that it gives for each are only tested.
+- It's only accepted for 1 to 28 days that have come, and the check on the days passes all of those. That the whole call then succeeds is only tested.
+
 And of single calls:
 - A tick changes just that person, and is accepted from them or a cook unless they've left. A crew change brings one shift aboard and sends the other ashore, apart from leavers, and moves nobody else (src/crew.stet).
 - A listed diner who hasn't rated passes the check on who may rate, and an accepted rating is saved as it was given (src/access.stet, src/ratings.stet).
@@ -69,7 +77,7 @@ And of single calls:
 The store refuses a second dish of one name, and a dish's second dinner of one day. Types refuse a score outside 1 to 5, a list of diners that's empty or has someone twice, and an average of fewer than three ratings.
 
 ## What's only tested
-`stet test --thorough --scripts` plays made-up voyages on the server and in a plain model (src/voyage.tests). Besides the advice, that covers the chart, each dinner's average and gaps, and for whom and how long a dish is too soon. The cook changes the plan at every step, so it covers the lists, the warnings, filling and the stores too. Other tests cover the order of suggestions, dishes' names that differ only in spacing or invisible characters, the screens, accounts and invitations, races, lost replies, crashes, and ten years of dinners on the built server.
+`stet test --thorough --scripts` plays made-up voyages on the server and in a plain model (src/voyage.tests). Besides the advice, that covers the chart, each dinner's average and gaps, and for whom and how long a dish is too soon. The cook changes the plan at every step, so it covers the lists, the warnings, filling and the stores too. Now and then the cook also takes someone off a run of days. Other tests cover the order of suggestions, dishes' names that differ only in spacing or invisible characters, the screens, accounts and invitations, races, lost replies, crashes, and ten years of dinners on the built server.
 
 ## What a shipmate can tell
 Scores are discreet, but not secret. Two scenes test that a shipmate's replies stay the same when others change their notes, or swap scores at one dinner **after the same gap**. One has a chart and a learned rest, and also changes the only two scores of a dish that the shipmate didn't eat (src/privacy.tests).
@@ -82,7 +90,7 @@ Nothing more is promised, and the rating form warns that a shipmate may work out
 ## The code
 src/ is the server. Start at state.stet, which has the data and its rules, and then read access, gaps, learning and advice.stet, and for the plan, schedule and filling.stet. evidence.stet defines what learning is proved to do, and src/proofs/ has the steps. site/ is the page, and share/ is what both use.
 
-The page uses Stet's look, data tables, combobox, dialogs, menus, toasts, tooltips and icons. Diners and those expected are checkboxes and not a MultiSelect, so that the cook sees who is left out too. A planned dish is picked with a plain select and not the combobox, since it has to be on the menu, and a phone has its own picker. A run of days is two date fields and not the range slider, whose 28 steps are hard to hit on a phone. The plan's days are a list and not a data table, since they're never sorted or searched. The chart is plain SVG, since Stet has no part for charts.
+The page uses Stet's look, data tables, combobox, dialogs, menus, toasts, tooltips and icons. Diners and those expected are checkboxes and not a MultiSelect, so that the cook sees who is left out too. A planned dish is picked with a plain select and not the combobox, since it has to be on the menu, and a phone has its own picker. So is the person who was ashore. A run of days is two date fields and not the range slider, whose 28 steps are hard to hit on a phone. The plan's days are a list and not a data table, since they're never sorted or searched. The chart is plain SVG, since Stet has no part for charts.
 
 ## Putting it online
 Stet's pages are experimental, and `stet doc KNOWN.pages` lists their known bugs.

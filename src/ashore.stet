@@ -126,6 +126,7 @@ fn unlist(edit db: State, id: Str, person: Str) -> StillListed? {
     return StillListed { id, date: dinner.date, dish, reason }
   }
 
+  // The rules keep this true of saved dinners, but their proof starts from any rows at all.
   if not others.all(diner => db.crew.has(diner)) { panic("no diner is ever forgotten") }
   db.dinners.put(id, Dinner { ..dinner, diners: others })
   none
