@@ -3,8 +3,9 @@ import server/access_test { Customer }
 import server/scenarios { anonymous }
 import server/two_worlds
 import ./account { joined, signed_in }
+import ./ashore
 import ./dishes
-import ./ferry { hire, serve }
+import ./ferry { days_ago, hire, serve }
 import ./main { play }
 import ./people { invited }
 
@@ -20,13 +21,16 @@ test "each route refuses those who may not use it" with scenarios {
 test "only cooks can tell what a member's email address is" with scenarios {
   set_time_limit(5m)
   two_worlds.run(play, worlds => {
-    (admin, (bo, _)) = (signed_in("admin"), invited("bo"))
+    (admin, (bo, bo_id)) = (signed_in("admin"), invited("bo"))
     _ = worlds.secretly_either(
       owner: admin,
       outsiders: [bo, anonymous()],
       () => admin.post_call(Server.people.invite("Ann", "ann@example.com", :crew, :a)),
       () => admin.post_call(Server.people.invite("Ann", "amy@example.com", :crew, :a)),
     )
+
+    // The test can't make up this call by itself.
+    _ = bo.post_call(Server.ashore.take_off(bo_id, days_ago(1), days_ago(0)))
   })
 }
 

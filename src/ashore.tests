@@ -6,7 +6,7 @@ import server/scenarios { anonymous, wait }
 import ./account { signed_in }
 import ./crew
 import ./dinners
-import ./ferry { days_ago, dinner_of, feed, hire_cook, hire_shifts, rows, Sailor, serve }
+import ./ferry { days_ago, dinner_of, feed, hire, hire_cook, hire_shifts, rows, Sailor, serve }
 import ./logbook
 import ./main { play }
 import ./people
@@ -195,7 +195,7 @@ test "any two dates are either refused, or at most 28 days that have come" (
   last: time.Date,
 ) {
   play(() => {
-    (cook, ola) = (hire_cook(), hire_shifts().0[1])
+    (cook, ola) = (hire_cook(), hire("Ola"))
     reply = cook.post_call(Server.ashore.take_off(ola.id, first, last))
     is_allowed = last <= days_ago(0) and 0 <= time.days_between(first, last) < 28
     expect reply.status() < 500 and (reply.status() == 200) == is_allowed

@@ -4,6 +4,7 @@ import calls { Edit, Seen }
 import server/scenarios { anonymous, Reply, TestClient }
 import server/two_worlds
 import ./account
+import ./ashore
 import ./crew
 import ./dinners
 import ./dishes
@@ -79,6 +80,7 @@ test "no reply shows a note, a swap between diners with the same gap, or a dish'
     _ = per.post_call(Server.dishes.rename(entry.dish_id, Edit.of("Fish soup", "Gruel")))
     _ = per.post_call(Server.dinners.delete(Seen.of(entry.deletion else never)))
     _ = per.post_call(Server.account.rename(Edit.of("Per", "Pål")))
+    _ = per.post_call(Server.ashore.take_off(supper.others[0].id, day(-27), day(0)))
   })
 }
 

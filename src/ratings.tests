@@ -8,6 +8,7 @@ import ./ferry { dinner_of, feed, hire, hire_cook, hire_shifts, serve }
 import ./logbook
 import ./main { play }
 import ./account
+import ./ashore
 import ./dishes
 import ./reports
 
@@ -134,6 +135,7 @@ test "at a dish's first dinner, a shipmate can't read a note, or tell who gave w
     _ = per.client.post_call(Server.dishes.rename(entry.dish_id, Edit.of("Fish soup", "Gruel")))
     _ = per.client.post_call(Server.dinners.delete(Seen.of(entry.deletion else never)))
     _ = per.client.post_call(Server.account.rename(Edit.of("Per", "Pål")))
+    _ = per.client.post_call(Server.ashore.take_off(ola.id, entry.date, entry.date))
   })
 }
 
