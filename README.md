@@ -36,42 +36,47 @@ Plan has today and the next 27 days. Everyone can read it, and cooks change it. 
 A person's *servings* are the dinners that they ate, and the planned days on which they're expected. A cook may plan a dish that's too soon after one, and the day then says for whom and until when. **Fill** takes the empty days in order, and gives each the well-liked dish whose nearest serving, before or after, is furthest away for those expected. That has to be at least the dish's rest, and at least 3 days. **Stores** adds up each dish's portions, and names the days on which someone is expected and no dish is planned. Once a dinner is logged for today, it takes the place of today's planned dish. NOTES.md has the details.
 
 ## What's proved
-`stet prove --thorough` shows that, whichever mutation is called:
+`stet prove --thorough` proves the rules below. All of them are about the server, so what the screens show is only tested. The proofs trust the store to return what was saved. They show that an answer is right if there is one. That the server does answer, and accepts an allowed change, is only tested unless a rule says otherwise.
+
+**Every change** keeps these rules (src/state.stet). They don't vouch for data that another release saved.
 - Only someone listed at a dinner can rate it, in their own name, and once.
-- A rating is never changed, moved to another dish or left without its diner. It goes only when its dinner is deleted.
+- A rating is never changed or moved to another dish, and its author stays listed. It goes only when its dinner is deleted.
 - Only a cook or an admin changes the dinners, the dishes, the plan or someone else's tick.
-- A dinner's dish and diners are known, and it isn't dated after today. Working out today in Norway is only tested.
-- A dish is only planned for today or the next 27 days, and while it isn't retired. A list is only set for the next 27, and only has current crew. Whoever leaves is taken off them all.
+- A dinner's dish is a saved one, its diners are or were crew, and it isn't dated after today. Working out today in Norway is only tested.
+- A dish is only planned for today or the next 27 days, and while it isn't retired. People are only put down as expected for the next 27.
+- Someone who is marked as having left is expected on none of those days. That disabling them, or withdrawing their invitation, marks them so is only tested.
 - Nobody gets the name of a current shipmate. Telling which names look the same is only tested.
-- Someone else's address is only changed while they're invited and not disabled, and only by a higher role or an admin. That changes no name, shift, tick, dinner or rating (src/main.stet, src/people.stet, src/access.stet). That it keeps their role, mails a new link and ends the earlier ones is only tested.
 
-Those are about changes, so they don't vouch for rows that another release saved.
+A person in these rules is an account, and nothing proves that an account stays with one person. Inviting a new name at an address whose invitation is still open hands over that account, with its dinners (REVIEWS.md).
 
-The advice is proved from the saved rows to the server's reply:
-- A dish's saved scores are each paired with their own author's gap. That runs from the author's last serving, rated or not, and dinners that they didn't eat never change it (src/track_record.stet, src/gaps.stet, src/servings.stet).
-- A dish suffers, is fine or is still being learned exactly as described above, with the days that were learned. The ratings after a suffering dish's rest never show a convincing step of their own, and those before it average at least half a point lower. Six ratings on each side of a whole point's drop always mark a dish as suffering. A dish that always gets the same score is never accused (src/learning.stet, src/evidence.stet). Choosing between equally convincing steps is only tested, and so is giving a week to a dish that's still being learned.
+**Tonight's advice** is proved from the saved data to the server's reply. The Dishes screens use the same code, but their replies are only tested.
+- Each rating is paired with its own author's gap. That runs from their last serving, rated or not, and dinners that they didn't eat never change it (src/track_record.stet, src/gaps.stet, src/servings.stet). That a dish's dinners are fetched once each, newest first, is only tested.
+- A dish suffers, is fine or is still being learned exactly as "How it learns" says, and the days shown for it are found that way too (src/learning.stet, src/evidence.stet). Choosing between equally convincing steps is only tested.
+- A suffering dish's ratings average at least half a point lower before its rest than after, and those after it show no convincing step of their own.
+- A whole point's drop, with six ratings on each side, always marks a dish as suffering. A dish that always gets the same score is never marked so.
 - A dish's average is that of its ratings, or its rested ones if it suffers, to the nearest tenth (src/track_record.stet).
-- If anyone is aboard, every dish that isn't retired is judged. It's suggested exactly when that average was at least 3.45 before rounding, and nobody ticked aboard has eaten it within its rest. It's named as too soon exactly when it suffers and one of them has (src/tonight.stet, src/advice.stet).
+- If anyone is aboard, every dish that isn't retired is judged. It's suggested exactly when it has three or more ratings, that average is at least 3.45 before rounding, and nobody aboard has eaten it within its rest. It's named as too soon exactly when it suffers and someone aboard has eaten it within its rest (src/tonight.stet, src/advice.stet).
 
-These proofs take the store's word for what it returns. They say that a reply is right if there is one. That there is one is only tested, and so is that a dish's dinners are fetched once each, newest first.
+One step is only tested, for both the advice and the plan: that the rest which they wait for is the number of days that was learned, or a week for a dish that's still being learned (share/rest.stet).
 
-Of the plan (src/plan.stet, src/filling.stet, src/schedule.stet):
-- Setting a dish, setting a list and filling change no dinner, rating, dish or tick, which are all that the advice above depends on.
-- Filling never replaces or clears a dish from today on. Afterwards no day is too soon for anyone, unless it already was.
-- Each day that it fills is at least the dish's rest, and at least 3 days, from every other serving for everyone expected.
+**The plan** (src/plan.stet, src/filling.stet, src/schedule.stet):
+- Planning a dish, choosing who is expected and Fill change no dinner, rating, dish or tick, so they never change tonight's advice.
+- Fill never replaces or clears a dish from today on. Afterwards no day is too soon for anyone, unless it already was.
+- Each day that it fills is at least the dish's rest, and at least 3 days, from every other serving of that dish for everyone expected.
 - A day's warning names exactly those for whom its dish is too soon, on Plan and on Tonight.
 
-Those claims share with the code the functions that say who is expected on a day and whether its planned dish counts, which are only tested. So are which dish Fill takes, that it fills every day that it can, a warning's date, and the stores.
+Working out who is expected on a day, and whether its planned dish still counts, is only tested, and those rules rely on it. Also only tested are which dish Fill takes, that it fills every day that it can, a warning's date, and the stores.
 
-Of "Was ashore" (src/ashore.stet):
-- It changes no dinner outside the chosen days. Within them it changes no dinner's day or dish, and nobody else's place on a list. It changes no rating, dish or tick, and nothing in the plan.
-- Once it's accepted, the person is still listed at just those of the days' dinners that they've rated or that have nobody else. The reply names exactly those, and counts the ones that they were taken off. The reason, day and dish that it gives for each are only tested.
-- It's only accepted for 1 to 28 days that have come, and the check on the days passes all of those. That the whole call then succeeds is only tested.
+**"Was ashore"** (src/ashore.stet):
+- It only takes the chosen person off dinners, and only on the chosen days. It changes no dinner's day or dish, no rating, dish or tick, and nothing in the plan.
+- On those days, the person stays at just the dinners that they've rated or that have nobody else. The reply names exactly those, and counts the ones that they were taken off. The reason, day and dish that it gives for each are only tested.
+- It's only accepted for 1 to 28 days that have come, and its check on the days passes every such run.
 
-And of single calls:
-- A tick changes just that person, and is accepted from them or a cook unless they've left. A crew change brings one shift aboard and sends the other ashore, apart from leavers, and moves nobody else (src/crew.stet).
+**Ticks, ratings and addresses:**
+- A tick changes just that person, and is always accepted from them or a cook, unless they've left. A crew change brings one shift aboard and sends the other ashore, apart from leavers, and moves nobody else (src/crew.stet).
 - A listed diner who hasn't rated passes the check on who may rate, and an accepted rating is saved as it was given (src/access.stet, src/ratings.stet).
-- Just two functions can open a rating. One opens it only for its author, a cook or an admin. The other gives its score alone, and only the dinner's average and the dish's track record may call it (src/access.stet, src/main.stet). What those pass on to a shipmate is only tested.
+- A saved rating is only read in two ways. Its author, a cook or an admin can read all of it. Its score alone is read to average a dinner, and to learn about a dish (src/access.stet, src/main.stet). What a shipmate can tell from those is only tested, as described below.
+- Someone else's address is only changed while they're invited and not disabled, and only by a higher role or an admin. That changes no name, shift, tick, dinner or rating (src/main.stet, src/people.stet, src/access.stet). That it keeps their role, mails a new link and ends the earlier ones is only tested.
 
 ## What's checked as it runs
 The store refuses a second dish of one name, and a dish's second dinner of one day. Types refuse a score outside 1 to 5, a list of diners that's empty or has someone twice, and an average of fewer than three ratings.
