@@ -23,3 +23,28 @@ README.md or NOTES.md already names each of these gaps. I tried them, and each c
 - **Taste can pass for boredom.** Shift A gave komle 5s, at first and after 20 days. Shift B gave it 2s, both at first and after 3 days. It was said to suffer, and was suggested at 4.0 with only shift B aboard.
 
 One more is named nowhere: two leavers called Tor are both "Tor (left)" under "Was ashore", so the cook has to guess. Bug 2 makes a wrong guess hard to undo.
+
+## 2027-01-08, at 722c425
+I looked where the review above didn't, by HTTP and in Chromium, and found one small bug. The code hasn't changed, so the two above are still open. I tried:
+- Two cooks in one form, a rating that arrives during "Delete", and half-filled forms after a reload or Back.
+- A shared tablet, a session that ends under an open form, and a cook who is demoted with ratings on screen.
+- Long names on a phone, other languages and time zones, sorting, searching, odd links, and random clicking.
+- A mail relay that refuses, defers or hangs, with a restart while mail was waiting.
+- An upgrade from ab71aab's data, a downgrade and a log that was cut short. The upgrade kept what had been learned, and the server refused the other two with the reason.
+- Twenty open pages while all twenty people rated, after ten years of dinners. No rating took over 0.03 s, and the page that I watched kept up.
+
+I saw no panic and no lost data. I couldn't try a backup, since `stet deploy docker` needs a tool that wasn't installed.
+
+### Bugs
+**1. A shipmate can take another's name by adding an invisible character.**
+- Input: Liv and Ola are in the crew. Under "Your account", Ola saves his name as "Liv" followed by U+2800, the blank braille character. He then gives the soup a 1, with the note "Awful".
+- Right answer: the name is refused, as it is with U+200B or U+3164. NOTES.md says that nobody gets a current shipmate's name, and that invisible characters don't make a name new.
+- What it did: it said "Your name has been saved." The cook's dinner form had two boxes called "Liv", and the soup's screen showed her "Awful" as from "Liv". U+202E followed by "viL" also gives two boxes called "Liv". A name of just U+00AD is accepted too, and gives a box with no name. It takes a prank, and not a slip, but a cook has no way to change the name back.
+
+### For the owner to decide
+Each of these follows README.md and NOTES.md, or isn't ruled out by them. I tried them, and each could hurt someone.
+- **Good leftovers can hide boredom.** Fårikål had thirty 5s when rested and six 3s after 4 days, so it needed 14 days. With 24 more 5s for next-day leftovers, it became "Fine after 1 day", and its screen said that it doesn't wear thin. Tonight suggested it to people who had it 4 days ago, while its own chart showed 3.0 at that gap.
+- **One side dish cancels today's plan for everyone.** Soup was planned today for six, and the cook logged an omelette for Liv alone. The soup went from Tonight and Stores, and Fill then planned it for tomorrow with no warning.
+- **A second spelling splits a dish, and can't be merged.** "Shepherd’s pie", with a curly apostrophe, was logged beside "Shepherd's pie". The form did say that it would be added. The next day, Tonight suggested the old one as last eaten 30 days ago. Once the dinner had a rating, both Correct and Rename were refused, which leaves deleting it with its ratings.
+- **"Withdraw invitation" and "Disable" don't ask first, and can't be fully undone.** Nils had cod yesterday. After he was withdrawn and invited again, Tonight suggested cod with him aboard. Disabling Per and enabling him at once took him off the plan's lists, and Stores fell from 12 portions to 10. Doing that to an invitee ends their link, and nothing says so.
+- **The cook isn't told when an invitation can't be mailed.** The relay refused one address with a 550, and couldn't take bjørn@example.com. Both invitations were accepted like any other, and only the server's log said that it had given up.
