@@ -1,0 +1,92 @@
+// What next-day leftovers do to a dish's verdict. Day 0 is today.
+import test_tabs { css }
+import server/scenarios { wait }
+import ../share/rest { Rest }
+import ../share/scores { Average, Score }
+import ./advice { Verdict }
+import ./crew
+import ./ferry { feed, hire_cook, hire_shifts }
+import ./main { play }
+import ./spell { Spell }
+import ./tonight { Candidate }
+
+with scenarios
+
+// All six are aboard. They give 5s when they're rested, `leftovers` on four next days, and `repeat`
+// for the stew of 4 days ago, which came after a gap of 4 days.
+fn lamb_stew(leftovers: Score, repeat: Score) -> Spell {
+  (cook, (a, b)) = (hire_cook(), hire_shifts())
+  everyone = a + b
+  for ago in [92, 71, 50, 29, 8] { feed(cook, "Lamb stew", ago, everyone, List.filled(6, 5)) }
+  for ago in [91, 70, 49, 28] {
+    feed(cook, "Lamb stew", ago, everyone, List.filled(6, leftovers))
+  }
+
+  feed(cook, "Lamb stew", 4, everyone, List.filled(6, repeat))
+  for sailor in everyone { cook.send(Server.crew.set_aboard(sailor.id, true)) }
+  Spell { cook, a, b }
+}
+
+fn stew_tonight(spell: Spell) -> Candidate {
+  copy spell.cook.send(Server.tonight.outlook()).candidates[0]
+}
+
+fn figures(average: Average) -> Text { "{average.text()} of {average.count}" }
+
+fn summary(learned: Rest) -> Text {
+  match learned {
+    :suffers(it) => "needs {it.days}: {figures(it.too_soon)}, then {figures(it.rested)}"
+    :holds_up(days) => "fine after {days}"
+    :unknown => "still learning"
+  }
+}
+
+test "good leftovers don't hide that the stew bores after 4 days" {
+  play(() => {
+    spell = lamb_stew(5, 3)
+    expect summary(stew_tonight(spell).dish.rest) == "needs 12: 3.0 of 6, then 5.0 of 30"
+    expect stew_tonight(spell).verdict is :too_soon
+    expect stew_tonight(spell).appetites.map(it => it.days_to_wait) == List.filled(6, 8)
+
+    spell.list(1, 13, spell.a + spell.b)
+    expect spell.fill(0, 13).count == 1 and spell.dishes() == "8 Lamb stew"
+    wait(7 * 24h)
+    expect stew_tonight(spell).verdict is :too_soon
+    wait(24h)
+    expect stew_tonight(spell).verdict is :suggested
+  })
+}
+
+test "leftovers count like any other rating unless they hide a drop" with test_tabs {
+  (leftovers, repeat, learned, verdict) = each(
+    (5, 5, "fine after 1", Verdict.suggested),
+    (1, 3, "needs 12: 1.4 of 30, then 5.0 of 30", Verdict.too_soon),
+    (1, 5, "needs 3: 1.0 of 24, then 5.0 of 36", Verdict.suggested),
+  )
+
+  play(() => {
+    spell = lamb_stew(leftovers, repeat)
+    stew = stew_tonight(spell)
+    expect summary(stew.dish.rest) == learned and stew.verdict == verdict
+    expect stew.dish.liking?.text() == "5.0"
+    expect not spell.cook.open_tab("/dishes/{stew.dish.id}").screen().contains("next-day")
+  })
+}
+
+test "the stew's screen says that its average leaves the leftovers out, and still charts them"
+    with test_tabs {
+  play(() => {
+    tab = lamb_stew(5, 3).cook.open_tab("/")
+    expect tab.texts(css(".too-soon small"))
+      == ["Falls from 5.0 to 3.0 when it's back in under 12 days.", "Too soon for everyone aboard."]
+
+    tab.click("Lamb stew")
+    expect tab.texts(css(".lesson")) == [
+      "Yes. It gets 3.0 when it's back in under 12 days (6 ratings), and 5.0 once it has rested.",
+      "The 3.0 leaves out next-day ratings, which would hide the drop. The chart still shows them.",
+    ]
+
+    expect tab.is_visible("After 1 day: 5.0, from 24 ratings")
+    expect tab.is_visible("After 4 days: 3.0, from 6 ratings")
+  })
+}
