@@ -238,7 +238,16 @@ pub proof fn a_clear_drop_is_never_missed(tastings: [Tasting], days: Int) {
   evidence.clear_drops_convince(soon, rested)
 }
 
-// Nor is a dish accused if it's always given the same score, however it has been served.
+// However good its leftovers are, they don't clear a dish that would suffer without them.
+pub proof fn leftovers_never_hide_a_drop(tastings: [Tasting], others: [Tasting]) {
+  require identical(others, tastings.filter(it => it.gap != 1))
+
+  claim if learn(others) returns without and learn(tastings) returns learned {
+    if without is :suffers(_) { learned is :suffers(_) }
+  }
+}
+
+// A dish isn't accused if it's always given the same score, however it has been served.
 pub proof fn a_steady_dish_is_never_accused(tastings: [Tasting], score: Score) {
   require every tasting in tastings { tasting.score == score }
 

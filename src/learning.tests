@@ -220,6 +220,14 @@ test "borderline dishes get the plain model's answer, and each kind of answer is
   expect answers.count(it => it is :unknown) >= 150
 }
 
+test "a dish that suffers without next-day ratings suffers with any that are added" (
+  seed: u16,
+  leftovers: List<Score>,
+) {
+  others = borderline_tastings(seed).filter(it => it.gap != 1)
+  if needed(others) is not none { expect needed(others + after(1, leftovers)) is not none }
+}
+
 // Up to 120 ratings of a dish that goes from 1 to 3, 4 and 5 at three gaps. A tenth are random.
 fn staged_tastings(seed: Int) -> List<Tasting> {
   gaps = [some(1), some(2), some(3), some(6), some(7), some(15), some(41), some(42), some(43), none]
