@@ -28,6 +28,7 @@ Advice:
 - A dinner that you didn't eat never counts toward your boredom.
 - A dish is never suggested while it's too soon for someone aboard.
 - The ratings that came after a suffering dish's rest never show a convincing step of their own.
+- A dish that would suffer without its next-day ratings also suffers with them.
 - A dish is never called fine after a gap if its ratings up to that gap are half a point below those from some longer wait on, with three or more of each.
 - What someone ashore has eaten never holds a dish back.
 
@@ -54,6 +55,7 @@ The plan:
 - It changes no tick and none of the plan's lists, and remembers nothing, so the person can be listed on those days again.
 - All diners' ratings of a dish are pooled. Nobody is compared with just their own scores.
 - A first serving counts as fully rested.
+- A dish that was found to suffer without its next-day ratings is too soon on the next day too, and its chart marks those ratings so.
 - A drop that's too weak to convince still stops a dish from being called fine after that gap.
 - A later step has to convince by itself, without the ratings before it, even where more bad ratings then shorten a rest. Three 4s after 1 day, three 4s after 3 and six 5s after 20 give 12 days. Add six 1s after 1 day, and it gets 2.
 - An average takes three ratings, and not three people.

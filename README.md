@@ -11,6 +11,7 @@ Each rating is paired with its *gap*: the days since that diner last ate that di
 
 - A dish **suffers from quick repeats** if those score at least half a point lower, with three or more ratings on each side. The fewer the ratings, the larger the drop has to be, as the table shows. Its rest is halfway between the two sides, rounded up. Of several such steps the most convincing counts, and of equals the earliest.
 - A dish can recover in stages. So the ratings whose gap is at least that rest are then searched by themselves, in the same way, until no step convinces. The last step sets the rest, and divides all the ratings into too soon and rested. Each search is another chance for noise to pass for a step, which makes a rest too long for about one simulated dish in 17. And a later step has to convince without the earlier ratings, so more bad ratings can still shorten a rest that relied on those.
+- Good leftovers can hide a drop. So if no step convinces among all the ratings, those with a gap of 1 day are left out, and the others are searched in the same way, stages included. If a step convinces then, the dish suffers, with that rest. Its too-soon average leaves out the next-day ratings too, as its screen says, though its chart still shows them. The second try lets chance accuse a few more dishes, and leftovers that are eaten later than the next day can still hide a drop.
 - Otherwise it's **fine after** the shortest gap, of a week or less, at which it has held up. That takes three or more ratings at that gap or under, and three or more beyond it. And for every longer wait, the quick repeats have to be less than half a point below the ratings that came after at least that wait, if there are three of those.
 - So a drop of half a point that's too weak to convince doesn't accuse a dish, but doesn't clear it at that gap either. It may still be fine after a longer one.
 - For any other dish the app is **still learning**, and gives it a week.
@@ -52,7 +53,8 @@ A person in these rules is an account, and nothing proves that an account stays 
 **Tonight's advice** is proved from the saved data to the server's reply. The Dishes screens use the same code, but their replies are only tested.
 - Each rating is paired with its own author's gap. That runs from their last serving, rated or not, and dinners that they didn't eat never change it (src/track_record.stet, src/gaps.stet, src/servings.stet). That a dish's dinners are fetched once each, newest first, is only tested.
 - A dish suffers, is fine or is still being learned exactly as "How it learns" says, and the days shown for it are found that way too (src/learning.stet, src/evidence.stet). Choosing between equally convincing steps is only tested.
-- A suffering dish's ratings average at least half a point lower before its rest than after, and those after it show no convincing step of their own.
+- A suffering dish's ratings average at least half a point lower before its rest than after, not counting next-day ratings if it was found without them. Those after its rest show no convincing step of their own.
+- A dish that would suffer without its next-day ratings also suffers with them.
 - A whole point's drop, with six ratings on each side, always marks a dish as suffering. A dish that always gets the same score is never marked so.
 - A dish's average is that of its ratings, or its rested ones if it suffers, to the nearest tenth (src/track_record.stet).
 - If anyone is aboard, every dish that isn't retired is judged. It's suggested exactly when it has three or more ratings, that average is at least 3.45 before rounding, and nobody aboard has eaten it within its rest. It's named as too soon exactly when it suffers and someone aboard has eaten it within its rest (src/tonight.stet, src/advice.stet).

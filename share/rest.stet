@@ -15,7 +15,12 @@ pub type Rest =
   | suffers(Finding)
 
 // Those who had the dish again in under `days` gave it `too_soon`, and the others gave it `rested`.
-pub data Finding { days: RestDays, too_soon: Average, rested: Average }
+pub data Finding {
+  days: RestDays,
+  too_soon: Average,
+  rested: Average,
+  leaves_out_next_day: Bool = false,  // The drop only shows without the ratings after 1 day.
+}
 
 pub fn Rest.days(self) -> Int {
   match self {

@@ -2,6 +2,7 @@
 // these terms. None of this runs, and it shares no code or constant with what it judges.
 part proofs/evidence
 
+import ../share/rest { Finding }
 import ../share/scores { Average }
 import ./learning { Tasting }
 import ./tally { is_average_of }
@@ -61,6 +62,10 @@ pub spec fn rested_for(tastings: [Tasting], days: Int) -> [Tasting] {
   tastings.filter(it => counted_gap(it) >= days)
 }
 
+pub spec fn has_step(tastings: [Tasting]) -> Bool {
+  any days in 2..=42 { suffers_under(tastings, days) }
+}
+
 // `days` is the middle of a convincing step, and no other step is more convincing.
 pub spec fn is_best_step(tastings: [Tasting], days: Int) -> Bool {
   suffers_under(tastings, days) and is_halfway(tastings, days) and every other in 2..=42 {
@@ -77,6 +82,16 @@ pub spec fn is_found_by_searches(tastings: [Tasting], days: Int) -> Bool {
   is_best_step(tastings, days) or any earlier in 2..days {
     is_found_by_searches(tastings, earlier) and is_best_step(rested_for(tastings, earlier), days)
   }
+}
+
+// The searches among these ratings end at the finding's rest, and its averages are theirs.
+pub spec fn lead_to(tastings: [Tasting], finding: Finding) -> Bool {
+  2 <= finding.days <= 42
+    and is_found_by_searches(tastings, finding.days)
+    and is_halfway(tastings, finding.days)
+    and falls(under(tastings, finding.days), at_least(tastings, finding.days))
+    and under(tastings, finding.days).averages(finding.too_soon)
+    and at_least(tastings, finding.days).averages(finding.rested)
 }
 
 // The dish has come back within `days`, and no longer wait made it half a point better.

@@ -5,8 +5,9 @@ part proofs/learning
 import ../share/rest { Finding, full_rest, Rest, usual_rest }
 import ../share/scores { Score }
 import ./evidence {
-  are_neighbors, at_least, between, counted_gap, falls, is_best_step, is_fine_after,
-  is_found_by_searches, is_halfway, rested_for, Side, strength, strength_at, suffers_under, under,
+  are_neighbors, at_least, between, counted_gap, falls, has_step, is_best_step, is_fine_after,
+  is_found_by_searches, is_halfway, lead_to, rested_for, Side, strength, strength_at, suffers_under,
+  under,
 }
 import ./tally { Tally }
 
@@ -22,20 +23,21 @@ pub fn Band.joined(self, later: Band) -> Band {
 
 pub fn learn(tastings: [Tasting]) -> Rest {
   // No convincing drop is missed, and none is imagined.
-  claim (result is :suffers(_)) == any days in 2..=42 { suffers_under(tastings, days) }
+  claim (result is :suffers(_)) == (has_step(tastings) or has_step(rested_for(tastings, 2)))
+
+  // The next-day ratings are only left out if there's no step with them.
   claim if result is :suffers(finding) {
-    2 <= finding.days <= 42
-      and is_found_by_searches(tastings, finding.days)
-      and is_halfway(tastings, finding.days)
-      and falls(under(tastings, finding.days), at_least(tastings, finding.days))
-      and under(tastings, finding.days).averages(finding.too_soon)
+    finding.leaves_out_next_day == not has_step(tastings)
+      and (if has_step(tastings) {
+        lead_to(tastings, finding)
+      } else {
+        lead_to(rested_for(tastings, 2), finding)
+      })
       and at_least(tastings, finding.days).averages(finding.rested)
   }
 
   // Once a dish has had its rest, nothing convincing says that it's better after a longer one.
-  claim if result is :suffers(finding) {
-    every days in 2..=42 { not suffers_under(rested_for(tastings, finding.days), days) }
-  }
+  claim if result is :suffers(finding) { not has_step(rested_for(tastings, finding.days)) }
 
   // Any other dish is fine after the first day that it has held up, if that's within a week.
   claim if result is :holds_up(days) {
@@ -49,13 +51,15 @@ pub fn learn(tastings: [Tasting]) -> Rest {
   }
 
   splits = splits_of(tastings)
-  proof every_drop_is_at_a_split(splits, tastings)
-  if most_convincing(splits) is some(best) {
-    proof middle_stands_for_split(best, tastings)
-    prove is_best_step(tastings, best.middle())
-    last = last_step(best, tastings)
-    proof middle_stands_for_split(last, tastings)
-    return :suffers(last.finding())
+  if search(splits, tastings) is some(finding) { return :suffers(finding) }
+
+  // Leftovers can be liked though a repeat a few days later isn't, and would then hide the drop.
+  others = tastings.filter(it => it.gap != 1)
+  proof evidence.only_next_day_is_left_out(tastings, others)
+  if search(splits_of(others), others) is some(finding) {
+    proof evidence.longer_rest_is_enough(tastings, 2, finding.days)
+    proof evidence.rested_sides(tastings, 2, finding.days, 42)
+    return :suffers(Finding { ..finding, leaves_out_next_day: true })
   }
 
   proof splits_show_where_it_is_fine(splits, tastings)
@@ -70,13 +74,30 @@ pub fn learn(tastings: [Tasting]) -> Rest {
   if harmless is some(split) { :holds_up(split.soon.longest) } else { :unknown }
 }
 
+// Returns the rest that these ratings call for, if any step among them convinces.
+fn search(splits: [Split], tastings: [Tasting]) -> Finding? {
+  proved require are_splits_up_to(splits, tastings, 42)
+  claim (result is not none) == has_step(tastings)
+  claim if result is some(finding) {
+    lead_to(tastings, finding)
+      and not has_step(rested_for(tastings, finding.days))
+      and not finding.leaves_out_next_day
+  }
+
+  proof every_drop_is_at_a_split(splits, tastings)
+  best = try most_convincing(splits)
+  proof middle_stands_for_split(best, tastings)
+  prove is_best_step(tastings, best.middle())
+  last = last_step(best, tastings)
+  proof middle_stands_for_split(last, tastings)
+  last.finding()
+}
+
 // A dish can recover in stages, so the ratings after each step are searched for another.
 fn last_step(first: Split, tastings: [Tasting]) -> Split {
   proved require first.is_step_of(tastings)
   claim result.is_step_of(tastings)
-  claim every days in 2..=42 {
-    not suffers_under(rested_for(tastings, result.middle()), days)
-  }
+  claim not has_step(rested_for(tastings, result.middle()))
 
   var step = first
   loop {
@@ -213,7 +234,7 @@ fn Split.is_convincing(self) -> Bool {
 // The dish recovers somewhere between the two sides. Advising the middle means that each repeat
 // which follows the advice halves the doubt.
 fn Split.finding(self) -> Finding {
-  claim result.days == @middle()
+  claim result.days == @middle() and not result.leaves_out_next_day
   claim @soon.side().averages(result.too_soon) and @rested.side().averages(result.rested)
 
   Finding {
@@ -245,6 +266,9 @@ pub proof fn leftovers_never_hide_a_drop(tastings: [Tasting], others: [Tasting])
   claim if learn(others) returns without and learn(tastings) returns learned {
     if without is :suffers(_) { learned is :suffers(_) }
   }
+
+  evidence.only_next_day_is_left_out(tastings, others)
+  evidence.longer_rest_is_enough(tastings, 2, 2)
 }
 
 // A dish isn't accused if it's always given the same score, however it has been served.
@@ -256,5 +280,11 @@ pub proof fn a_steady_dish_is_never_accused(tastings: [Tasting], score: Score) {
   prove every days in 2..=42 { not falls(under(tastings, days), at_least(tastings, days)) } by {
     evidence.steady_total(tastings, score, 1, days - 1)
     evidence.steady_total(tastings, score, days, 42)
+  }
+
+  spec others = rested_for(tastings, 2)
+  prove every days in 2..=42 { not falls(under(others, days), at_least(others, days)) } by {
+    evidence.steady_total(others, score, 1, days - 1)
+    evidence.steady_total(others, score, days, 42)
   }
 }

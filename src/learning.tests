@@ -93,7 +93,8 @@ test "a finding's figures are those of the ratings on each side of its rest" (
     drawn.map(((gap, score)) => Tasting { gap, score }) + after(2, [1, 1, 1]) + after(30, [5, 5, 5])
   expect learn(tastings) == learn(tastings.reversed())
   :suffers(finding) = learn(tastings) else return
-  soon = tastings.filter(it => (it.gap else never) < finding.days).map(it => it.score)
+  shortest = if finding.leaves_out_next_day { 2 } else { 1 }
+  soon = tastings.filter(it => shortest <= (it.gap else never) < finding.days).map(it => it.score)
   rested = tastings.filter(it => (it.gap else never) >= finding.days).map(it => it.score)
   expect Tally.of(soon).average() == finding.too_soon
     and Tally.of(rested).average() == finding.rested
@@ -169,11 +170,13 @@ fn plain_steps(tastings: [Tasting]) -> List<Int> {
 }
 
 pub fn plain_rest(tastings: [Tasting]) -> Rest {
-  if plain_steps(tastings).last() is some(days) {
+  for shortest in [1, 2] {
+    days = plain_steps(tastings.filter(it => plain_gap(it) >= shortest)).last() else continue
     return :suffers(Finding {
       days,
-      too_soon: plain_average(scores_from(tastings, 1, days - 1)) else never,
+      too_soon: plain_average(scores_from(tastings, shortest, days - 1)) else never,
       rested: plain_average(scores_from(tastings, days, 42)) else never,
+      leaves_out_next_day: shortest == 2,
     })
   }
 
@@ -216,6 +219,7 @@ test "borderline dishes get the plain model's answer, and each kind of answer is
   }
 
   expect answers.count(it => it is :suffers(_)) >= 150
+  expect answers.count(it => it is :suffers(finding) and finding.leaves_out_next_day) >= 10
   expect answers.count(it => it is :holds_up(_)) >= 150
   expect answers.count(it => it is :unknown) >= 150
 }
@@ -267,6 +271,23 @@ test "a dish that recovers in two steps rests for both, though the first is more
   half_recovered = after(3, List.filled(6, 3)) + after(20, List.filled(6, 5))
   expect needed(half_recovered) == 12
   expect needed(half_recovered + after(1, List.filled(6, 1))) == 12
+}
+
+test "a dish is searched in stages without its leftovers too" {
+  staged = after(2, [1, 1, 1]) + after(10, [3, 3, 3]) + after(30, [5, 5, 5])
+  expect learn(after(1, List.filled(60, 5)) + staged) == :suffers(Finding {
+    days: 20,
+    too_soon: Average { tenths: 20, count: 6 },
+    rested: Average { tenths: 50, count: 3 },
+    leaves_out_next_day: true,
+  })
+}
+
+// A limit that README.md owns up to.
+test "leftovers that are eaten later than the next day can still hide a drop" {
+  bored = after(4, List.filled(6, 3)) + after(20, List.filled(30, 5))
+  expect needed(after(1, List.filled(24, 5)) + bored) == 12
+  expect learn(after(2, List.filled(24, 5)) + bored) == :holds_up(2)
 }
 
 // A limit that README.md owns up to, and NOTES.md asks about.

@@ -26,6 +26,11 @@ view DishScreen(id: Text) at "/dishes/{id}" in Shell {
       <hgroup>
         <h2>"Does it wear thin?"</h2>
         <p class="lesson">{lesson(@dish.rest)}</p>
+        if @dish.rest is :suffers(finding) and finding.leaves_out_next_day {
+          <p class="lesson">
+            "The {finding.too_soon.text()} leaves out next-day ratings, which would hide the drop. The chart still shows them."
+          </p>
+        }
       </hgroup>
       if @report.points.is_empty() {
         <p class="empty">"There will be a chart here once it has three ratings."</p>

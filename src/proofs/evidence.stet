@@ -37,6 +37,22 @@ pub proof fn rested_sides(tastings: [Tasting], days: Int, shortest: Int, longest
   }
 }
 
+pub proof fn only_next_day_is_left_out(tastings: [Tasting], others: [Tasting]) {
+  require identical(others, tastings.filter(it => it.gap != 1))
+
+  claim identical(others, rested_for(tastings, 2))
+}
+
+pub proof fn longer_rest_is_enough(tastings: [Tasting], shorter: Int, longer: Int) {
+  require shorter <= longer
+
+  claim identical(rested_for(rested_for(tastings, shorter), longer), rested_for(tastings, longer))
+
+  if tastings.size > 0 {
+    longer_rest_is_enough(tastings[..tastings.size - 1], shorter, longer)
+  }
+}
+
 pub spec fn Side.plus(self, other: Side) -> Side {
   Side { total: @total + other.total, count: @count + other.count }
 }
