@@ -1,4 +1,4 @@
-// Correcting the address of someone who has been invited.
+// Correcting the address of someone who has been invited, and inviting others there.
 import calls { Edit }
 import tasks
 import test_tabs { BrowserTab, css }
@@ -8,6 +8,7 @@ import server/scenarios {
 import ./account { email_of, mailed_code, signed_in }
 import ./crew
 import ./ferry { feed, hire, hire_cook, hire_shifts, Sailor, serve }
+import ./logbook
 import ./main { play }
 import ./people { id_of, Person }
 import ./ratings
@@ -319,5 +320,57 @@ test "a corrected address can reset a forgotten password" {
     later = checkpoint()
     anonymous().send(Server.reset.send_link("nils@example.com"))
     expect accepts(mailed_code("nils", later))
+  })
+}
+
+// ## Inviting at an address that's already invited
+
+// Jon is invited to shift A, aboard, and listed at yesterday's cod.
+data Invitee { cook: TestClient, id: Text, code: Text, cod: Text }
+
+fn invite_jon() -> Invitee {
+  (cook, since) = (hire_cook(), checkpoint())
+  cook.send(Server.people.invite("Jon", "jon@example.com", :crew, :a))
+  (id, code) = (id_of(cook, "jon"), mailed_code("jon", since))
+  cook.send(Server.crew.set_aboard(id, true))
+  Invitee { cod: serve(cook, "Cod", 1, [Sailor { client: anonymous(), id }]), cook, id, code }
+}
+
+const jon_has_it =
+  "Jon is already invited at that address. “Correct address” sends them a new link."
+
+test "nobody is invited at Jon's address, and he keeps all that he had" {
+  play(() => {
+    (jon, admin) = (invite_jon(), signed_in("admin"))
+    (rows, everyone, since) = (galley_rows(), admin.send(Server.people.list()), checkpoint())
+    for (staff, invitation) in [
+      (jon.cook, Server.people.invite("Siv", "jon@example.com", :crew, :a)),
+      (jon.cook, Server.people.invite("Siv", "JON@example.com", :crew, :a)),
+      (jon.cook, Server.people.invite("Jon", "jon@example.com", :crew, :b)),
+      (admin, Server.people.invite("Jon", "jon@example.com", :cook, :a)),
+    ] {
+      expect staff.send(invitation) fails e and e.message == jon_has_it
+    }
+
+    tab = jon.cook.open_tab("/people")
+    tab.type("Their name", "Siv")
+    tab.type("Their email", "jon@example.com")
+    tab.click("Invite")
+    expect tab.is_visible(jon_has_it) and not tab.is_visible("The invitation is on its way.")
+
+    expect codes_since(since).is_empty()
+    expect galley_rows() == rows and admin.send(Server.people.list()) == everyone
+    expect accepts(jon.code)
+  })
+}
+
+test "once Jon's invitation is withdrawn, Siv starts afresh at his address" {
+  play(() => {
+    Invitee { cook, id, cod, .. } = invite_jon()
+    cook.send(Server.people.withdraw(id))
+    cook.send(Server.people.invite("Siv", "jon@example.com", :crew, :a))
+    siv = cook.send(Server.crew.list()).first_where(it => it.name == "Siv") else never
+    expect siv.id != id and not siv.is_aboard and not siv.has_left
+    expect cook.send(Server.logbook.entry(cod)).places.map(it => copy it.name) == ["Jon"]
   })
 }
