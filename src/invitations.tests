@@ -5,6 +5,7 @@ import test_tabs { BrowserTab, css }
 import server/scenarios {
   anonymous, Checkpoint, checkpoint, kill, set_peer, start, stored_rows, TestClient, wait,
 }
+import ../share/shifts { Shift }
 import ./account { email_of, mailed_code, signed_in }
 import ./crew
 import ./ferry { feed, hire, hire_cook, hire_shifts, Sailor, serve }
@@ -372,5 +373,55 @@ test "once Jon's invitation is withdrawn, Siv starts afresh at his address" {
     siv = cook.send(Server.crew.list()).first_where(it => it.name == "Siv") else never
     expect siv.id != id and not siv.is_aboard and not siv.has_left
     expect cook.send(Server.logbook.entry(cod)).places.map(it => copy it.name) == ["Jon"]
+  })
+}
+
+type Standing = waiting | expired | corrected | accepted | withdrawn
+
+table Typed | email: Str {
+  same      | "nlis@example.com"
+  capitals  | "NLIS@Example.COM"
+  padded    | " nlis@example.com "
+  folded    | "nli\u{17f}@example.com"
+  other     | "nils@example.com"
+}
+
+data Attempt { is_by_admin: Bool, is_same_name: Bool, typed: Typed, role: Role, shift: Shift }
+type Attempts = List<Attempt> where 1 <= it.size <= 4
+
+test "whoever is invited, and wherever, everyone who was there before stays as they were" (
+  role: Role,
+  standing: Standing,
+  is_disabled: Bool,
+  attempts: Attempts,
+) {
+  set_time_limit(5m)
+  play(() => {
+    (cook, admin) = (hire_cook(), signed_in("admin"))
+    (id, code) = mistype_nils(admin, role: role)
+    cook.send(Server.crew.set_aboard(id, true))
+    match standing {
+      :waiting => {}
+      :expired => wait(8 * 24h)
+      :corrected => check_correction(admin, id, :nlis, :nils)
+      :accepted => expect accepts(code)
+      :withdrawn => admin.send(Server.people.withdraw(id))
+    }
+
+    if is_disabled and standing is not :withdrawn {
+      admin.send(Server.people.set_disabled(id, true))
+    }
+
+    for at, attempt in attempts {
+      (rows, everyone, since) = (galley_rows(), admin.send(Server.people.list()), checkpoint())
+      name: Text = if attempt.is_same_name { "Nils" } else { "Siv {at}" }
+      inviting = Server.people.invite(name, attempt.typed.email, attempt.role, attempt.shift)
+      reply = (if attempt.is_by_admin { admin } else { cook }).post_call(inviting)
+      expect reply.status() < 500
+      added = if reply.status() == 200 { 1 } else { 0 }
+      (rows_now, everyone_now) = (galley_rows(), admin.send(Server.people.list()))
+      expect rows.all(row => rows_now.has(row)) and everyone.all(it => everyone_now.has(it))
+      expect everyone_now.size == everyone.size + added and codes_since(since).size == added
+    }
   })
 }

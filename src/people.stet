@@ -76,6 +76,14 @@ data Invitation { name: UserName, email: Text, role: Role, shift: Shift }
 
 Invitation is backend.Change {
   fn save(self, staff: Staff, edit db: State, edit tx: Tx) {
+    // Nobody who is already invited, or is or was in the crew, is changed.
+    claim every id: Text {
+      if (old db).crew.row(id) is some(was) { identical(db.crew.row(id), some(was)) }
+    }
+
+    claim if succeeds { identical(db, State { ..old db, crew: db.crew }) }
+    claim before members.set_role(_, id, _, _, _) { (old db).crew.row(id) is none }
+
     if @role is not :crew { roles.check_at_least(staff.role, :admin) }
     member = password_reset.invite(edit tx, @email, members.as_staff(staff), database)
     members.set_role(edit tx, member.id, @role.rank(), members.as_staff(staff), database)
