@@ -9,6 +9,7 @@ Who may see and do what:
 - The crew see the dishes, the dinners, who ate them, who is aboard, the advice, and the plan with its stores. They tick themselves aboard or ashore, and rate what they ate.
 - Only a cook logs, corrects or deletes a dinner, uses "Was ashore", changes the menu or the plan, or ticks someone else aboard. Cooks also invite crew and put them on a shift.
 - An admin can do all that a cook can, and gives out roles.
+- Inviting someone never changes anyone who is already invited or in the crew.
 - Whoever may withdraw an invitation may correct its address. That never changes who ate what, and leaves no earlier link working.
 - Nobody can change the address of someone else who has accepted their invitation.
 - Only you and the cooks can read your rating and its note, so cooks see who gave which score. Shipmates see averages, and never one of fewer than three ratings.
@@ -63,6 +64,7 @@ The plan:
 - A crew change brings one shift aboard and sends the other ashore. Relief crew stay where they are.
 - Suggestions come best liked first, and ties go by name. Names are sorted without regard to capitals or accents, so Å goes with A.
 - An invitation or a change of name is refused if a current shipmate has that name. Someone who is enabled after theirs was taken gets a number, as in "Ola 2", and so does a second "Admin". They can change it.
+- An invitation is refused if its address is already invited, in any capitals, even if the name is the same, the link has expired or the invitee is disabled. Nothing is mailed. The reason names whose address it is, and says that "Correct address" sends them a new link, and whether that takes enabling them or an admin.
 - Correcting an address keeps the person's name, role, shift, tick and dinners. It mails a link that lasts a new week, even if the address is the same or the invitation had expired, and frees the old address.
 - A correction is refused if the address is malformed or someone else's, or if the person has accepted, been withdrawn or is disabled. If someone else has corrected it since the form was opened, the form shows that before it saves.
 - Someone who is disabled, or whose invitation is withdrawn, can't be ticked aboard. Their dinners and ratings still count. Enabling them brings back their history, but inviting them after a withdrawal starts a new one.

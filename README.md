@@ -48,7 +48,7 @@ A person's *servings* are the dinners that they ate, and the planned days on whi
 - Someone who is marked as having left is expected on none of those days. That disabling them, or withdrawing their invitation, marks them so is only tested.
 - Nobody gets the name of a current shipmate. Telling which names look the same is only tested.
 
-A person in these rules is an account, and nothing proves that an account stays with one person. Inviting a new name at an address whose invitation is still open hands over that account, with its dinners (REVIEWS.md).
+A person in these rules is an account, and nothing proves that an account stays with one person.
 
 **Tonight's advice** is proved from the saved data to the server's reply. The Dishes screens use the same code, but their replies are only tested.
 - Each rating is paired with its own author's gap. That runs from their last serving, rated or not, and dinners that they didn't eat never change it (src/track_record.stet, src/gaps.stet, src/servings.stet). That a dish's dinners are fetched once each, newest first, is only tested.
@@ -78,6 +78,7 @@ Working out who is expected on a day, and whether its planned dish still counts,
 - A tick changes just that person, and is always accepted from them or a cook, unless they've left. A crew change brings one shift aboard and sends the other ashore, apart from leavers, and moves nobody else (src/crew.stet).
 - A listed diner who hasn't rated passes the check on who may rate, and an accepted rating is saved as it was given (src/access.stet, src/ratings.stet).
 - A saved rating is only read in two ways. Its author, a cook or an admin can read all of it. Its score alone is read to average a dinner, and to learn about a dish (src/access.stet, src/main.stet). What a shipmate can tell from those is only tested, as described below.
+- An invitation changes no dinner, rating or plan, and nobody else's name, shift or tick, and only gives a role to someone new (src/people.stet). That the person is new is checked on every call. Refusing an address that's already invited, mailing nothing then and leaving its link working are only tested.
 - Someone else's address is only changed while they're invited and not disabled, and only by a higher role or an admin. That changes no name, shift, tick, dinner or rating (src/main.stet, src/people.stet, src/access.stet). That it keeps their role, mails a new link and ends the earlier ones is only tested.
 
 ## What's checked as it runs

@@ -3,7 +3,8 @@ import calls { Edit }
 import tasks
 import test_tabs { BrowserTab, css }
 import server/scenarios {
-  anonymous, Checkpoint, checkpoint, kill, set_peer, start, stored_rows, TestClient, wait,
+  anonymous, becomes_true, Checkpoint, checkpoint, kill, set_peer, start, stored_rows, TestClient,
+  wait,
 }
 import ../share/shifts { Shift }
 import ./account { email_of, mailed_code, signed_in }
@@ -131,7 +132,10 @@ test "whatever an invitation has been through, a correction keeps the person and
           check_correction(cook, id, current, mailbox)
           current = mailbox
         }
-        :invited_again => cook.send(Server.people.invite("Nils", email_of(current.name), :crew, :a))
+        :invited_again => {
+          inviting = Server.people.invite("Nils", email_of(current.name), :crew, :a)
+          expect cook.send(inviting) fails e and e.message.starts_with("Nils is already invited")
+        }
         :link_asked_for => anonymous().send(Server.reset.send_link(email_of(current.name)))
         :disabled_and_enabled => for is_disabled in [true, false] {
           cook.send(Server.people.set_disabled(id, is_disabled))
@@ -373,6 +377,52 @@ test "once Jon's invitation is withdrawn, Siv starts afresh at his address" {
     siv = cook.send(Server.crew.list()).first_where(it => it.name == "Siv") else never
     expect siv.id != id and not siv.is_aboard and not siv.has_left
     expect cook.send(Server.logbook.entry(cod)).places.map(it => copy it.name) == ["Jon"]
+  })
+}
+
+test "the refusal says what stands in the way of a new link, and expiry doesn't" {
+  (role, is_disabled, ending) = each(
+    (Role.crew, false, ""),
+    (Role.crew, true, " Enable them first."),
+    (Role.cook, false, " Only an admin can do that."),
+  )
+
+  play(() => {
+    Invitee { cook, id, .. } = invite_jon()
+    signed_in("admin").send(Server.people.set_role(id, role))
+    if is_disabled { cook.send(Server.people.set_disabled(id, true)) }
+    wait(8 * 24h)
+    expect cook.send(Server.people.invite("Siv", "jon@example.com", :crew, :a)) fails e
+      and e.message == "{jon_has_it}{ending}"
+  })
+}
+
+test "when two cooks invite at one address at once, one is told whose it is" {
+  play(() => {
+    (cooks, names) = ([hire_cook(), hire_cook("Nils")], ["Jon", "Siv"])
+    simulate(only: [], () => {
+      replies = tasks.map_index(
+        2,
+        i => cooks[i].post_call(Server.people.invite(names[i], "jon@example.com", :crew, :a)),
+      )
+
+      first = replies.find_where(reply => reply.status() == 200) else never
+      expect replies[1 - first].contains("{names[first]} is already invited")
+      expect cooks[0].send(Server.people.list()).filter(it => it.is_invited).map(it => copy it.name)
+        == [names[first]]
+    })
+  })
+}
+
+test "an invitation whose reply is lost isn't refused as its own repeat" {
+  play(() => {
+    (tab, since) = (hire_cook().open_tab("/people"), checkpoint())
+    tab.type("Their name", "Jon")
+    tab.type("Their email", "jon@example.com")
+    tab.set_network(:lost_reply(1))
+    tab.click("Invite")
+    expect becomes_true(45s, () => tab.is_visible("The invitation is on its way."))
+    expect codes_since(since).size == 1
   })
 }
 

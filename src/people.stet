@@ -58,7 +58,7 @@ export query list(staff: Staff) -> List<Person> {
   })
 }
 
-// Adds a member, and mails them a link. Until they've used it, inviting them again sends a new one.
+// Adds a member, and mails them a link.
 // Checking the mail settings needs a port, which a transaction can't use. So this returns `After`,
 // and Invitation's `save` is the transaction.
 export mutation invite(
@@ -85,12 +85,25 @@ Invitation is backend.Change {
     claim before members.set_role(_, id, _, _, _) { (old db).crew.row(id) is none }
 
     if @role is not :crew { roles.check_at_least(staff.role, :admin) }
+
+    // `password_reset.invite` would hand over that person's account.
+    if tx.members.by_name(@email) is some(holder) and holder.invited {
+      fail already_invited(staff, db, holder)
+    }
+
     member = password_reset.invite(edit tx, @email, members.as_staff(staff), database)
-    members.set_role(edit tx, member.id, @role.rank(), members.as_staff(staff), database)
     crew.check_name_is_free(db, member.id, @name)
-    status = db.crew.get(member.id)?.status else :ashore
-    db.crew.put(member.id, CrewMember { name: @name, shift: @shift, status })
+    db.crew.insert(member.id, CrewMember { name: @name, shift: @shift })
+    members.set_role(edit tx, member.id, @role.rank(), members.as_staff(staff), database)
   }
+}
+
+fn already_invited(staff: Staff, db: State, invitee: members.Member) -> calls.CallError {
+  name = account.name_of(db, invitee.id)
+  var reason = "{name} is already invited at that address. “Correct address” sends them a new link."
+  if invitee.disabled { reason += " Enable them first." }
+  if not access.may_manage(staff, invitee) { reason += " Only an admin can do that." }
+  calls.invalid(reason, field: "email")
 }
 
 // Mails an invitee a new link at this address, and ends their earlier ones. They keep their id, and
