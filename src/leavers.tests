@@ -1,0 +1,57 @@
+// Listing someone who has left the crew at a dinner.
+import test_tabs { BrowserTab, css }
+import server/scenarios { anonymous, TestClient }
+import ./account
+import ./ashore
+import ./crew
+import ./ferry { days_ago, hire, hire_cook, Sailor, serve }
+import ./logbook
+import ./main { play }
+import ./people { id_of }
+
+with scenarios, test_tabs
+
+fn invite_nils(cook: TestClient) -> Sailor {
+  cook.send(Server.people.invite("Nils", "nils@example.com", :crew, :b))
+  Sailor { client: anonymous(), id: id_of(cook, "nils") }
+}
+
+fn take_off(cook: TestClient, person: Sailor, ago: Int) {
+  expect cook.send(Server.ashore.take_off(person.id, days_ago(ago), days_ago(ago))).count == 1
+}
+
+fn diners(cook: TestClient, dinner_id: Str) -> List<(Text, Int?)> {
+  places = cook.send(Server.logbook.entry(dinner_id)).places
+  places.sorted_by(it => it.name[..]).map(it => (copy it.name, it.gap))
+}
+
+fn boxes(tab: BrowserTab) -> List<Text> { tab.texts(css(".tick")) }
+
+test "a cook lists two leavers again at the dinner that she took them off" {
+  play(() => {
+    (cook, liv, per) = (hire_cook(), hire("Liv"), hire("Per"))
+    nils = invite_nils(cook)
+    _ = serve(cook, "Soup", 30, [liv, per])
+    (soup, last) = (serve(cook, "Soup", 2, [liv, per, nils]), serve(cook, "Soup", 1, [liv, per]))
+    per.rate(last, 4)
+    cook.send(Server.people.set_disabled(per.id, true))
+    cook.send(Server.people.withdraw(nils.id))
+    for leaver in [per, nils] { take_off(cook, leaver, 2) }
+    expect diners(cook, last) == [("Liv", some(1)), ("Per", some(29))]
+
+    (phone, shipmates) = (cook.open_tab("/dinners/{soup}"), cook.send(Server.crew.list()))
+    phone.resize(390, 800)
+    phone.click("Correct")
+    expect boxes(phone) == ["Liv", "Admin", "Kari"]
+    for button in ["Those who have left", "Per (left)", "Nils (left)"] { phone.click(button) }
+    expect boxes(phone) == ["Liv", "Admin", "Kari", "Nils (left)", "Per (left)"]
+    phone.click("Save")
+    expect diners(cook, soup) == [("Liv", some(28)), ("Nils", none), ("Per", some(28))]
+    expect diners(cook, last) == [("Liv", some(1)), ("Per", some(1))]
+
+    expect cook.send(Server.crew.list()) == shipmates
+    expect anonymous().send(Server.account.sign_in("per@example.com", "a-password")) fails _
+    phone.visit("/dinners/new")
+    expect boxes(phone) == ["Liv", "Admin", "Kari"] and not phone.is_visible("Those who have left")
+  })
+}
