@@ -55,3 +55,42 @@ test "a cook lists two leavers again at the dinner that she took them off" {
     expect boxes(phone) == ["Liv", "Admin", "Kari"] and not phone.is_visible("Those who have left")
   })
 }
+
+type Fate = stays | is_disabled | is_invited | is_withdrawn | is_disabled_invitee | is_replaced
+
+// Returns Nils, and the label on his box.
+fn Fate.befall_nils(self, cook: TestClient) -> (Sailor, Text) {
+  nils = if self is :stays | :is_disabled { hire("Nils") } else { invite_nils(cook) }
+  match self {
+    :stays | :is_invited => return (nils, "Nils")
+    :is_disabled | :is_disabled_invitee => cook.send(Server.people.set_disabled(nils.id, true))
+    :is_withdrawn | :is_replaced => cook.send(Server.people.withdraw(nils.id))
+  }
+
+  if self is :is_replaced { _ = invite_nils(cook) }
+  (nils, "Nils (left)")
+}
+
+test "whoever can be taken off a dinner can be put back on the page, and nothing else changes" {
+  (fate, is_by_correction) = (each(Fate.all), each(false, true))
+  play(() => {
+    (cook, liv) = (hire_cook(), hire("Liv"))
+    (nils, label) = fate.befall_nils(cook)
+    soup = serve(cook, "Soup", 2, [liv, nils])
+    before = (cook.send(Server.logbook.entry(soup)), cook.send(Server.crew.list()))
+    accounts = cook.send(Server.people.list())
+    tab = cook.open_tab("/dinners/{soup}")
+    if is_by_correction {
+      for button in ["Correct", label[..], "Save"] { tab.click(button) }
+    } else {
+      take_off(cook, nils, 2)
+    }
+
+    expect diners(cook, soup) == [("Liv", none)]
+    tab.visit("/dinners/{soup}/correct")
+    if tab.is_visible("Those who have left") { tab.click("Those who have left") }
+    for button in [label[..], "Save"] { tab.click(button) }
+    expect (cook.send(Server.logbook.entry(soup)), cook.send(Server.crew.list())) == before
+    expect cook.send(Server.people.list()) == accounts
+  })
+}
