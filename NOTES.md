@@ -1,7 +1,7 @@
 # Notes
 
 ## Open questions
-- Should "Was ashore" do more about a dinner that the person has rated, or where they're the only diner? It was asked to take them off every dinner, but a rating's author stays listed, and a dinner has at least one diner. For now those rules win: it leaves such a dinner as it is, names it to the cook, and takes them off the rest. Doing more would mean deleting a rating or a dinner.
+None.
 
 ## Rules that must always hold
 Who may see and do what:
@@ -45,7 +45,8 @@ The plan:
 - Scores run from 1 to 5, and may come with a note of up to 300 characters.
 - There's no deadline for rating, but people are only reminded of the last two weeks' dinners.
 - A day can have several dishes, each logged as a dinner with its own diners.
-- A new dinner starts with those aboard ticked. Only its own list decides who ate it, and who may rate it. Someone who has left is only offered if they're already listed or ticked, and is marked "(left)".
+- A new dinner starts with those aboard ticked. Only its own list decides who ate it, and who may rate it. Its form only offers someone who has left if they're already ticked.
+- A correction can list anyone who has left, whether disabled or withdrawn, which doesn't bring them back to the crew. Those who aren't listed or ticked only show after "Those who have left" is pressed. On both forms a leaver is marked "(left)".
 - Logging a dish by a new name adds it to the menu. Capitals, extra spaces and invisible characters don't make a name new, whether it's a dish's or a person's.
 - A dish is retired, and never deleted. It keeps its history, and is left out of the advice. It can still be logged, which doesn't put it back on the menu.
 - A rated dinner's day can still be corrected, and so can its other diners. The gaps follow.

@@ -29,7 +29,7 @@ In general, with *a* and *b* ratings on the two sides, drop² × *ab* / (*a* + *
 A dish is suggested if it has had its rest for everyone aboard, and its average, rounded to a tenth as on the screen, is 3.5 or more. So 3.45 is enough, as from six 3s and five 4s. If the dish suffers, that average leaves out the ratings that came too soon. The app can't tell boredom from a burnt pot, so each dish's screen charts the ratings behind its verdict.
 
 ## Someone who was ashore
-If someone was listed at dinners that they never ate, a cook presses **Was ashore** on Dinners, and chooses the person and up to 28 days that have come. That takes them off those days' dinners, and the gaps, advice, warnings and reminders follow. They stay at a dinner that they've rated, or where nobody else is listed, and the cook is shown each of those. Their tick and the plan's lists don't change.
+If someone was listed at dinners that they never ate, a cook presses **Was ashore** on Dinners, and chooses the person and up to 28 days that have come. That takes them off those days' dinners, and the gaps, advice, warnings and reminders follow. They stay at a dinner that they've rated, or where nobody else is listed, and the cook is shown each of those. Their tick and the plan's lists don't change. To undo it, **Correct** each dinner and tick them again, under **Those who have left** if they're no longer in the crew.
 
 ## Planning
 Plan has today and the next 27 days. Everyone can read it, and cooks change it. Today's diners are those ticked aboard, and a cook ticks who is expected on later days.

@@ -70,6 +70,7 @@
 /* Dinners */
 .dish-field { --gap: .375rem }
 .diners { display: grid; gap: 1rem }
+.leavers { display: grid; gap: .5rem; justify-items: start }
 /* A long list scrolls by itself, so that the count stays in view. */
 .taken-off ul { max-height: 45dvh; overflow-y: auto }
 .taken-off :is(p, a, small) { white-space: normal; overflow-wrap: anywhere }

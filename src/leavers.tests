@@ -94,3 +94,19 @@ test "whoever can be taken off a dinner can be put back on the page, and nothing
     expect cook.send(Server.people.list()) == accounts
   })
 }
+
+test "putting the leavers away again hides no tick" {
+  play(() => {
+    (cook, liv, ola, per) = (hire_cook(), hire("Liv"), hire("Ola"), hire("Per"))
+    soup = serve(cook, "Soup", 2, [liv])
+    tab = cook.open_tab("/dinners/{soup}/correct")
+    expect not tab.is_visible("Those who have left")
+    for leaver in [liv, ola, per] { cook.send(Server.people.set_disabled(leaver.id, true)) }
+    tab.reload()
+    for button in ["Those who have left", "Per (left)", "Those who have left"] { tab.click(button) }
+    expect boxes(tab) == ["Liv (left)", "Per (left)", "Admin", "Kari"]
+    expect tab.is_checked("Liv (left)") and tab.is_checked("Per (left)")
+    tab.click("Save")
+    expect diners(cook, soup) == [("Liv", none), ("Per", none)]
+  })
+}

@@ -1,5 +1,6 @@
 // The screens where a cook logs a dinner, and corrects one.
 import editing { Draft }
+import icons { Icon }
 import router
 import text_search
 import widgets/combobox { Combobox }
@@ -60,7 +61,7 @@ view CorrectionScreen(id: Text) at "/dinners/{id}/correct" in Shell {
     }
   >
     <DishField dish={edit @draft.dish} menu={@menu} retired={@retired}/>
-    <DayAndDiners dinner={edit @draft} shipmates={@shipmates} listed={@saved.diners}/>
+    <DayAndDiners dinner={edit @draft} shipmates={@shipmates} listed={@saved.diners} may_add_leavers/>
     <footer>
       <button class="primary">"Save"</button>
       <button type="button" on.click={router.return_to("/dinners/{id}")}>"Cancel"</button>
@@ -69,10 +70,21 @@ view CorrectionScreen(id: Text) at "/dinners/{id}/correct" in Shell {
 }
 
 // `listed` has the diners who are already saved.
-view DayAndDiners(edit dinner: Draft<Details>, shipmates: List<Shipmate>, listed: List<Text>) {
-  // A tick is saved whether or not it's drawn, so someone who leaves meanwhile keeps their box.
+view DayAndDiners(
+  edit dinner: Draft<Details>,
+  shipmates: List<Shipmate>,
+  listed: List<Text>,
+  may_add_leavers: Bool = false,
+) {
+  var are_leavers_shown = false
+  live leavers = shipmates.filter(it => it.has_left and not listed.has(it.id))
+
+  // A tick is saved whether or not it's drawn, so a ticked leaver always has a box: with the other
+  // leavers while those are shown, and otherwise in their shift.
   live ticked = @dinner.diners.map(diner => Text(diner.text()))
-  live offered = shipmates.filter(it => not it.has_left or listed.has(it.id) or @ticked.has(it.id))
+  live offered = shipmates.filter(
+    it => not it.has_left or listed.has(it.id) or (@ticked.has(it.id) and not @are_leavers_shown)
+  )
 
   <Field label="Day" type="date" value={edit @dinner.date} required/>
   <fieldset name="diners" class="diners">
@@ -82,17 +94,35 @@ view DayAndDiners(edit dinner: Draft<Details>, shipmates: List<Shipmate>, listed
       if members.is_empty() { continue }
       <div role="group" aria-label={shift.label}>
         <p class="shift-heading muted">{shift.label}</p>
-        <div class="ticks">
-          for shipmate in members {
-            <label class="tick">
-              <input type="checkbox" value={shipmate.id} checked={edit @dinner.diners}/>
-              if shipmate.has_left { "{shipmate.name} (left)" } else { "{shipmate.name}" }
-            </label>
-          }
-        </div>
+        <DinerTicks dinner={edit @dinner} people={members}/>
+      </div>
+    }
+    if may_add_leavers and not @leavers.is_empty() {
+      <div class="leavers">
+        <button
+          type="button"
+          class="ghost"
+          aria-expanded={@are_leavers_shown}
+          on.click={@are_leavers_shown = not @are_leavers_shown}
+        >
+          "Those who have left"
+          <Icon name={if @are_leavers_shown { icons.chevron_up } else { icons.chevron_down }}/>
+        </button>
+        if @are_leavers_shown { <DinerTicks dinner={edit @dinner} people={@leavers}/> }
       </div>
     }
   </fieldset>
+}
+
+view DinerTicks(edit dinner: Draft<Details>, people: List<Shipmate>) {
+  <div class="ticks">
+    for shipmate in people {
+      <label class="tick">
+        <input type="checkbox" value={shipmate.id} checked={edit @dinner.diners}/>
+        if shipmate.has_left { "{shipmate.name} (left)" } else { "{shipmate.name}" }
+      </label>
+    }
+  </div>
 }
 
 view DishField(edit dish: Draft<DishName>, menu: List<Text>, retired: List<Text>) {
