@@ -1,10 +1,11 @@
 import calls { Edit }
+import test_tabs { css }
 import unicode
 import server/scenarios { start, TestClient }
 import ./account
 import ./crew
 import ./dishes
-import ./ferry { feed, hire, hire_cook, hire_shifts, serve }
+import ./ferry { feed, hire, hire_cook, hire_shifts, rows, serve }
 import ./main { play }
 import ./people
 import ./tonight
@@ -18,6 +19,29 @@ test "a dish that's logged with two spaces in its name isn't suggested again the
     _ = serve(cook, "Fish  soup", 1, a)
     cook.send(Server.crew.change_shift(:a))
     expect cook.send(Server.tonight.outlook()).candidates.map(it => it.verdict) == [:just_had]
+  })
+}
+
+test "a phone's apostrophe makes neither a second dish nor a second shipmate" with test_tabs {
+  play(() => {
+    (cook, (a, _)) = (hire_cook(), hire_shifts())
+    feed(cook, "Shepherd's pie", 30, a, [5, 5, 5])
+    cook.send(Server.crew.change_shift(:a))
+    tab = cook.open_tab("/dinners/new")
+    tab.type("Day", "2027-02-28")
+    tab.type("Dish", "Shepherd’s pie")
+    expect tab.texts(css(".dish-field > .muted")) == ["Pick one from the menu, or type a new one."]
+    tab.press_in(css("form .primary"), "enter")
+    expect rows(tab, 3)
+      == ["Liv | 29 days | Not rated", "Ola | 29 days | Not rated", "Per | 29 days | Not rated"]
+    expect cook.send(Server.dishes.names()) == ["Shepherd's pie"]
+    expect cook.send(Server.tonight.outlook()).candidates.map(it => it.verdict) == [:just_had]
+
+    expect cook.send(Server.dishes.add("Shepherd‘s pie")) fails e
+      and e.message.contains("with that name")
+    cook.send(Server.people.invite("O'Neil", "oneil@example.com", :crew, :a))
+    expect cook.send(Server.people.invite("O’Neil", "other@example.com", :crew, :a)) fails e
+      and e.message.contains("already has that name")
   })
 }
 
