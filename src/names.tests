@@ -56,10 +56,27 @@ table Spacing    | between: Str {
   direction_mark | " \u{200e} "
 }
 
-data Spelling { before: Spacing?, middle: Spacing, after: Spacing?, is_shouted: Bool }
+// Which of these is typed depends on the keyboard.
+table Apostrophe | mark: Str {
+  straight       | "'"
+  closing        | "’"
+  opening        | "‘"
+}
+
+data Spelling {
+  before: Spacing?,
+  middle: Spacing,
+  after: Spacing?,
+  apostrophe: Apostrophe,
+  is_shouted: Bool,
+}
 
 fn Spelling.spell(self, first: Str, second: Str) -> Text {
-  name = "{@before?.between else ""}{first}{@middle.between}{second}{@after?.between else ""}"
+  name =
+    "{@before?.between else ""}{first}{@middle.between}{second}{@after?.between else ""}".replace(
+      "'",
+      @apostrophe.mark,
+    )
   if @is_shouted { unicode.upper(name) } else { name }
 }
 
@@ -70,16 +87,16 @@ test "however a name is spelled each time, it means one dish and one person" (
   set_time_limit(2m)
   play(() => {
     (cook, per) = (hire_cook(), hire("Per"))
-    _ = cook.send(Server.dishes.add(first.spell("Røkt", "laks")))
-    (salmon, other) = (later.spell("Røkt", "laks"), cook.send(Server.dishes.add("Røkt torsk")))
+    _ = cook.send(Server.dishes.add(first.spell("Bjørn's", "laks")))
+    (salmon, other) = (later.spell("Bjørn's", "laks"), cook.send(Server.dishes.add("Torsk")))
     expect cook.send(Server.dishes.add(salmon)) fails e and e.message.contains("with that name")
-    expect cook.send(Server.dishes.rename(other, Edit.of("Røkt torsk", salmon))) fails e
+    expect cook.send(Server.dishes.rename(other, Edit.of("Torsk", salmon))) fails e
       and e.message.contains("with that name")
     _ = serve(cook, salmon, 0, [per])
     expect cook.send(Server.dishes.names()).size == 2
 
-    cook.send(Server.people.invite(first.spell("Åse", "Vik"), "aase@example.com", :crew, :a))
-    namesake = later.spell("Åse", "Vik")
+    cook.send(Server.people.invite(first.spell("Åse", "O'Vik"), "aase@example.com", :crew, :a))
+    namesake = later.spell("Åse", "O'Vik")
     expect cook.send(Server.people.invite(namesake, "other@example.com", :crew, :a)) fails e
       and e.message.contains("already has that name")
     expect per.client.send(Server.account.rename(Edit.of("Per", namesake))) fails e
