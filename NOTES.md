@@ -22,7 +22,8 @@ Dinners and ratings:
 - A dinner has a known dish and at least one diner. Each diner is one of the crew, and is listed once.
 - No dinner is logged for a day that hasn't come, and no dish is logged twice for one day.
 - "Was ashore" takes nobody off a dinner but the chosen person, and changes no dinner outside the chosen days.
-- No two dishes have the same name, and nobody gets a current shipmate's.
+- No dish gets another's name, and nobody gets a current shipmate's.
+- What's already saved still opens, with every name, dinner and rating as it was.
 
 Advice:
 - The gap before a repeat is counted from that person's own last serving, whether or not they rated it.
@@ -47,7 +48,8 @@ The plan:
 - A day can have several dishes, each logged as a dinner with its own diners.
 - A new dinner starts with those aboard ticked. Only its own list decides who ate it, and who may rate it. Its form only offers someone who has left if they're already ticked.
 - A correction can list anyone who has left, whether disabled or withdrawn, which doesn't bring them back to the crew. Those who aren't listed or ticked only show after "Those who have left" is pressed. On both forms a leaver is marked "(left)".
-- Logging a dish by a new name adds it to the menu. Capitals, extra spaces and invisible characters don't make a name new, whether it's a dish's or a person's.
+- Logging a dish by a new name adds it to the menu. Capitals, extra spaces, invisible characters and the choice of ', ’ or ‘ don't make a name new, whether it's a dish's or a person's. The saved spelling stays.
+- Older data may have names that now count as the same. They all stay. A dinner goes to the dish that's spelled most like what was typed, and of equals to one that isn't retired.
 - A dish is retired, and never deleted. It keeps its history, and is left out of the advice. It can still be logged, which doesn't put it back on the menu.
 - A rated dinner's day can still be corrected, and so can its other diners. The gaps follow.
 - A rated dinner may be deleted, and its ratings go with it.

@@ -16,8 +16,9 @@ export query my_name(user: User, db: State) -> UserName { access.crew_member(db,
 
 export mutation rename(edit db: State, edit tx: Tx, name: Edit<UserName>) -> UserName {
   var member = access.crew_member(db, tx.user_id)
-  member.name = name.over(member.name)
-  crew.check_name_is_free(db, tx.user_id, member.name)
+  wanted = name.over(member.name)
+  if wanted != member.name { crew.check_name_is_free(db, tx.user_id, wanted) }
+  member.name = wanted
   db.crew.put(tx.user_id, member)
   member.name
 }

@@ -3,7 +3,7 @@ import calls { Edit }
 import unicode
 import extra/text_order
 import server/backend { Staff, Tx, User }
-import ../share/spelling { look_key, tidy }
+import ../share/spelling { closest, tidy }
 import ./access
 import ./state { Dish, State }
 
@@ -47,12 +47,11 @@ pub fn find_or_add(edit db: State, edit tx: Tx, name: DishName) -> Text {
   id
 }
 
-// Returns the id of the dish whose name looks like this one. An older menu may have two that do, so
-// the one that's spaced the same comes first.
+// Returns the id of the dish that this name means. Of equals, one that's on the menu comes first.
 fn find(db: State, name: Str) -> Text? {
   if db.dishes.find(it => it.name, unicode.name_key(name)) is some((id, _)) { return id }
-  wanted = look_key(name)
-  db.dishes.all().to_list().first_where(((_, dish)) => look_key(dish.name) == wanted)?.0
+  all = db.dishes.all().to_list().sorted_by(((_, dish)) => dish.is_retired)
+  all[try closest(all.map(((_, dish)) => Text(dish.name)), name)].0
 }
 
 fn tidied(name: Str) -> DishName {

@@ -65,12 +65,12 @@ test "the dinner form says that a retired dish stays retired" with test_tabs {
 }
 
 test "what either dinner form says of a dish is what saving it does" with test_tabs {
-  (typed, is_correction) = (each("cod", "Fish  soup", "TACOS", "Komle"), each(false, true))
+  (typed, is_correction) = (each("cod", "Fish  soup", "OLA’S TACOS", "Komle"), each(false, true))
   play(() => {
     (cook, ola) = (hire_cook(), hire("Ola"))
     dinner = serve(cook, "Cod", 1, [ola])
     _ = cook.send(Server.dishes.add("Fish soup"))
-    cook.send(Server.dishes.set_retired(cook.send(Server.dishes.add("Tacos")), true))
+    cook.send(Server.dishes.set_retired(cook.send(Server.dishes.add("Ola's tacos")), true))
     tab = cook.open_tab(if is_correction { "/dinners/{dinner}/correct" } else { "/dinners/new" })
     tab.click("Kari")
     tab.type("Dish", typed)
@@ -89,4 +89,11 @@ test "if an older menu has two dishes that look alike, each is still found by it
   }
 
   expect find(db, "fish  soup") == "first" and find(db, "fish soup") == "second"
+}
+
+test "a third spelling of two such dishes goes to the one that's on the menu" {
+  var db = State {}
+  db.dishes.insert("first", Dish { name: "Ola's pie", is_retired: true })
+  db.dishes.insert("second", Dish { name: "Ola’s pie" })
+  expect find(db, "Ola‘s pie") == "second" and find(db, "Ola's  pie") == "first"
 }

@@ -5,7 +5,7 @@ import router
 import text_search
 import widgets/combobox { Combobox }
 import ../../share/shifts { Shift }
-import ../../share/spelling { look_key }
+import ../../share/spelling { closest }
 import ../../src/crew { Shipmate }
 import ../../src/dinners { Details }
 import ../../src/dishes { DishName }
@@ -61,7 +61,12 @@ view CorrectionScreen(id: Text) at "/dinners/{id}/correct" in Shell {
     }
   >
     <DishField dish={edit @draft.dish} menu={@menu} retired={@retired}/>
-    <DayAndDiners dinner={edit @draft} shipmates={@shipmates} listed={@saved.diners} may_add_leavers/>
+    <DayAndDiners
+      dinner={edit @draft}
+      shipmates={@shipmates}
+      listed={@saved.diners}
+      may_add_leavers
+    />
     <footer>
       <button class="primary">"Save"</button>
       <button type="button" on.click={router.return_to("/dinners/{id}")}>"Cancel"</button>
@@ -127,8 +132,8 @@ view DinerTicks(edit dinner: Draft<Details>, people: List<Shipmate>) {
 
 view DishField(edit dish: Draft<DishName>, menu: List<Text>, retired: List<Text>) {
   live typed = @dish.text()
-  live is_on_menu = menu.any(name => look_key(name) == look_key(@typed))
-  live is_retired = retired.any(name => look_key(name) == look_key(@typed))
+  live found = closest(menu + retired, @typed)
+  live is_on_menu = @found is some(at) and at < menu.size
 
   <div class="stack dish-field">
     <label for="dish">"Dish"</label>
@@ -146,7 +151,7 @@ view DishField(edit dish: Draft<DishName>, menu: List<Text>, retired: List<Text>
     <small class="muted">
       if @typed.is_blank() or @is_on_menu {
         "Pick one from the menu, or type a new one."
-      } else if @is_retired {
+      } else if @found is not none {
         "That dish is retired. You can log it, but it stays out of the advice."
       } else {
         "That isn't on the menu, so it will be added."
