@@ -4,6 +4,7 @@ import unicode
 import server/scenarios { start, TestClient }
 import ./account
 import ./crew
+import ./dinners
 import ./dishes
 import ./ferry { feed, hire, hire_cook, hire_shifts, rows, serve }
 import ./main { play }
@@ -42,6 +43,49 @@ test "a phone's apostrophe makes neither a second dish nor a second shipmate" wi
     cook.send(Server.people.invite("O'Neil", "oneil@example.com", :crew, :a))
     expect cook.send(Server.people.invite("O’Neil", "other@example.com", :crew, :a)) fails e
       and e.message.contains("already has that name")
+  })
+}
+
+const nothing_shows = "That name has nothing visible."
+const turns_text = "A name can't have a character that changes the text's direction."
+
+test "nobody takes Liv's name by a trick, or a name that shows nothing" with test_tabs {
+  (name, reason) = each(
+    ("Liv\u{2800}", "Someone in the crew already has that name. Add a surname or an initial."),
+    ("\u{202e}viL", turns_text),
+    ("\u{ad}", nothing_shows),
+    ("\u{2800}", nothing_shows),
+  )
+
+  play(() => {
+    (cook, _, ola) = (hire_cook(), hire("Liv"), hire("Ola"))
+    phone = ola.client.open_tab("/account")
+    phone.type("Your name", name)
+    phone.click("Save name")
+    expect phone.is_visible(reason)
+    expect cook.send(Server.people.invite(name, "other@example.com", :crew, :a)) fails e
+      and e.message == reason
+    cook.send(Server.people.invite("Bjørn-Åge", "other@example.com", :crew, :a))
+    expect current_names(cook) == ["Admin", "Bjørn-Åge", "Kari", "Liv", "Ola"]
+  })
+}
+
+test "nor does a dish take the cod's" {
+  (name, reason) = each(
+    ("Cod\u{2800}", "There's already a dish with that name."),
+    ("\u{202e}doC", turns_text),
+    ("\u{ad}", nothing_shows),
+  )
+
+  play(() => {
+    (cook, ola) = (hire_cook(), hire("Ola"))
+    (_, other) = (cook.send(Server.dishes.add("Cod")), cook.send(Server.dishes.add("Fårikål")))
+    expect cook.send(Server.dishes.add(name)) fails e and e.message == reason
+    expect cook.send(Server.dishes.rename(other, Edit.of("Fårikål", name))) fails e
+      and e.message == reason
+    dinner = serve(cook, "Cod\u{2800}", 0, [ola])
+    expect cook.send(Server.dinners.details(dinner)).dish == "Cod"
+    expect cook.send(Server.dishes.names()) == ["Cod", "Fårikål"]
   })
 }
 
