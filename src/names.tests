@@ -6,7 +6,8 @@ import ./account
 import ./crew
 import ./dinners
 import ./dishes
-import ./ferry { feed, hire, hire_cook, hire_shifts, rows, serve }
+import ./ferry { dinner_of, feed, hire, hire_cook, hire_shifts, rows, Sailor, serve }
+import ./logbook
 import ./main { play }
 import ./people
 import ./tonight
@@ -98,6 +99,9 @@ table Spacing    | between: Str {
   zero_width     | " \u{200b}"
   soft_hyphen    | "\u{ad} "
   direction_mark | " \u{200e} "
+  braille_blank  | "\u{2800}"
+  hangul_filler  | "\u{3164}"
+  control        | "\u{7f} "
 }
 
 // Which of these is typed depends on the keyboard.
@@ -145,6 +149,59 @@ test "however a name is spelled each time, it means one dish and one person" (
       and e.message.contains("already has that name")
     expect per.client.send(Server.account.rename(Edit.of("Per", namesake))) fails e
       and e.message.contains("already has that name")
+  })
+}
+
+// Characters that leave no ink. The first nine change the direction of what follows.
+const unseen: List<Text> = [
+  "\u{202a}", "\u{202b}", "\u{202c}", "\u{202d}", "\u{202e}", "\u{2066}", "\u{2067}", "\u{2068}",
+  "\u{2069}", "\u{2800}", "\u{ad}", "\u{200b}", "\u{3164}", "\u{fe0f}", "\u{e0041}", "\u{fff9}",
+  "\u{1}", "\u{7f}",
+]
+
+type Unseen = Int where 0 <= it < 18
+type Trick = List<(Unseen, u8)> where 1 <= it.size <= 3
+type Door = invitation | own_name | new_dish | dish_name | new_dinner | correction
+
+// Gives `name` at this door, and returns the status. Ola and the soup are there to be renamed.
+fn Door.give(self, name: Str, cook: TestClient, ola: Sailor, dinner_id: Str) -> Int {
+  soup = cook.send(Server.logbook.entry(dinner_id)).dish_id
+  reply = match self {
+    :invitation => cook.post_call(Server.people.invite(name, "other@example.com", :crew, :a))
+    :own_name => ola.client.post_call(Server.account.rename(Edit.of("Ola", name)))
+    :new_dish => cook.post_call(Server.dishes.add(name))
+    :dish_name => cook.post_call(Server.dishes.rename(soup, Edit.of("Soup", name)))
+    :new_dinner => cook.post_call(Server.dinners.log(dinner_of(name, 0, [ola])))
+    :correction => cook.post_call(
+      Server.dinners.correct(
+        dinner_id,
+        Edit.of(dinner_of("Soup", 1, [ola]), dinner_of(name, 1, [ola])),
+      )
+    )
+  }
+
+  reply.status()
+}
+
+test "a name with unseen characters is only saved if it shows, reads forwards and isn't taken" (
+  trick: Trick,
+) {
+  set_time_limit(5m)
+  (door, shown) = (each(Door.all), each("", "Liv", "Siv"))
+  var name = Text(shown)
+  for (which, place) in trick.sorted_by(it => -(Int(it.1) % (shown.size + 1))) {
+    at = Int(place) % (shown.size + 1)
+    name = "{name[..at]}{unseen[which]}{name[at..]}"
+  }
+
+  play(() => {
+    (cook, _, ola) = (hire_cook(), hire("Liv"), hire("Ola"))
+    (_, dinner) = (cook.send(Server.dishes.add("Liv")), serve(cook, "Soup", 1, [ola]))
+    status = door.give(name, cook, ola, dinner)
+    is_new = shown == "Siv" and trick.all(it => it.0 >= 9)
+    means_known_dish = shown == "Liv" and door is :new_dinner | :correction
+    expect status == if is_new or means_known_dish { 200 } else { 400 }
+    expect (current_names(cook) + cook.send(Server.dishes.names())).has(name) == is_new
   })
 }
 
