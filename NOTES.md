@@ -23,6 +23,7 @@ Dinners and ratings:
 - No dinner is logged for a day that hasn't come, and no dish is logged twice for one day.
 - "Was ashore" takes nobody off a dinner but the chosen person, and changes no dinner outside the chosen days.
 - No dish gets another's name, and nobody gets a current shipmate's.
+- No new name is all invisible, or has a character that changes the text's direction.
 - What's already saved still opens, with every name, dinner and rating as it was.
 
 Advice:
@@ -49,7 +50,9 @@ The plan:
 - A new dinner starts with those aboard ticked. Only its own list decides who ate it, and who may rate it. Its form only offers someone who has left if they're already ticked.
 - A correction can list anyone who has left, whether disabled or withdrawn, which doesn't bring them back to the crew. Those who aren't listed or ticked only show after "Those who have left" is pressed. On both forms a leaver is marked "(left)".
 - Logging a dish by a new name adds it to the menu. Capitals, extra spaces, invisible characters and the choice of ', ’ or ‘ don't make a name new, whether it's a dish's or a person's. The saved spelling stays.
-- Older data may have names that now count as the same. They all stay. A dinner goes to the dish that's spelled most like what was typed, and of equals to one that isn't retired.
+- Control characters count as invisible. A blank that takes up room, such as U+2800 or a Hangul filler, counts both as nothing and as a space, so it can't stand in for one either.
+- A dinner whose dish is typed with a direction character goes to the dish of that name if there is one, and is otherwise refused.
+- Older data may have names that now count as the same, or that would be refused. They all stay, and can be saved unchanged. A dinner goes to the dish that's spelled most like what was typed, and of equals to one that isn't retired.
 - A dish is retired, and never deleted. It keeps its history, and is left out of the advice. It can still be logged, which doesn't put it back on the menu.
 - A rated dinner's day can still be corrected, and so can its other diners. The gaps follow.
 - A rated dinner may be deleted, and its ratings go with it.
@@ -66,7 +69,7 @@ The plan:
 - Everyone shares one set of ticks, which stay until they're changed. With nobody aboard, there's no advice.
 - A crew change brings one shift aboard and sends the other ashore. Relief crew stay where they are.
 - Suggestions come best liked first, and ties go by name. Names are sorted without regard to capitals or accents, so Å goes with A.
-- An invitation or a change of name is refused if a current shipmate has that name. Someone who is enabled after theirs was taken gets a number, as in "Ola 2", and so does a second "Admin". They can change it.
+- An invitation or a change of name is refused if a current shipmate has that name. Someone who is enabled after theirs was taken gets a number, as in "Ola 2", and so does a second "Admin". The numbered name loses any direction characters. They can change it.
 - An invitation is refused if its address is already invited, in any capitals, even if the name is the same, the link has expired or the invitee is disabled. Nothing is mailed. The reason names whose address it is, and says that "Correct address" sends them a new link, and whether that takes enabling them or an admin.
 - Correcting an address keeps the person's name, role, shift, tick and dinners. It mails a link that lasts a new week, even if the address is the same or the invitation had expired, and frees the old address.
 - A correction is refused if the address is malformed or someone else's, or if the person has accepted, been withdrawn or is disabled. If someone else has corrected it since the form was opened, the form shows that before it saves.

@@ -4,7 +4,7 @@ A ferry crew's dinner ratings, which teach the cook how long each dish needs to 
 
     ADMIN_EMAIL=you@example.com ADMIN_PASSWORD=… stet run --watch
 
-Open http://127.0.0.1:8081, sign in, and invite cooks and crew under People. `stet run` prints their invitations in place of mailing them. It starts without the two settings too, but nobody can sign in until there's an admin. Any admin can demote or disable another. Until an invitation is accepted, whoever may withdraw it can correct its address, and so could send its link to themselves. Running and testing need Node 22.15 or later, and one test script needs Python 3.
+Open http://127.0.0.1:8081, sign in, and invite cooks and crew under People. `stet run` prints their invitations in place of mailing them. It starts without the two settings too, but nobody can sign in until there's an admin. Any admin can demote or disable another. Until an invitation is accepted, whoever may withdraw it can correct its address, and so could send its link to themselves. Running and testing need Node 22.15 or later, and two test scripts need Python 3.
 
 ## How it learns
 Each rating is paired with its *gap*: the days since that diner last ate that dish. A first serving counts as 42 days, and so does any longer gap. The app lines up a dish's ratings by gap, and looks for the places where they step up. All diners' ratings are pooled, so a difference in taste can pass for boredom, as when the shift that likes a dish less is the one that gets its quick repeats.
@@ -35,6 +35,9 @@ If someone was listed at dinners that they never ate, a cook presses **Was ashor
 Plan has today and the next 27 days. Everyone can read it, and cooks change it. Today's diners are those ticked aboard, and a cook ticks who is expected on later days.
 
 A person's *servings* are the dinners that they ate, and the planned days on which they're expected. A cook may plan a dish that's too soon after one, and the day then says for whom and until when. **Fill** takes the empty days in order, and gives each the well-liked dish whose nearest serving, before or after, is furthest away for those expected. That has to be at least the dish's rest, and at least 3 days. **Stores** adds up each dish's portions, and names the days on which someone is expected and no dish is planned. Once a dinner is logged for today, it takes the place of today's planned dish. NOTES.md has the details.
+
+## Names
+Capitals, extra spaces, invisible characters and the choice of ', ’ or ‘ don't make a dish's or a person's name new. A new name is refused if nothing in it is visible, or if it has a character that changes the text's direction (U+202A to U+202E, U+2066 to U+2069). Look-alike letters from other alphabets still count as different, so "Liv" with a Cyrillic і is a new name. Names that are already saved stay as they are.
 
 ## What's proved
 `stet prove --thorough` proves the rules below. All of them are about the server, so what the screens show is only tested. The proofs trust the store to return what was saved. They show that an answer is right if there is one. That the server does answer, and accepts an allowed change, is only tested unless a rule says otherwise.
@@ -82,10 +85,10 @@ Working out who is expected on a day, and whether its planned dish still counts,
 - Someone else's address is only changed while they're invited and not disabled, and only by a higher role or an admin. That changes no name, shift, tick, dinner or rating (src/main.stet, src/people.stet, src/access.stet). That it keeps their role, mails a new link and ends the earlier ones is only tested.
 
 ## What's checked as it runs
-The store refuses a second dish of one name, and a dish's second dinner of one day. Types refuse a score outside 1 to 5, a list of diners that's empty or has someone twice, and an average of fewer than three ratings.
+The store refuses a second dish of one name, and a dish's second dinner of one day. Every change is checked for a new name that shows nothing or changes the text's direction. Types refuse a score outside 1 to 5, a list of diners that's empty or has someone twice, and an average of fewer than three ratings.
 
 ## What's only tested
-`stet test --thorough --scripts` plays made-up voyages on the server and in a plain model (src/voyage.tests). Besides the advice, that covers the chart, each dinner's average and gaps, and for whom and how long a dish is too soon. The cook changes the plan at every step, so it covers the lists, the warnings, filling and the stores too. Now and then the cook also takes someone off a run of days. Other tests cover the order of suggestions, dishes' names that differ only in spacing or invisible characters, the screens, accounts and invitations, races, lost replies, crashes, and ten years of dinners on the built server.
+`stet test --thorough --scripts` plays made-up voyages on the server and in a plain model (src/voyage.tests). Besides the advice, that covers the chart, each dinner's average and gaps, and for whom and how long a dish is too soon. The cook changes the plan at every step, so it covers the lists, the warnings, filling and the stores too. Now and then the cook also takes someone off a run of days. Other tests cover the order of suggestions, which names count as the same and which are refused, the screens, listing a leaver again, accounts and invitations, races, lost replies and crashes. The built server is tried on ten years of dinners, and on an older store whose names look alike.
 
 ## What a shipmate can tell
 Scores are discreet, but not secret. Two scenes test that a shipmate's replies stay the same when others change their notes, or swap scores at one dinner **after the same gap**. One has a chart and a learned rest, and also changes the only two scores of a dish that the shipmate didn't eat (src/privacy.tests).

@@ -2,6 +2,7 @@
 import calls { Edit }
 import server/backend { Password, Session, Tx, User }
 import ../share/joining { anyone_may_join }
+import ../share/spelling { check_is_legible }
 import ./access
 import ./account_mail
 import ./crew
@@ -17,7 +18,7 @@ export query my_name(user: User, db: State) -> UserName { access.crew_member(db,
 export mutation rename(edit db: State, edit tx: Tx, name: Edit<UserName>) -> UserName {
   var member = access.crew_member(db, tx.user_id)
   wanted = name.over(member.name)
-  if wanted != member.name { crew.check_name_is_free(db, tx.user_id, wanted) }
+  if wanted != member.name { crew.check_new_name(db, tx.user_id, wanted) }
   member.name = wanted
   db.crew.put(tx.user_id, member)
   member.name
@@ -40,6 +41,7 @@ export mutation join(
   safe to repeat
 
   if not anyone_may_join { fail calls.forbidden("You need an invitation to join.") }
+  check_is_legible(name)
   account_mail.check_can_send()
   backend.sign_up_with_code(edit session, email, password, code, database, (draft, user) => {
     free_name = crew.free_name(draft.state, user.id, name)

@@ -3,6 +3,7 @@ import calls
 import extra/text_order
 import server/backend { Staff, Tx, User }
 import ../share/shifts { Shift }
+import ../share/spelling { check_is_legible, without_direction }
 import ./access
 import ./roles { Role }
 import ./state { CrewMember, State, Status, UserName }
@@ -96,7 +97,8 @@ pub fn set_has_left(edit db: State, id: Str, has_left: Bool) {
   db.crew.put(id, member)
 }
 
-pub fn check_name_is_free(db: State, id: Str, name: Str) {
+pub fn check_new_name(db: State, id: Str, name: Str) {
+  check_is_legible(name)
   if db.has_namesake(id, name) {
     fail calls.invalid("Someone in the crew already has that name. Add a surname or an initial.")
   }
@@ -109,7 +111,9 @@ pub fn free_name(db: State, id: Str, wanted: UserName) -> UserName {
   var name = copy wanted, number = 1
   while db.has_namesake(id, name) {
     number += 1
-    name = "{wanted.first_bytes(90)} {number}"  // A name may have 100 characters.
+
+    // A name may have 100 characters.
+    name = "{without_direction(wanted).first_bytes(90)} {number}"
   }
 
   name

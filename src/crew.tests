@@ -84,3 +84,10 @@ test "a numbered name skips those that are taken, and still fits if the name was
   expect free_name(db, "new", "Ola") == "Ola 3" and free_name(db, "Ola", "Ola") == "Ola"
   expect free_name(db, "new", longest) == "{"Å".repeat(45)} 2"
 }
+
+test "a number makes an older name a new one, which can't change the text's direction" {
+  var db = State {}
+  db.crew.insert("liv", CrewMember { name: "Liv" })
+  expect free_name(db, "back", "\u{202e}Liv") == "Liv 2"
+  expect free_name(db, "back", "\u{202e}viL") == "\u{202e}viL"
+}

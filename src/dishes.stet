@@ -3,7 +3,7 @@ import calls { Edit }
 import unicode
 import extra/text_order
 import server/backend { Staff, Tx, User }
-import ../share/spelling { closest, tidy }
+import ../share/spelling { check_is_legible, closest, look_alike, tidy }
 import ./access
 import ./state { Dish, State }
 
@@ -23,16 +23,22 @@ export query retired_names(_cook: Staff, db: State) -> List<Text> {
 }
 
 export mutation add(_cook: Staff, edit db: State, edit tx: Tx, name: DishName) -> Text {
+  check_is_legible(name)
   if find(db, name) is not none { fail name_taken() }
   find_or_add(edit db, edit tx, name)
 }
 
 export mutation rename(_cook: Staff, edit db: State, id: Text, name: Edit<DishName>) -> DishName {
-  var dish = access.dish(db, id)
-  dish.name = tidied(name.over(dish.name))
-  if find(db, dish.name) is some(other) and other != id { fail name_taken() }
-  db.dishes.put(id, dish)
-  dish.name
+  dish = access.dish(db, id)
+  wanted = tidied(name.over(dish.name))
+  if wanted != dish.name { check_is_legible(wanted) }
+
+  // A dish that has a look-alike from an older menu can still change its capitals.
+  is_new = unicode.name_key(wanted) != unicode.name_key(dish.name)
+  others = db.dishes.all().to_list().filter(((other, _)) => other != id)
+  if is_new and others.any(((_, other)) => look_alike(other.name, wanted)) { fail name_taken() }
+  db.dishes.put(id, Dish { ..dish, name: wanted })
+  wanted
 }
 
 export mutation set_retired(_cook: Staff, edit db: State, id: Text, is_retired: Bool) {
@@ -42,6 +48,7 @@ export mutation set_retired(_cook: Staff, edit db: State, id: Text, is_retired: 
 
 pub fn find_or_add(edit db: State, edit tx: Tx, name: DishName) -> Text {
   if find(db, name) is some(known) { return known }
+  check_is_legible(name)
   id = tx.new_id()
   db.dishes.insert(id, Dish { name: tidied(name) })
   id

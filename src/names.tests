@@ -1,4 +1,5 @@
 import calls { Edit }
+import json
 import test_tabs { css }
 import unicode
 import server/scenarios { start, TestClient }
@@ -90,6 +91,27 @@ test "nor does a dish take the cod's" {
   })
 }
 
+test "the dinner form doesn't promise to add a dish that it will refuse" with test_tabs {
+  play(() => {
+    cook = hire_cook()
+    tab = cook.open_tab("/dinners/new")
+    tab.click("Kari")
+    tab.type("Dish", "\u{202e}doC")
+    expect tab.texts(css(".dish-field > .muted")) == [turns_text]
+    tab.press_in(css("form .primary"), "enter")
+    expect tab.address() == "/dinners/new" and cook.send(Server.dishes.names()).is_empty()
+  })
+}
+
+test "a dish can't be renamed to what passes both for its own name and for another's" {
+  play(() => {
+    cook = hire_cook()
+    ids = ["Fishsoup", "Fish soup"].map(name => cook.send(Server.dishes.add(name)))
+    expect cook.send(Server.dishes.rename(ids[0], Edit.of("Fishsoup", "Fish\u{2800}soup"))) fails e
+      and e.message.contains("with that name")
+  })
+}
+
 // What a keyboard or a paste can put between two words, without it showing on a page.
 table Spacing    | between: Str {
   plain          | " "
@@ -101,6 +123,7 @@ table Spacing    | between: Str {
   direction_mark | " \u{200e} "
   braille_blank  | "\u{2800}"
   hangul_filler  | "\u{3164}"
+  order_mark     | "\u{feff}"
   control        | "\u{7f} "
 }
 
@@ -166,21 +189,23 @@ type Door = invitation | own_name | new_dish | dish_name | new_dinner | correcti
 // Gives `name` at this door, and returns the status. Ola and the soup are there to be renamed.
 fn Door.give(self, name: Str, cook: TestClient, ola: Sailor, dinner_id: Str) -> Int {
   soup = cook.send(Server.logbook.entry(dinner_id)).dish_id
-  reply = match self {
-    :invitation => cook.post_call(Server.people.invite(name, "other@example.com", :crew, :a))
-    :own_name => ola.client.post_call(Server.account.rename(Edit.of("Ola", name)))
-    :new_dish => cook.post_call(Server.dishes.add(name))
-    :dish_name => cook.post_call(Server.dishes.rename(soup, Edit.of("Soup", name)))
-    :new_dinner => cook.post_call(Server.dinners.log(dinner_of(name, 0, [ola])))
-    :correction => cook.post_call(
+  var call = match self {
+    :invitation => cook.new_call(Server.people.invite("NAME", "other@example.com", :crew, :a))
+    :own_name => ola.client.new_call(Server.account.rename(Edit.of("Ola", "NAME")))
+    :new_dish => cook.new_call(Server.dishes.add("NAME"))
+    :dish_name => cook.new_call(Server.dishes.rename(soup, Edit.of("Soup", "NAME")))
+    :new_dinner => cook.new_call(Server.dinners.log(dinner_of("NAME", 0, [ola])))
+    :correction => cook.new_call(
       Server.dinners.correct(
         dinner_id,
-        Edit.of(dinner_of("Soup", 1, [ola]), dinner_of(name, 1, [ola])),
+        Edit.of(dinner_of("Soup", 1, [ola]), dinner_of("NAME", 1, [ola])),
       )
     )
   }
 
-  reply.status()
+  // A caller can also send a name that doesn't fit its type.
+  call.body = call.body.replace(`"NAME"`, json.encode(name))
+  call.send().status()
 }
 
 test "a name with unseen characters is only saved if it shows, reads forwards and isn't taken" (

@@ -92,7 +92,7 @@ Invitation is backend.Change {
     }
 
     member = password_reset.invite(edit tx, @email, members.as_staff(staff), database)
-    crew.check_name_is_free(db, member.id, @name)
+    crew.check_new_name(db, member.id, @name)
     db.crew.insert(member.id, CrewMember { name: @name, shift: @shift })
     members.set_role(edit tx, member.id, @role.rank(), members.as_staff(staff), database)
   }

@@ -8,7 +8,7 @@ import server/saved_state
 import server/store
 import ../share/scores { Score }
 import ../share/shifts { Shift }
-import ../share/spelling { look_key }
+import ../share/spelling { look_alike, objection }
 import ./roles { Role }
 import ./ship_time
 
@@ -23,9 +23,7 @@ pub type Status = aboard | ashore | left
 pub data CrewMember { name: UserName, shift: Shift = :relief, status: Status = :ashore }
 
 // Leaving frees a name for someone else.
-fn CrewMember.goes_by(self, name: Str) -> Bool {
-  @status is not :left and look_key(@name) == look_key(name)
-}
+fn CrewMember.goes_by(self, name: Str) -> Bool { @status is not :left and look_alike(@name, name) }
 
 // A retired dish keeps its history, but is left out of the advice.
 pub data Dish { name: DishName, is_retired: Bool = false }
@@ -144,6 +142,10 @@ pub State is saved_state.Stored {
 
     kept_apart = tx.keeps_rule("nobody gets a current shipmate's name", are_told_apart)
     proved require kept_apart
+
+    are_legible = crew.all_new_values(before.crew, it => it.name, name => objection(name) is none)
+      and dishes.all_new_values(before.dishes, it => it.name, name => objection(name) is none)
+    tx.guard_rule("a new name shows, and doesn't change the text's direction", are_legible)
 
     same_menu = dishes.all_changes(before.dishes, (_, _, _) => false)
     kept_menu = tx.keeps_rule("only a cook can change the menu", is_cook or same_menu)

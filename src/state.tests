@@ -49,6 +49,13 @@ test "nobody gets a current shipmate's name" {
     is none
 }
 
+test "a new name shows, and doesn't change the text's direction" {
+  rule = "a new name shows, and doesn't change the text's direction"
+  name = each("\u{ad}", "\u{202e}viL")
+  expect broken_rule("kari", db => db.crew.put(each("new", "ola"), CrewMember { name })) == rule
+  expect broken_rule("kari", db => db.dishes.put(each("new", "soup"), Dish { name })) == rule
+}
+
 test "only a cook can change the menu" {
   expect broken_rule("kari", db => db.dishes.put("soup", Dish { name: "Pizza" })) is none
   expect broken_rule("ola", db => db.dishes.put(each("soup", "new"), Dish { name: "Pizza" }))

@@ -5,7 +5,7 @@ import router
 import text_search
 import widgets/combobox { Combobox }
 import ../../share/shifts { Shift }
-import ../../share/spelling { closest }
+import ../../share/spelling { closest, objection }
 import ../../src/crew { Shipmate }
 import ../../src/dinners { Details }
 import ../../src/dishes { DishName }
@@ -153,6 +153,8 @@ view DishField(edit dish: Draft<DishName>, menu: List<Text>, retired: List<Text>
         "Pick one from the menu, or type a new one."
       } else if @found is not none {
         "That dish is retired. You can log it, but it stays out of the advice."
+      } else if objection(@typed) is some(reason) {
+        {reason}
       } else {
         "That isn't on the menu, so it will be added."
       }
