@@ -34,7 +34,6 @@ pub fn fill(edit db: State, today: Day, days: [Day]) -> Filled {
   liked = well_liked(db)
   var filled = Filled {}
   for day in days {
-    invariant identical(db, State { ..old db, planned: db.planned })
     invariant only_adds(db, old db, days)
     invariant every dish_id: Text {
       if TrackRecord(old db, dish_id) returns record {

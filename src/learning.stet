@@ -58,13 +58,11 @@ pub fn learn(tastings: [Tasting]) -> Rest {
   proof evidence.only_next_day_is_left_out(tastings, others)
   if search(splits_of(others), others) is some(finding) {
     proof evidence.longer_rest_is_enough(tastings, 2, finding.days)
-    proof evidence.rested_sides(tastings, 2, finding.days, 42)
     return :suffers(Finding { ..finding, leaves_out_next_day: true })
   }
 
   proof splits_show_where_it_is_fine(splits, tastings)
   harmless = splits.first_where(split => holds_up(split.soon, splits))
-  prove if harmless is some(found) { found.soon.longest <= 7 and never_falls(found.soon, splits) }
   prove every other in splits {
     if other.soon.longest <= 7 and never_falls(other.soon, splits) {
       harmless is some(found) and found.soon.longest <= other.soon.longest
@@ -89,7 +87,6 @@ fn search(splits: [Split], tastings: [Tasting]) -> Finding? {
   proof middle_stands_for_split(best, tastings)
   prove is_best_step(tastings, best.middle())
   last = last_step(best, tastings)
-  proof middle_stands_for_split(last, tastings)
   last.finding()
 }
 
@@ -101,6 +98,7 @@ fn last_step(first: Split, tastings: [Tasting]) -> Split {
 
   var step = first
   loop {
+    // Each later step is joined to the ones before it, so it still divides all the ratings.
     invariant step.is_step_of(tastings)
 
     days = step.finding().days

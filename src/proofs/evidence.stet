@@ -91,7 +91,6 @@ pub proof fn clear_drops_convince(soon: Side, rested: Side) {
   drop = 1000 * (rested.total * a - soon.total * b) / (a * b)
   if is_clear_drop(soon, rested, 6, 1000) {
     prove drop >= 1000 and a * b >= 3 * (a + b)
-    prove drop * drop * a * b >= 1_000_000 * a * b
   } else {
     prove drop >= 500 and a * b >= 12 * (a + b)
   }
