@@ -12,7 +12,7 @@ pub view RestChart(points: List<Point>, learned: Rest) {
     <svg role="group" aria-label="Average score by days since the last serving">
       if learned is :suffers(finding) {
         <rect class="zone" x="0" y="0" width="{across(finding.days)}%" height="100%"/>
-        <text class="zone-label" x="0" y="-10">"Too soon: under {days(finding.days)}"</text>
+        <text class="zone-label" x="0" y="-17">"Too soon: under {days(finding.days)}"</text>
       }
       <Axes/>
       for point in points { <Mark point={point}/> }
