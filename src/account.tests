@@ -1,10 +1,11 @@
 // Scenes get their users from `joined`, `signed_in` and `join_by_form`, and from people.tests.
-import test_tabs { BrowserTab, open_tab }
+import test_tabs { BrowserTab, css, open_tab }
 import server/scenarios {
-  Checkpoint, Reply, TestClient, anonymous, as_user, becomes_true, checkpoint, last_as_reply,
+  Checkpoint, Reply, TestClient, anonymous, as_user, becomes_true, checkpoint, last_as_reply, wait,
 }
-import ./main { play }
+import ./main { play, play_with }
 import ./people { invited }
+import ./reset
 
 // `Server.FILE.NAME(…)` makes the call that the page would. A client's `send` sends it and returns
 // the result, or fails as it would on the page. `post_call` returns the whole reply.
@@ -88,5 +89,47 @@ test "a stranger can't ask for an account" with scenarios {
   play(() => {
     joining = Server.account.join("Ann", "ann@example.com", "a-password", none)
     expect anonymous().send(joining) fails e and e.message == "You need an invitation to join."
+  })
+}
+
+test "a visitor is told to ask the cook, and has no way to make an account"
+    with scenarios, test_tabs {
+  play(() => {
+    tab = open_tab("/")
+    expect tab.is_visible("New to the crew? Ask the cook to invite you.")
+    expect tab.texts(css("button, a")) == ["Sign in", "Forgot your password?"]
+  })
+}
+
+test "each mail says how long its link lasts, and an unknown address is answered but not mailed"
+    with scenarios {
+  play(() => {
+    start = checkpoint()
+    _ = invited("Liv")
+    invitation = last_as_reply(start.outgoing_calls("MAIL liv@example.com"))
+    expect invitation.header("subject") == "You're invited to Too Soon for Fish Soup"
+    expect invitation.contains("within a week of being invited.")
+
+    wait(11m)
+    since = checkpoint()
+    replies =
+      ["Nobody", "Liv"].map(name => anonymous().post_call(Server.reset.send_link(email_of(name))))
+    expect replies.map(it => it.status()) == [200, 200] and replies[0].body == replies[1].body
+    wait(1m)
+    expect since.outgoing_calls("MAIL").size == 1
+    mail = last_as_reply(since.outgoing_calls("MAIL liv@example.com"))
+    expect mail.header("subject") == "Reset your password" and mail.contains("within an hour.")
+  })
+}
+
+test "without its mail settings, the server lets the admin in, but refuses what needs a mail"
+    with scenarios {
+  play_with([], () => {
+    (admin, reason) = (signed_in("admin"), "This site can't send email yet.")
+    expect admin.send(Server.people.invite("Liv", "liv@example.com", :crew, :a)) fails e
+      and e.message == reason
+    expect admin.send(Server.crew.list()).map(it => copy it.name) == ["Admin"]
+    expect anonymous().send(Server.reset.send_link("admin@example.com")) fails e
+      and e.message == reason
   })
 }

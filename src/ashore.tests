@@ -190,6 +190,16 @@ test "each refusal gives its reason, and changes nothing" {
   })
 }
 
+test "days that are wrong in two ways are refused as backwards first, and as too many last" {
+  play(() => {
+    (cook, ola) = (hire_cook(), hire("Ola"))
+    expect cook.send(was_ashore(ola, -2, -1)) fails e
+      and e.message == "The last day can't be before the first."
+    expect cook.send(was_ashore(ola, 40, -1)) fails e
+      and e.message == "The last day hasn't come yet."
+  })
+}
+
 test "any two dates are either refused, or at most 28 days that have come" (
   first: time.Date,
   last: time.Date,

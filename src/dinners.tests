@@ -25,6 +25,19 @@ test "tomorrow's dinner can't be logged until midnight in Norway" {
   })
 }
 
+test "a dinner that's refused doesn't add its dish to the menu" {
+  play(() => {
+    (cook, liv) = (hire_cook(), hire("Liv"))
+    cod = serve(cook, "Cod", 1, [liv])
+    liv.rate(cod, 4)
+    expect serve(cook, "Halibut", -1, [liv]) fails e and e.message == "That day hasn't come yet."
+    change = Edit.of(dinner_of("Cod", 1, [liv]), dinner_of("Halibut", 1, [liv]))
+    expect cook.send(Server.dinners.correct(cod, change)) fails e
+      and e.message.starts_with("This dinner has been rated")
+    expect cook.send(Server.dishes.names()) == ["Cod"]
+  })
+}
+
 test "a stranger can't be listed at a dinner" {
   play(() => {
     (cook, ola) = (hire_cook(), hire("Ola"))

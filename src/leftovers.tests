@@ -5,10 +5,11 @@ import ../share/rest { Rest }
 import ../share/scores { Average, Score }
 import ./advice { Verdict }
 import ./crew
-import ./ferry { feed, hire_cook, hire_shifts }
+import ./ferry { feed, hire_cook, hire_shifts, serve }
 import ./main { play }
 import ./spell { Spell }
 import ./tonight { Candidate }
+import ./reports
 
 with scenarios
 
@@ -54,6 +55,20 @@ test "good leftovers don't hide that the stew bores after 4 days" {
     expect stew_tonight(spell).verdict is :too_soon
     wait(24h)
     expect stew_tonight(spell).verdict is :suggested
+  })
+}
+
+test "the third rating of a later repeat shows the drop that leftovers hid" {
+  play(() => {
+    (cook, (a, _)) = (hire_cook(), hire_shifts())
+    for ago in [30, 29, 28, 27] { feed(cook, "Stew", ago, a, [5, 5, 5]) }
+    repeat = serve(cook, "Stew", 23, a)
+    for diner in a[..2] { diner.rate(repeat, 3) }
+    expect summary(cook.send(Server.reports.list())[0].rest) == "fine after 1"
+    a[2].rate(repeat, 3)
+    learned = cook.send(Server.reports.list())[0].rest
+    expect summary(learned) == "needs 23: 3.0 of 3, then 5.0 of 3"
+    expect learned is :suffers(finding) and finding.leaves_out_next_day
   })
 }
 

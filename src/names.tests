@@ -112,6 +112,19 @@ test "a dish can't be renamed to what passes both for its own name and for anoth
   })
 }
 
+test "a name is checked before it's looked up, and its owner may spell it another way" {
+  play(() => {
+    (cook, liv) = (hire_cook(), hire("Liv"))
+    (_, pie) = (cook.send(Server.dishes.add("Cod")), cook.send(Server.dishes.add("Ola's pie")))
+    expect cook.send(Server.dishes.add("\u{202e}Cod")) fails e and e.message == turns_text
+    expect cook.send(Server.dinners.details(serve(cook, "\u{202e}Cod", 0, [liv]))).dish == "Cod"
+    expect cook.send(Server.dishes.rename(pie, Edit.of("Ola's pie", " OLA’S  pie"))) == "OLA’S pie"
+    expect cook.send(Server.logbook.entry(serve(cook, "ola's pie", 0, [liv]))).dish_id == pie
+    expect cook.send(Server.dishes.names()) == ["Cod", "OLA’S pie"]
+    expect liv.client.send(Server.account.rename(Edit.of("Liv", "LIV"))) == "LIV"
+  })
+}
+
 // What a keyboard or a paste can put between two words, without it showing on a page.
 table Spacing    | between: Str {
   plain          | " "

@@ -1,6 +1,6 @@
 import test_tabs { css }
 import server/scenarios
-import ./ferry { feed, hire_cook, hire_shifts, rows, serve }
+import ./ferry { feed, hire, hire_cook, hire_shifts, rows, serve }
 import ./main { play }
 import ./tonight { a_month_at_sea }
 import ./crew
@@ -82,6 +82,25 @@ test "a cook reads everyone's notes on a dish, newest first, and a diner only th
       (cook, "More bacon, Heavy"),
       (a[0].client, "Heavy"),
       (a[2].client, ""),
+    ] {
+      tab = reader.open_tab("/dishes")
+      tab.click("Komle")
+      expect tab.texts(css(".remarks q")).join(", ") == notes
+    }
+  })
+}
+
+test "a dish's screen has the five latest notes that its reader may see" with test_tabs {
+  play(() => {
+    (cook, liv, ola) = (hire_cook(), hire("Liv"), hire("Ola"))
+    for ago in 1..=7 {
+      (dinner, author) = (serve(cook, "Komle", ago, [liv, ola]), if ago == 7 { ola } else { liv })
+      author.rate(dinner, 4, if ago == 2 { "" } else { "Note {ago}" })
+    }
+
+    for (reader, notes) in [
+      (cook, "Note 1, Note 3, Note 4, Note 5, Note 6"),
+      (ola.client, "Note 7"),
     ] {
       tab = reader.open_tab("/dishes")
       tab.click("Komle")

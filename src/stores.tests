@@ -2,7 +2,7 @@ import test_tabs { css }
 import server/scenarios
 import ./ashore { SickLeave }
 import ./dishes
-import ./ferry { rows, serve }
+import ./ferry { hire_cook, rows, serve }
 import ./main { play }
 import ./spell { run, Spell }
 
@@ -70,5 +70,19 @@ test "the stores are refused for a day outside the plan" {
       and e.message == "That day has passed. The plan begins today."
     expect cook.send(Server.stores.list(run(0, 28))) fails e
       and e.message == "The plan only goes 27 days ahead."
+  })
+}
+
+test "Stores and Fill refuse a run that's wrong in two ways for its first day outside the plan" {
+  play(() => {
+    cook = hire_cook()
+    for (first, last, reason) in [
+      (30, 29, "The plan only goes 27 days ahead."),
+      (-1, -2, "That day has passed. The plan begins today."),
+      (-1, 28, "That day has passed. The plan begins today."),
+    ] {
+      expect cook.send(Server.stores.list(run(first, last))) fails e and e.message == reason
+      expect cook.send(Server.plan.fill(run(first, last))) fails e and e.message == reason
+    }
   })
 }
