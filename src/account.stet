@@ -1,10 +1,7 @@
-// Joining, signing in, and a user's own account.
+// Signing in, and a user's own account.
 import calls { Edit }
 import server/backend { Password, Session, Tx, User }
-import ../share/joining { anyone_may_join }
-import ../share/spelling { check_is_legible }
 import ./access
-import ./account_mail
 import ./crew
 import ./roles { Role }
 import ./state { database, State }
@@ -27,26 +24,11 @@ export mutation rename(edit db: State, edit tx: Tx, name: Edit<UserName>) -> Use
 export query is_cook(user: User) -> Bool { access.is_cook(user) }
 export query is_admin(user: User) -> Bool { user.role >= Role.admin.rank() }
 
-// The page calls this twice: the first call mails a code, and the second brings it. Without that, a
-// stranger could take someone's address, and be given their records by staff who go by it. The
-// function that's passed last runs in the transaction that adds the user. It can refuse them or
-// save rows.
-export mutation join(
-  edit session: Session,
-  name: UserName,
-  email: Text,
-  password: Password,
-  code: Text?,
-) by anyone {
-  safe to repeat
-
-  if not anyone_may_join { fail calls.forbidden("You need an invitation to join.") }
-  check_is_legible(name)
-  account_mail.check_can_send()
-  backend.sign_up_with_code(edit session, email, password, code, database, (draft, user) => {
-    free_name = crew.free_name(draft.state, user.id, name)
-    draft.state.crew.insert(user.id, state.CrewMember { name: free_name })
-  })
+// People only get in by an invitation, in people.stet. The page never calls this, which only tells
+// whoever asks for an account by hand. Without the parameters, they'd be refused for sending them.
+export mutation join(name: UserName, email: Text, password: Password, code: Text?) by anyone {
+  _ = (name, email, password, code)
+  fail calls.forbidden("You need an invitation to join.")
 }
 
 export mutation sign_in(edit session: Session, email: Text, password: Password) by anyone {
