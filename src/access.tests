@@ -34,14 +34,14 @@ test "only cooks can tell what a member's email address is" with scenarios {
   })
 }
 
-// List what a lower role may use after `except`, so that a route that's added later is refused too.
+// This names what a cook may use, so that a new export under People counts as an admin's.
 const only_for_admins = """
   /_calls/people/* except /_calls/people/list /_calls/people/invite /_calls/people/withdraw
   /_calls/people/set_disabled /_calls/people/correct_address
   """
 
-// This is called for each of two users, on one server. If the test can't make an export work, it
-// prints a line to add here, and a release waits for that.
+// This is called for each of two users, on one server. It makes the calls that the test can't get
+// to work by itself.
 fn set_up_users(name: Str) -> Customer {
   (diner, signed_out, admin) = (hire(name), joined("old-{name}"), signed_in("admin"))
   expect signed_out.post("/_calls/sign_out", "").status() == 204

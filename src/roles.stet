@@ -4,7 +4,7 @@ import calls
 
 pub type Role = crew | cook | admin
 
-// The gap is for roles that you add later, since a saved rank can't change its meaning.
+// Accounts are saved with these numbers, so they can't change. Nobody has a rank from 2 to 4.
 pub table Role.rank(self) -> Int {
   :crew  => 0
   :cook  => 1
