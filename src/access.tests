@@ -2,12 +2,11 @@ import calls { Edit }
 import server/access_test { Customer }
 import server/scenarios { anonymous }
 import server/two_worlds
-import ./account { joined, signed_in }
 import ./ashore
 import ./dishes
-import ./ferry { days_ago, hire, serve }
+import ./ferry { days_ago, hire, hire_cook, serve, signed_in }
 import ./main { play }
-import ./people { invited }
+import ./people
 
 // This fails if a visitor gets in, or if the crew can use what's only for cooks. It finds each
 // export by itself. The whole crew shares one log, so what's hidden within it is tested separately.
@@ -21,16 +20,16 @@ test "each route refuses those who may not use it" with scenarios {
 test "only cooks can tell what a member's email address is" with scenarios {
   set_time_limit(5m)
   two_worlds.run(play, worlds => {
-    (admin, (bo, bo_id)) = (signed_in("admin"), invited("bo"))
+    (admin, bo) = (signed_in("admin"), hire("bo", :relief))
     _ = worlds.secretly_either(
       owner: admin,
-      outsiders: [bo, anonymous()],
+      outsiders: [bo.client, anonymous()],
       () => admin.post_call(Server.people.invite("Ann", "ann@example.com", :crew, :a)),
       () => admin.post_call(Server.people.invite("Ann", "amy@example.com", :crew, :a)),
     )
 
     // The test can't make up this call by itself.
-    _ = bo.post_call(Server.ashore.take_off(bo_id, days_ago(1), days_ago(0)))
+    _ = bo.client.post_call(Server.ashore.take_off(bo.id, days_ago(1), days_ago(0)))
   })
 }
 
@@ -43,9 +42,9 @@ const only_for_admins = """
 // This is called for each of two users, on one server. It makes the calls that the test can't get
 // to work by itself.
 fn set_up_users(name: Str) -> Customer {
-  (diner, signed_out, admin) = (hire(name), joined("old-{name}"), signed_in("admin"))
+  (diner, signed_out, admin) = (hire(name), hire("old-{name}").client, signed_in("admin"))
   expect signed_out.post("/_calls/sign_out", "").status() == 204
-  ((cook, _), (leaver, leaver_id)) = (invited("cook-{name}", :cook), invited("left-{name}", :cook))
+  (cook, leaver) = (hire_cook("cook-{name}"), hire("left-{name}", role: :cook))
   dish_id = cook.send(Server.dishes.add("{name} stew"))
   _ = cook.send(Server.dishes.rename(dish_id, Edit.of("{name} stew", "{name} soup")))
   diner.rate(serve(cook, "{name} soup", 1, [diner, hire("mate-{name}")]), 4)
@@ -62,6 +61,6 @@ fn set_up_users(name: Str) -> Customer {
       "/_calls/plan/* except /_calls/plan/days /_calls/plan/for_today /_calls/plan/menu",
     ],
     refused: [(signed_out, "/_calls/account/my_name"), (cook, only_for_admins)],
-    leavers: [(leaver, admin.new_call(Server.people.set_disabled(leaver_id, true)))],
+    leavers: [(leaver.client, admin.new_call(Server.people.set_disabled(leaver.id, true)))],
   }
 }

@@ -3,10 +3,11 @@ import tasks
 import test_tabs { BrowserTab, css }
 import time
 import server/scenarios { anonymous, wait }
-import ./account { signed_in }
 import ./crew
 import ./dinners
-import ./ferry { days_ago, dinner_of, feed, hire, hire_cook, hire_shifts, rows, Sailor, serve }
+import ./ferry {
+  days_ago, dinner_of, feed, hire, hire_cook, hire_shifts, rows, Sailor, serve, signed_in,
+}
 import ./logbook
 import ./main { play }
 import ./people

@@ -1,16 +1,14 @@
 import test_tabs { css }
 import server/scenarios
-import ./account { joined }
 import ./ferry { hire, hire_cook, serve }
 import ./main { play }
-import ./people { invited }
 import ./tonight { a_month_at_sea }
 
 with scenarios
 
 test "a cook adds a dish, but not twice, and not without a name" with test_tabs {
   play(() => {
-    tab = invited("Kari", :cook).0.open_tab("/dishes")
+    tab = hire_cook().open_tab("/dishes")
     for name in [" Fårikål ", "FÅRIKÅL"] {
       tab.type("New dish", name)
       tab.click("Add dish")
@@ -26,7 +24,7 @@ test "a cook adds a dish, but not twice, and not without a name" with test_tabs 
 
 test "the crew can't add a dish" with test_tabs {
   play(() => {
-    ola = joined("Ola")
+    ola = hire("Ola").client
     expect not ola.open_tab("/dishes").is_visible("Add dish")
     expect ola.send(Server.dishes.add("Pizza")) fails e and e.kind is :forbidden
   })

@@ -1,4 +1,5 @@
-// Correcting the address of someone who has been invited, and inviting others there.
+// Correcting the address of someone who has been invited, and inviting others there. In most of
+// these scenes, Nils is first invited at nlis@example.com by mistake.
 import calls { Edit }
 import tasks
 import test_tabs { BrowserTab, css }
@@ -7,25 +8,21 @@ import server/scenarios {
   wait,
 }
 import ../share/shifts { Shift }
-import ./account { email_of, mailed_code, signed_in }
+import ./account
 import ./crew
-import ./ferry { feed, hire, hire_cook, hire_shifts, Sailor, serve }
+import ./ferry {
+  email_of, feed, hire, hire_cook, hire_shifts, id_of, invite, mailed_code, Sailor, serve,
+  signed_in,
+}
 import ./logbook
 import ./main { play }
-import ./people { id_of, Person }
+import ./people { Person }
 import ./ratings
 import ./reset
 import ./roles { Role }
 import ./tonight
 
 with scenarios, test_tabs
-
-// Invites Nils to shift A at nlis@example.com. Returns his id, and the code in his link.
-fn mistype_nils(staff: TestClient, role: Role = :crew) -> (Text, Text) {
-  since = checkpoint()
-  staff.send(Server.people.invite("Nils", "nlis@example.com", role, :a))
-  (id_of(staff, "nlis"), mailed_code("nlis", since))
-}
 
 fn open_form(staff: TestClient, email: Str) -> BrowserTab {
   tab = staff.open_tab("/people")
@@ -53,26 +50,26 @@ test "Nils keeps his shift, his tick and his dinner when his address is correcte
   play(() => {
     (cook, (a, b)) = (hire_cook(), hire_shifts())
     feed(cook, "Cod", 60, a + b, [5, 5, 5, 5, 5, 5])
-    (id, first_code) = mistype_nils(cook)
-    cook.send(Server.crew.set_aboard(id, true))
-    cod = serve(cook, "Cod", 1, [Sailor { client: anonymous(), id }])
+    nils = invite(cook, "Nils", mailbox: "nlis")
+    cook.send(Server.crew.set_aboard(nils.id, true))
+    cod = serve(cook, "Cod", 1, [nils])
 
     (tab, since) = (open_form(cook, "nlis@example.com"), checkpoint())
     save_form(tab, "nils@example.com")
     expect tab.is_visible("A new link is on its way.") and tab.count(css("dialog")) == 0
     expect tab.is_visible("nils@example.com") and not tab.is_visible("nlis@example.com")
     expect tab.value("Nils's shift") == "a"
-    expect not accepts(first_code) and accepts(mailed_code("nils", since))
+    expect not accepts(nils.code) and accepts(mailed_code("nils", since))
     tab.click("Tonight")
     expect tab.is_checked("Nils") and tab.is_visible("1 of 9")
 
     judged = cook.send(Server.tonight.outlook()).candidates[0]
     expect judged.verdict is :just_had and judged.appetites.map(it => it.days_to_wait) == [6]
-    Sailor { client: signed_in("nils"), id }.rate(cod, 4)
+    Sailor { ..nils, client: signed_in("nils") }.rate(cod, 4)
 
-    (newcomer, newcomer_id) = people.invited("Nlis")
-    expect newcomer_id != id and newcomer.send(Server.ratings.waiting()).is_empty()
-    cook.send(Server.crew.set_aboard(newcomer_id, true))
+    newcomer = hire("Nlis", :relief)
+    expect newcomer.id != nils.id and newcomer.client.send(Server.ratings.waiting()).is_empty()
+    cook.send(Server.crew.set_aboard(newcomer.id, true))
     appetites = cook.send(Server.tonight.outlook()).candidates[0].appetites
     expect appetites.map(it => (copy it.name, it.days_since)) == [("Nils", some(1)), ("Nlis", none)]
   })
@@ -122,14 +119,14 @@ test "whatever an invitation has been through, a correction keeps the person and
   play(() => {
     var cook = hire_cook()
     (ola, since) = (hire("Ola"), checkpoint())
-    (id, _) = mistype_nils(cook)
-    ola.rate(serve(cook, "Cod", 1, [Sailor { client: anonymous(), id }, ola]), 4)
-    cook.send(Server.crew.set_aboard(id, true))
+    nils = invite(cook, "Nils", mailbox: "nlis")
+    ola.rate(serve(cook, "Cod", 1, [nils, ola]), 4)
+    cook.send(Server.crew.set_aboard(nils.id, true))
     var current = Mailbox.nlis
     for event in history {
       match event {
         :corrected(mailbox) => {
-          check_correction(cook, id, current, mailbox)
+          check_correction(cook, nils.id, current, mailbox)
           current = mailbox
         }
         :invited_again => {
@@ -138,7 +135,7 @@ test "whatever an invitation has been through, a correction keeps the person and
         }
         :link_asked_for => anonymous().send(Server.reset.send_link(email_of(current.name)))
         :disabled_and_enabled => for is_disabled in [true, false] {
-          cook.send(Server.people.set_disabled(id, is_disabled))
+          cook.send(Server.people.set_disabled(nils.id, is_disabled))
         }
         :expired => {
           wait(8 * 24h)
@@ -154,13 +151,13 @@ test "whatever an invitation has been through, a correction keeps the person and
     }
 
     earlier_codes = codes_since(since)
-    check_correction(cook, id, current, last)
+    check_correction(cook, nils.id, current, last)
     for code in earlier_codes { expect not accepts(code) }
     expect accepts(mailed_code(last.name, since))
     expect signed_in(last.name).send(Server.account.my_name()) == "Nils"
     for freed in Mailbox.all.filter(it => it != last) {
       cook.send(Server.people.invite("Another {freed.name}", email_of(freed.name), :crew, :b))
-      expect id_of(cook, freed.name) != id
+      expect id_of(cook, freed.name) != nils.id
     }
   })
 }
@@ -168,14 +165,14 @@ test "whatever an invitation has been through, a correction keeps the person and
 test "whoever may withdraw an invitation may correct it" {
   (staff_role, role) = (each(Role.cook, :admin), each(Role.all))
   play(() => {
-    (staff, _) = people.invited("Kari", staff_role)
-    (id, _) = mistype_nils(signed_in("admin"), role: role)
+    staff = hire("Kari", :relief, staff_role).client
+    nils = invite(signed_in("admin"), "Nils", role: role, mailbox: "nlis")
     if staff_role is :admin or role is :crew {
-      check_correction(staff, id, :nlis, :nils)
-      staff.send(Server.people.withdraw(id))
+      check_correction(staff, nils.id, :nlis, :nils)
+      staff.send(Server.people.withdraw(nils.id))
     } else {
       expect staff.open_tab("/people").is_disabled("Manage nlis@example.com")
-      expect staff.send(Server.people.withdraw(id)) fails e and e.kind is :forbidden
+      expect staff.send(Server.people.withdraw(nils.id)) fails e and e.kind is :forbidden
     }
   })
 }
@@ -200,19 +197,19 @@ test "an address that's malformed or someone else's is refused, and the first li
     (cook, _, eva, since) = (hire_cook(), hire("Ola"), hire("Eva"), checkpoint())
     cook.send(Server.people.set_disabled(eva.id, true))
     cook.send(Server.people.invite("Liv", "liv@example.com", :crew, :b))
-    (id, code) = mistype_nils(cook)
+    nils = invite(cook, "Nils", mailbox: "nlis")
     for taken in ["ola", "OLA", "kari", "eva", "liv"] {
-      expect refusal(cook, id, "{taken}@example.com").contains("already has an account")
+      expect refusal(cook, nils.id, "{taken}@example.com").contains("already has an account")
     }
 
     for malformed in ["nils", "", "nils@", "nils@example.com\r\nBcc: ola@example.com"] {
-      expect refusal(cook, id, malformed).contains("isn't a valid")
+      expect refusal(cook, nils.id, malformed).contains("isn't a valid")
     }
 
     tab = open_form(cook, "nlis@example.com")
     save_form(tab, "ola@example.com")
     expect tab.is_visible("That name or email address already has an account.")
-    expect accepts(code) and accepts(mailed_code("liv", since))
+    expect accepts(nils.code) and accepts(mailed_code("liv", since))
   })
 }
 
@@ -220,13 +217,15 @@ test "the crew can't correct an invitation, and a cook can't correct a cook's or
   role = each(Role.all)
   play(() => {
     (cook, ola) = (hire_cook(), hire("Ola"))
-    (id, code) = mistype_nils(signed_in("admin"), role: role)
-    expect refusal(ola.client, id, "nils@example.com") == "You don't have permission to do that."
+    nils = invite(signed_in("admin"), "Nils", role: role, mailbox: "nlis")
+    expect refusal(ola.client, nils.id, "nils@example.com")
+      == "You don't have permission to do that."
     if role is not :crew {
-      expect refusal(cook, id, "nils@example.com") == "Only an admin can correct that invitation."
+      expect refusal(cook, nils.id, "nils@example.com")
+        == "Only an admin can correct that invitation."
     }
 
-    expect accepts(code)
+    expect accepts(nils.code)
   })
 }
 
@@ -240,19 +239,19 @@ test "a form that was opened before an invitation ended is refused, and says why
   (ending, email) = (each(Ending.all), each("nils@example.com", "nlis@example.com"))
   play(() => {
     (cook, admin) = (hire_cook(), signed_in("admin"))
-    (id, code) = mistype_nils(cook)
+    nils = invite(cook, "Nils", mailbox: "nlis")
     tab = open_form(cook, "nlis@example.com")
     match ending {
-      :accepted => expect accepts(code)
-      :withdrawn => admin.send(Server.people.withdraw(id))
-      :disabled => admin.send(Server.people.set_disabled(id, true))
+      :accepted => expect accepts(nils.code)
+      :withdrawn => admin.send(Server.people.withdraw(nils.id))
+      :disabled => admin.send(Server.people.set_disabled(nils.id, true))
     }
 
     since = checkpoint()
     wait(5s)
     save_form(tab, email)
     expect tab.is_visible(ending.reason) and codes_since(since).is_empty()
-    expect refusal(admin, id, email) == ending.reason
+    expect refusal(admin, nils.id, email) == ending.reason
     if ending is :accepted {
       expect signed_in("nlis").send(Server.account.my_name()) == "Nils"
     }
@@ -264,19 +263,20 @@ test "a form that was opened before an invitation ended is refused, and says why
 test "if Nils accepts while the cook corrects his address, just one of the two succeeds" {
   play(() => {
     cook = hire_cook()
-    (id, code) = mistype_nils(cook)
-    correcting = Server.people.correct_address(id, Edit.of("nlis@example.com", "nils@example.com"))
+    nils = invite(cook, "Nils", mailbox: "nlis")
+    correcting =
+      Server.people.correct_address(nils.id, Edit.of("nlis@example.com", "nils@example.com"))
     simulate(only: [], () => {
       replies = tasks.map_index(2, i => if i == 0 {
-        anonymous().post_call(Server.reset.set_password(code, "a-password"))
+        anonymous().post_call(Server.reset.set_password(nils.code, "a-password"))
       } else {
         cook.post_call(correcting)
       })
 
       expect replies.map(reply => reply.status()).sorted() == [200, 400]
-      nils = cook.send(Server.people.list()).first_where(it => it.id == id) else never
-      expect nils.is_invited == (replies[1].status() == 200)
-      expect nils.email == if nils.is_invited { "nils@example.com" } else { "nlis@example.com" }
+      listed = cook.send(Server.people.list()).first_where(it => it.id == nils.id) else never
+      expect listed.is_invited == (replies[1].status() == 200)
+      expect listed.email == if listed.is_invited { "nils@example.com" } else { "nlis@example.com" }
     })
   })
 }
@@ -284,11 +284,11 @@ test "if Nils accepts while the cook corrects his address, just one of the two s
 test "a form that's been left open doesn't put back an address that someone else has corrected" {
   play(() => {
     (cook, admin) = (hire_cook(), signed_in("admin"))
-    (id, _) = mistype_nils(cook)
+    nils = invite(cook, "Nils", mailbox: "nlis")
     tab = open_form(cook, "nlis@example.com")
-    check_correction(admin, id, :nlis, :nils)
+    check_correction(admin, nils.id, :nlis, :nils)
     expect tab.value("Email") == "nils@example.com"
-    expect refusal(cook, id, "nlis@example.com").contains("changed")
+    expect refusal(cook, nils.id, "nlis@example.com").contains("changed")
   })
 }
 
@@ -296,18 +296,18 @@ test "while mail is down, earlier links end at once, and only the last address g
   last = each(Mailbox.nlis, :nils)
   play(() => {
     cook = hire_cook()
-    (id, code) = mistype_nils(cook)
+    nils = invite(cook, "Nils", mailbox: "nlis")
     set_peer("smtp", :down)
     _ = cook.send(
-      Server.people.correct_address(id, Edit.of("nlis@example.com", "nlis@example.com"))
+      Server.people.correct_address(nils.id, Edit.of("nlis@example.com", "nlis@example.com"))
     )
-    expect not accepts(code)
+    expect not accepts(nils.code)
     _ = cook.send(
-      Server.people.correct_address(id, Edit.of("nlis@example.com", "niels@example.com"))
+      Server.people.correct_address(nils.id, Edit.of("nlis@example.com", "niels@example.com"))
     )
     wait(1m)
     _ = cook.send(
-      Server.people.correct_address(id, Edit.of("niels@example.com", email_of(last.name)))
+      Server.people.correct_address(nils.id, Edit.of("niels@example.com", email_of(last.name)))
     )
     since = checkpoint()
     set_peer("smtp", :ok)
@@ -320,7 +320,7 @@ test "while mail is down, earlier links end at once, and only the last address g
 test "a corrected address can reset a forgotten password" {
   play(() => {
     (cook, since) = (hire_cook(), checkpoint())
-    check_correction(cook, mistype_nils(cook).0, :nlis, :nils)
+    check_correction(cook, invite(cook, "Nils", mailbox: "nlis").id, :nlis, :nils)
     expect accepts(mailed_code("nils", since))
     later = checkpoint()
     anonymous().send(Server.reset.send_link("nils@example.com"))
@@ -330,15 +330,12 @@ test "a corrected address can reset a forgotten password" {
 
 // ## Inviting at an address that's already invited
 
-// Jon is invited to shift A, aboard, and listed at yesterday's cod.
-data Invitee { cook: TestClient, id: Text, code: Text, cod: Text }
-
-fn invite_jon() -> Invitee {
-  (cook, since) = (hire_cook(), checkpoint())
-  cook.send(Server.people.invite("Jon", "jon@example.com", :crew, :a))
-  (id, code) = (id_of(cook, "jon"), mailed_code("jon", since))
-  cook.send(Server.crew.set_aboard(id, true))
-  Invitee { cod: serve(cook, "Cod", 1, [Sailor { client: anonymous(), id }]), cook, id, code }
+// Jon is only invited, but is aboard, and listed at yesterday's cod. Returns him and the cod's id.
+fn jon_at_the_cod(cook: TestClient) -> (Sailor, Text) {
+  jon = invite(cook, "Jon")
+  cook.send(Server.crew.set_aboard(jon.id, true))
+  cod = serve(cook, "Cod", 1, [jon])
+  (jon, cod)
 }
 
 const jon_has_it =
@@ -346,18 +343,19 @@ const jon_has_it =
 
 test "nobody is invited at Jon's address, and he keeps all that he had" {
   play(() => {
-    (jon, admin) = (invite_jon(), signed_in("admin"))
+    (cook, admin) = (hire_cook(), signed_in("admin"))
+    (jon, _) = jon_at_the_cod(cook)
     (rows, everyone, since) = (galley_rows(), admin.send(Server.people.list()), checkpoint())
     for (staff, invitation) in [
-      (jon.cook, Server.people.invite("Siv", "jon@example.com", :crew, :a)),
-      (jon.cook, Server.people.invite("Siv", "JON@example.com", :crew, :a)),
-      (jon.cook, Server.people.invite("Jon", "jon@example.com", :crew, :b)),
+      (cook, Server.people.invite("Siv", "jon@example.com", :crew, :a)),
+      (cook, Server.people.invite("Siv", "JON@example.com", :crew, :a)),
+      (cook, Server.people.invite("Jon", "jon@example.com", :crew, :b)),
       (admin, Server.people.invite("Jon", "jon@example.com", :cook, :a)),
     ] {
       expect staff.send(invitation) fails e and e.message == jon_has_it
     }
 
-    tab = jon.cook.open_tab("/people")
+    tab = cook.open_tab("/people")
     tab.type("Their name", "Siv")
     tab.type("Their email", "jon@example.com")
     tab.click("Invite")
@@ -371,11 +369,12 @@ test "nobody is invited at Jon's address, and he keeps all that he had" {
 
 test "once Jon's invitation is withdrawn, Siv starts afresh at his address" {
   play(() => {
-    Invitee { cook, id, cod, .. } = invite_jon()
-    cook.send(Server.people.withdraw(id))
+    cook = hire_cook()
+    (jon, cod) = jon_at_the_cod(cook)
+    cook.send(Server.people.withdraw(jon.id))
     cook.send(Server.people.invite("Siv", "jon@example.com", :crew, :a))
     siv = cook.send(Server.crew.list()).first_where(it => it.name == "Siv") else never
-    expect siv.id != id and not siv.is_aboard and not siv.has_left
+    expect siv.id != jon.id and not siv.is_aboard and not siv.has_left
     expect cook.send(Server.logbook.entry(cod)).places.map(it => copy it.name) == ["Jon"]
   })
 }
@@ -388,9 +387,10 @@ test "the refusal says what stands in the way of a new link, and expiry doesn't"
   )
 
   play(() => {
-    Invitee { cook, id, .. } = invite_jon()
-    signed_in("admin").send(Server.people.set_role(id, role))
-    if is_disabled { cook.send(Server.people.set_disabled(id, true)) }
+    cook = hire_cook()
+    (jon, _) = jon_at_the_cod(cook)
+    signed_in("admin").send(Server.people.set_role(jon.id, role))
+    if is_disabled { cook.send(Server.people.set_disabled(jon.id, true)) }
     wait(8 * 24h)
     expect cook.send(Server.people.invite("Siv", "jon@example.com", :crew, :a)) fails e
       and e.message == "{jon_has_it}{ending}"
@@ -448,18 +448,18 @@ test "whoever is invited, and wherever, everyone who was there before stays as t
   set_time_limit(5m)
   play(() => {
     (cook, admin) = (hire_cook(), signed_in("admin"))
-    (id, code) = mistype_nils(admin, role: role)
-    cook.send(Server.crew.set_aboard(id, true))
+    nils = invite(admin, "Nils", role: role, mailbox: "nlis")
+    cook.send(Server.crew.set_aboard(nils.id, true))
     match standing {
       :waiting => {}
       :expired => wait(8 * 24h)
-      :corrected => check_correction(admin, id, :nlis, :nils)
-      :accepted => expect accepts(code)
-      :withdrawn => admin.send(Server.people.withdraw(id))
+      :corrected => check_correction(admin, nils.id, :nlis, :nils)
+      :accepted => expect accepts(nils.code)
+      :withdrawn => admin.send(Server.people.withdraw(nils.id))
     }
 
     if is_disabled and standing is not :withdrawn {
-      admin.send(Server.people.set_disabled(id, true))
+      admin.send(Server.people.set_disabled(nils.id, true))
     }
 
     for at, attempt in attempts {

@@ -4,17 +4,12 @@ import server/scenarios { anonymous, TestClient }
 import ./account
 import ./ashore
 import ./crew
-import ./ferry { days_ago, hire, hire_cook, Sailor, serve }
+import ./ferry { days_ago, hire, hire_cook, invite, Sailor, serve }
 import ./logbook
 import ./main { play }
-import ./people { id_of }
+import ./people
 
 with scenarios, test_tabs
-
-fn invite_nils(cook: TestClient) -> Sailor {
-  cook.send(Server.people.invite("Nils", "nils@example.com", :crew, :b))
-  Sailor { client: anonymous(), id: id_of(cook, "nils") }
-}
 
 fn take_off(cook: TestClient, person: Sailor, ago: Int) {
   expect cook.send(Server.ashore.take_off(person.id, days_ago(ago), days_ago(ago))).count == 1
@@ -30,7 +25,7 @@ fn boxes(tab: BrowserTab) -> List<Text> { tab.texts(css(".tick")) }
 test "a cook lists two leavers again at the dinner that she took them off" {
   play(() => {
     (cook, liv, per) = (hire_cook(), hire("Liv"), hire("Per"))
-    nils = invite_nils(cook)
+    nils = invite(cook, "Nils", :b)
     _ = serve(cook, "Soup", 30, [liv, per])
     (soup, last) = (serve(cook, "Soup", 2, [liv, per, nils]), serve(cook, "Soup", 1, [liv, per]))
     per.rate(last, 4)
@@ -60,14 +55,14 @@ type Fate = stays | is_disabled | is_invited | is_withdrawn | is_disabled_invite
 
 // Returns Nils, and the label on his box.
 fn Fate.befall_nils(self, cook: TestClient) -> (Sailor, Text) {
-  nils = if self is :stays | :is_disabled { hire("Nils") } else { invite_nils(cook) }
+  nils = if self is :stays | :is_disabled { hire("Nils") } else { invite(cook, "Nils", :b) }
   match self {
     :stays | :is_invited => return (nils, "Nils")
     :is_disabled | :is_disabled_invitee => cook.send(Server.people.set_disabled(nils.id, true))
     :is_withdrawn | :is_replaced => cook.send(Server.people.withdraw(nils.id))
   }
 
-  if self is :is_replaced { _ = invite_nils(cook) }
+  if self is :is_replaced { _ = invite(cook, "Nils", :b) }
   (nils, "Nils (left)")
 }
 

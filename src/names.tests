@@ -7,7 +7,7 @@ import ./account
 import ./crew
 import ./dinners
 import ./dishes
-import ./ferry { dinner_of, feed, hire, hire_cook, hire_shifts, rows, Sailor, serve }
+import ./ferry { dinner_of, feed, hire, hire_cook, hire_shifts, rows, Sailor, serve, signed_in }
 import ./logbook
 import ./main { play }
 import ./people
@@ -254,14 +254,14 @@ test "someone who comes back after their name was taken gets a number" {
     cook.send(Server.people.invite("Ola", "other@example.com", :crew, :a))
     cook.send(Server.people.set_disabled(ola.id, false))
     expect current_names(cook) == ["Admin", "Kari", "Ola", "Ola 2"]
-    expect account.signed_in("Ola").send(Server.account.my_name()) == "Ola 2"
+    expect signed_in("Ola").send(Server.account.my_name()) == "Ola 2"
   })
 }
 
 test "so does an admin who is added beside the first" {
   play(() => {
     start(["ADMIN_EMAIL=second@example.com"])
-    expect current_names(account.signed_in("second")) == ["Admin", "Admin 2"]
+    expect current_names(signed_in("second")) == ["Admin", "Admin 2"]
   })
 }
 

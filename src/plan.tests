@@ -2,9 +2,9 @@ import calls { Edit }
 import test_tabs { css }
 import server/scenarios { anonymous, kill, start, wait }
 import ./crew
-import ./ferry { feed, hire_cook, serve }
+import ./ferry { feed, hire_cook, invite, serve }
 import ./main { play }
-import ./people { id_of }
+import ./people
 import ./ratings
 import ./reports
 import ./spell { day, run, Spell }
@@ -39,8 +39,7 @@ test "when a day comes, the ticks take the place of its list" {
 test "someone who leaves is taken off every list, and doesn't come back to them" {
   play(() => {
     spell = Spell()
-    spell.cook.send(Server.people.invite("Ann", "ann@example.com", :crew, :a))
-    (ann, ola) = (id_of(spell.cook, "Ann"), copy spell.a[1].id)
+    (ann, ola) = (invite(spell.cook, "Ann").id, copy spell.a[1].id)
     spell.cook.send(Server.plan.set_expected([ann, ola], run(27, 27)))
     expect spell.lists()[27] == "Ann Ola"
     spell.cook.send(Server.people.withdraw(ann))

@@ -7,13 +7,12 @@ import server/scenarios { TestClient, wait }
 import ../share/rest { Rest }
 import ../share/scores { Average, Score }
 import ../share/shifts { Shift }
-import ./account { signed_in }
 import ./advice { Verdict }
 import ./ashore
 import ./crew
 import ./dinners
 import ./dishes
-import ./ferry { days_ago, dinner_of, hire, hire_cook, Sailor }
+import ./ferry { days_ago, dinner_of, hire, hire_cook, Sailor, signed_in }
 import ./filling { Filled }
 import ./learning { plain_average, plain_rest, scores_from, Tasting }
 import ./logbook
