@@ -5,45 +5,16 @@ import time
 import server/scenarios { anonymous, wait }
 import ./crew
 import ./dinners
-import ./ferry {
-  days_ago, dinner_of, feed, hire, hire_cook, hire_shifts, rows, Sailor, serve, signed_in,
-}
+import ./ferry { days_ago, dinner_of, hire, hire_cook, rows, Sailor, serve, signed_in }
 import ./logbook
 import ./main { play }
 import ./people
 import ./ratings
 import ./reports
-import ./spell { Spell }
+import ./setups { SickLeave }
 import ./tonight
 
 with scenarios
-
-// Liv, Ola and Per are aboard, and expected on days 1 to 3. Ola went home sick, but is still
-// ticked.
-pub data SickLeave { spell: Spell, liv: Sailor, ola: Sailor, per: Sailor, ids: List<Text> }
-
-pub fn SickLeave.new() -> SickLeave {
-  (cook, (a, b)) = (hire_cook(), hire_shifts())
-  [liv, ola, per] = copy a else never
-  feed(cook, "Soup", 40, a, [5, 5, 4])
-  feed(cook, "Cod", 30, a, [5, 5, 5])
-  ids: List<Text> = [
-    serve(cook, "Komle", 6, a),
-    serve(cook, "Cod", 5, a),
-    serve(cook, "Tacos", 4, [liv, per]),
-    serve(cook, "Soup", 3, a),
-    serve(cook, "Komle", 3, a),
-    serve(cook, "Pizza", 2, a),
-    serve(cook, "Cod", 1, a),
-  ]
-  for diner in [liv, per] { diner.rate(ids[4], 4) }
-  for diner in a { diner.rate(ids[6], 3) }
-  cook.send(Server.crew.change_shift(:a))
-  spell = Spell { cook, a, b }
-  spell.list(1, 3, spell.a)
-  spell.plan(2, "Soup")
-  SickLeave { spell, liv, ola, per, ids }
-}
 
 // `first` and `last` are days ago.
 fn was_ashore(person: Sailor, first: Int, last: Int) -> ExportCall<TakenOff> {

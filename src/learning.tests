@@ -290,7 +290,7 @@ test "leftovers that are eaten later than the next day can still hide a drop" {
   expect learn(after(2, List.filled(24, 5)) + bored) == :holds_up(2)
 }
 
-// A limit that README.md owns up to, and NOTES.md asks about.
+// A limit that README.md owns up to.
 test "a later step has to convince without the ratings before the first" {
   dull = after(1, [4, 4, 4]) + after(3, [4, 4, 4]) + after(20, List.filled(6, 5))
   expect needed(dull) == 12

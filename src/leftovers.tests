@@ -4,9 +4,9 @@ import server/scenarios { wait }
 import ../share/rest { Rest }
 import ../share/scores { Average, Score }
 import ./advice { Verdict }
-import ./crew
 import ./ferry { feed, hire_cook, hire_shifts, serve }
 import ./main { play }
+import ./setups { six, six_aboard_after }
 import ./spell { Spell }
 import ./tonight { Candidate }
 import ./reports
@@ -16,16 +16,9 @@ with scenarios
 // All six are aboard. They give 5s when they're rested, `leftovers` on four next days, and `repeat`
 // for the stew of 4 days ago, which came after a gap of 4 days.
 fn lamb_stew(leftovers: Score, repeat: Score) -> Spell {
-  (cook, (a, b)) = (hire_cook(), hire_shifts())
-  everyone = a + b
-  for ago in [92, 71, 50, 29, 8] { feed(cook, "Lamb stew", ago, everyone, List.filled(6, 5)) }
-  for ago in [91, 70, 49, 28] {
-    feed(cook, "Lamb stew", ago, everyone, List.filled(6, leftovers))
-  }
-
-  feed(cook, "Lamb stew", 4, everyone, List.filled(6, repeat))
-  for sailor in everyone { cook.send(Server.crew.set_aboard(sailor.id, true)) }
-  Spell { cook, a, b }
+  rested = [92, 71, 50, 29, 8].map(ago => (ago, six(5)))
+  next_day = [91, 70, 49, 28].map(ago => (ago, six(leftovers)))
+  six_aboard_after("Lamb stew", rested + next_day + [(4, six(repeat))])
 }
 
 fn stew_tonight(spell: Spell) -> Candidate {

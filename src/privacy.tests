@@ -1,5 +1,4 @@
-// What a shipmate can and can't learn from a dish's chart and its rest. Those count diners with
-// different gaps apart, so they tell more than a dinner's average does.
+// What a shipmate can and can't learn of other people's ratings.
 import calls { Edit, Seen }
 import server/scenarios { anonymous, Reply, TestClient }
 import server/two_worlds
@@ -17,6 +16,43 @@ import ./spell { day, run }
 import ./stores
 
 with scenarios
+
+// ## What's promised
+// Each of these scenes runs twice, with different secrets. Per then makes every call, and the test
+// fails if any reply differs.
+
+// `two_worlds` can't make up these calls by itself. The dinner is one of fish soup.
+fn make_the_other_calls(per: TestClient, cook: TestClient, dinner_id: Str, shipmate: Sailor) {
+  entry = cook.send(Server.logbook.entry(dinner_id))
+  _ = per.send(Server.stores.list(run(0, 27)))
+  _ = per.post_call(Server.dishes.rename(entry.dish_id, Edit.of("Fish soup", "Gruel")))
+  _ = per.post_call(Server.dinners.delete(Seen.of(entry.deletion else never)))
+  _ = per.post_call(Server.account.rename(Edit.of("Per", "Pål")))
+  _ = per.post_call(Server.ashore.take_off(shipmate.id, day(-27), day(0)))
+}
+
+test "at a dish's first dinner, a shipmate can't read a note, or tell who gave which score" {
+  set_time_limit(5m)
+  two_worlds.run(play, worlds => {
+    (cook, ola, liv, per) = (hire_cook(), hire("Ola"), hire("Liv"), hire("Per"))
+    soup = serve(cook, "Fish soup", 0, [ola, liv, per])
+    per.rate(soup, 3)
+    _ = worlds.secretly_either(
+      owner: cook,
+      outsiders: [per.client, anonymous()],
+      () => {
+        ola.rate(soup, 1, "Too salty")
+        liv.client.post_call(liv.rating(soup, 5))
+      },
+      () => {
+        ola.rate(soup, 5, "Perfect")
+        liv.client.post_call(liv.rating(soup, 1))
+      },
+    )
+
+    make_the_other_calls(per.client, cook, soup, ola)
+  })
+}
 
 // Per is the curious one. At the dinner `id`, which only he has rated so far, his gap is 3 days, as
 // are Liv's and Ola's. Eva's is 50 days, and it's Jon's first time, so both of theirs count as 42.
@@ -43,7 +79,8 @@ fn Supper.report_for_per(self) -> Report {
   @per.client.send(Server.reports.one(@per.client.send(Server.logbook.entry(@id)).dish_id))
 }
 
-// The scene runs twice. Per then makes every call, and the test fails if any reply differs.
+// A dish's chart and its rest count diners with different gaps apart, so they tell more than a
+// dinner's average does.
 test "no reply shows a note, a swap between diners with the same gap, or a dish's first two scores" {
   set_time_limit(5m)
   two_worlds.run(play, worlds => {
@@ -73,14 +110,7 @@ test "no reply shows a note, a swap between diners with the same gap, or a dish'
     // There really is a chart and a learned rest for a score to leak through.
     report = supper.report_for_per()
     expect report.dish.rest is :suffers(_) and report.points.map(it => it.average.count) == [3, 8]
-
-    // The test can't make up these calls by itself.
-    _ = per.send(Server.stores.list(run(0, 27)))
-    entry = supper.cook.send(Server.logbook.entry(supper.id))
-    _ = per.post_call(Server.dishes.rename(entry.dish_id, Edit.of("Fish soup", "Gruel")))
-    _ = per.post_call(Server.dinners.delete(Seen.of(entry.deletion else never)))
-    _ = per.post_call(Server.account.rename(Edit.of("Per", "Pål")))
-    _ = per.post_call(Server.ashore.take_off(supper.others[0].id, day(-27), day(0)))
+    make_the_other_calls(per, supper.cook, supper.id, supper.others[0])
   })
 }
 

@@ -2,13 +2,10 @@ import calls { Edit }
 import tasks
 import test_tabs { css }
 import server/scenarios { TestClient, anonymous, becomes_true, kill, start, wait }
-import server/two_worlds
 import ./dinners { Deletion }
 import ./ferry { dinner_of, feed, hire, hire_cook, hire_shifts, serve }
 import ./logbook
 import ./main { play }
-import ./account
-import ./ashore
 import ./dishes
 import ./reports
 
@@ -106,36 +103,6 @@ test "a cook can't delete a rating that they didn't know about" {
     }))) fails e and e.code == "changed_elsewhere"
 
     cook.send(Server.dinners.delete(Seen.of(Deletion { id, details, rating_count: 1 })))
-  })
-}
-
-// The scene runs twice, with the two ratings swapped and other notes. Per then makes every call,
-// and the test fails if any reply differs.
-test "at a dish's first dinner, a shipmate can't read a note, or tell who gave which score" {
-  set_time_limit(5m)
-  two_worlds.run(play, worlds => {
-    (cook, ola, liv, per) = (hire_cook(), hire("Ola"), hire("Liv"), hire("Per"))
-    soup = serve(cook, "Fish soup", 0, [ola, liv, per])
-    per.rate(soup, 3)
-    _ = worlds.secretly_either(
-      owner: cook,
-      outsiders: [per.client, anonymous()],
-      () => {
-        ola.rate(soup, 1, "Too salty")
-        liv.client.post_call(liv.rating(soup, 5))
-      },
-      () => {
-        ola.rate(soup, 5, "Perfect")
-        liv.client.post_call(liv.rating(soup, 1))
-      },
-    )
-
-    // The test can't make up these calls by itself.
-    entry = cook.send(Server.logbook.entry(soup))
-    _ = per.client.post_call(Server.dishes.rename(entry.dish_id, Edit.of("Fish soup", "Gruel")))
-    _ = per.client.post_call(Server.dinners.delete(Seen.of(entry.deletion else never)))
-    _ = per.client.post_call(Server.account.rename(Edit.of("Per", "Pål")))
-    _ = per.client.post_call(Server.ashore.take_off(ola.id, entry.date, entry.date))
   })
 }
 

@@ -2,7 +2,7 @@ import test_tabs { css }
 import server/scenarios
 import ./ferry { feed, hire, hire_cook, hire_shifts, rows, serve }
 import ./main { play }
-import ./tonight { a_month_at_sea }
+import ./setups { a_month_at_sea }
 import ./crew
 import ./dishes
 

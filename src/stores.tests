@@ -1,9 +1,9 @@
 import test_tabs { css }
 import server/scenarios
-import ./ashore { SickLeave }
 import ./dishes
 import ./ferry { hire_cook, rows, serve }
 import ./main { play }
+import ./setups { SickLeave }
 import ./spell { run, Spell }
 
 with scenarios

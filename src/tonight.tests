@@ -1,25 +1,11 @@
 import test_tabs { BrowserTab, css }
-import server/scenarios { TestClient, becomes_true, wait }
-import ../share/scores { Score }
+import server/scenarios { becomes_true, wait }
 import ./crew
-import ./ferry { feed, hire, hire_cook, hire_shifts, Sailor, serve }
+import ./ferry { feed, hire, hire_cook, hire_shifts, serve }
 import ./main { play }
+import ./setups { a_month_at_sea, six, six_aboard_after }
 
 with scenarios
-
-// Fish soup gets 4.7 when it's rested, and 2.3 after three days. It had recovered after 21, so it
-// needs 12. Shift A last had it six days ago, and shift B never has.
-pub fn a_month_at_sea() -> (TestClient, List<Sailor>, List<Sailor>) {
-  (cook, (a, b)) = (hire_cook(), hire_shifts())
-  feed(cook, "Fish soup", 30, a, [5, 5, 4])
-  feed(cook, "Fish soup", 27, a, [2, 2, 3])
-  feed(cook, "Fish soup", 6, a, [5, 4, 5])
-  feed(cook, "Bacalao", 7, a + b, [3, 3, 3, 4, 4, 4])
-  feed(cook, "Lutefisk", 20, b, [3, 3, 4])
-  feed(cook, "Tacos", 2, b, [4, 4, 4])
-  feed(cook, "Komle", 15, b, [5, 5])
-  (cook, a, b)
-}
 
 fn dishes_in(tab: BrowserTab) -> (List<Text>, List<Text>) {
   (tab.texts(css(".suggested .dish-name")), tab.texts(css(".too-soon .dish-name")))
@@ -117,20 +103,10 @@ test "a dish is suggested if its average rounds to 3.5, so from exactly 3.45" wi
 
 // ## Dishes that recover in stages
 
-fn six(score: Score) -> List<Score> { List.filled(6, score) }
-
-// Six diners are aboard. They ate each of these dinners, which are given by how long ago they were
-// and what they scored. Returns the cook's screen.
-fn tonight_after(dish: Str, dinners: List<(Int, List<Score>)>) -> BrowserTab {
-  (cook, (a, b)) = (hire_cook(), hire_shifts())
-  for sailor in a + b { cook.send(Server.crew.set_aboard(sailor.id, true)) }
-  for (ago, given) in dinners { feed(cook, dish, ago, a + b, given) }
-  cook.open_tab("/")
-}
-
 test "soup that's awful after a day and dull after three rests for 12" with test_tabs {
   play(() => {
-    tab = tonight_after("Soup", [(27, []), (7, six(5)), (4, six(3)), (3, six(1))])
+    spell = six_aboard_after("Soup", [(27, []), (7, six(5)), (4, six(3)), (3, six(1))])
+    tab = spell.cook.open_tab("/")
     expect dishes_in(tab) == ([], ["Soup"]) and tab.is_visible("Ready Wed, Mar 10")
     expect tab.is_visible("Falls from 5.0 to 2.0 when it's back in under 12 days.")
     tab.click("Soup")
@@ -148,7 +124,8 @@ test "a second step that's missing, or too weak to convince, doesn't lengthen th
     with test_tabs {
   (after_three_days, liking) = each((six(5), "5.0"), ([4, 4, 4, 5, 5, 5], "4.8"))
   play(() => {
-    tab = tonight_after("Soup", [(27, []), (7, six(5)), (4, after_three_days), (3, six(1))])
+    spell = six_aboard_after("Soup", [(27, []), (7, six(5)), (4, after_three_days), (3, six(1))])
+    tab = spell.cook.open_tab("/")
     expect dishes_in(tab) == (["Soup"], []) and tab.texts(css(".suggested .stars")) == [liking]
     tab.click("Soup")
     expect tab.texts(css(".stats dd"))[..3] == [liking, "from 12 ratings", "2 days"]
@@ -157,7 +134,9 @@ test "a second step that's missing, or too weak to convince, doesn't lengthen th
 
 test "komle that recovers in three steps rests until the last" with test_tabs {
   play(() => {
-    tab = tonight_after("Komle", [(36, []), (16, six(5)), (7, six(4)), (4, six(3)), (3, six(1))])
+    spell =
+      six_aboard_after("Komle", [(36, []), (16, six(5)), (7, six(4)), (4, six(3)), (3, six(1))])
+    tab = spell.cook.open_tab("/")
     expect dishes_in(tab) == ([], ["Komle"]) and tab.is_visible("Ready Sat, Mar 13")
     expect tab.is_visible("Falls from 5.0 to 2.7 when it's back in under 15 days.")
     tab.click("Komle")
