@@ -2,6 +2,7 @@
 import widgets/dialog
 import ../../src/ashore { TakenOff }
 import ../../src/crew { Shipmate }
+import ./crew_ticks { marked_name }
 import ./figures { day_text }
 import ./layout { Field }
 
@@ -22,9 +23,7 @@ pub view AshoreDialog(shipmates: List<Shipmate>, on.close) {
           <select name="person" required autofocus>
             <option value="">"Choose someone"</option>
             for shipmate in shipmates {
-              <option value={shipmate.id}>
-                if shipmate.has_left { "{shipmate.name} (left)" } else { "{shipmate.name}" }
-              </option>
+              <option value={shipmate.id}>{marked_name(shipmate)}</option>
             }
           </select>
         </label>

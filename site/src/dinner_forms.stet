@@ -4,11 +4,12 @@ import icons { Icon }
 import router
 import text_search
 import widgets/combobox { Combobox }
-import ../../share/shifts { Shift }
 import ../../share/spelling { closest, objection }
 import ../../src/crew { Shipmate }
 import ../../src/dinners { Details }
 import ../../src/dishes { DishName }
+import ../../src/state { Diners }
+import ./crew_ticks { Ticks, TicksByShift }
 import ./layout { Field, Shell }
 
 view NewDinnerScreen(dish: Text = "") at "/dinners/new" in Shell {
@@ -33,12 +34,13 @@ view NewDinnerScreen(dish: Text = "") at "/dinners/new" in Shell {
       router.replace("/dinners/{id}")
     }
   >
-    <DishField dish={edit @draft.dish} menu={@menu} retired={@retired}/>
-    <DayAndDiners dinner={edit @draft} shipmates={@shipmates} listed={[]}/>
-    <footer>
-      <button class="primary">"Log dinner"</button>
-      <button type="button" on.click={router.return_to("/dinners")}>"Cancel"</button>
-    </footer>
+    <DinnerFields
+      dinner={edit @draft}
+      shipmates={@shipmates}
+      menu={@menu}
+      retired={@retired}
+      on.cancel={router.return_to("/dinners")}
+    />
   </form>
 }
 
@@ -60,49 +62,54 @@ view CorrectionScreen(id: Text) at "/dinners/{id}/correct" in Shell {
       router.return_to("/dinners/{id}")
     }
   >
-    <DishField dish={edit @draft.dish} menu={@menu} retired={@retired}/>
-    <DayAndDiners
+    <DinnerFields
       dinner={edit @draft}
+      saved={@saved}
       shipmates={@shipmates}
-      listed={@saved.diners}
-      may_add_leavers
+      menu={@menu}
+      retired={@retired}
+      on.cancel={router.return_to("/dinners/{id}")}
     />
-    <footer>
-      <button class="primary">"Save"</button>
-      <button type="button" on.click={router.return_to("/dinners/{id}")}>"Cancel"</button>
-    </footer>
   </form>
 }
 
-// `listed` has the diners who are already saved.
-view DayAndDiners(
+// All that's inside either form. `saved` is the dinner that's being corrected, if any.
+view DinnerFields(
   edit dinner: Draft<Details>,
+  saved: Details? = none,
   shipmates: List<Shipmate>,
-  listed: List<Text>,
-  may_add_leavers: Bool = false,
+  menu: List<Text>,
+  retired: List<Text>,
+  on.cancel,
 ) {
-  var are_leavers_shown = false
-  live leavers = shipmates.filter(it => it.has_left and not listed.has(it.id))
-
-  // A tick is saved whether or not it's drawn, so a ticked leaver always has a box: with the other
-  // leavers while those are shown, and otherwise in their shift.
-  live ticked = @dinner.diners.map(diner => Text(diner.text()))
-  live offered = shipmates.filter(
-    it => not it.has_left or listed.has(it.id) or (@ticked.has(it.id) and not @are_leavers_shown)
-  )
-
+  <DishField dish={edit @dinner.dish} menu={menu} retired={retired}/>
   <Field label="Day" type="date" value={edit @dinner.date} required/>
+  <DinersField diners={edit @dinner.diners} saved={saved?.diners} shipmates={shipmates}/>
+  <footer>
+    <button class="primary">
+      if saved is none { "Log dinner" } else { "Save" }
+    </button>
+    <button type="button" on.click={on.cancel()}>"Cancel"</button>
+  </footer>
+}
+
+// A correction can also list someone who has left. While those are shown, their boxes are under the
+// button and not in their shifts.
+view DinersField(edit diners: Draft<Diners>, saved: List<Text>?, shipmates: List<Shipmate>) {
+  var are_leavers_shown = false
+  live ticked = @diners.map(diner => Text(diner.text()))
+  live leavers = shipmates.filter(it => it.has_left and saved is some(ids) and not ids.has(it.id))
+  live in_shifts = shipmates.filter(it => not (@are_leavers_shown and @leavers.has(it)))
+
   <fieldset name="diners" class="diners">
     <legend>"Who ate it?"</legend>
-    for shift in Shift.all {
-      members = @offered.filter(shipmate => shipmate.shift == shift)
-      if members.is_empty() { continue }
-      <div role="group" aria-label={shift.label}>
-        <p class="shift-heading muted">{shift.label}</p>
-        <DinerTicks dinner={edit @dinner} people={members}/>
-      </div>
-    }
-    if may_add_leavers and not @leavers.is_empty() {
+    <TicksByShift shipmates={@in_shifts} ticked={@ticked} saved={saved else []}>
+      view heading(shift) { <p class="shift-heading muted">{shift.label}</p> }
+      view checkbox(id) {
+        <input type="checkbox" value={id} checked={edit @diners}/>
+      }
+    </TicksByShift>
+    if not @leavers.is_empty() {
       <div class="leavers">
         <button
           type="button"
@@ -113,21 +120,16 @@ view DayAndDiners(
           "Those who have left"
           <Icon name={if @are_leavers_shown { icons.chevron_up } else { icons.chevron_down }}/>
         </button>
-        if @are_leavers_shown { <DinerTicks dinner={edit @dinner} people={@leavers}/> }
+        if @are_leavers_shown {
+          <Ticks people={@leavers}>
+            view checkbox(id) {
+              <input type="checkbox" value={id} checked={edit @diners}/>
+            }
+          </Ticks>
+        }
       </div>
     }
   </fieldset>
-}
-
-view DinerTicks(edit dinner: Draft<Details>, people: List<Shipmate>) {
-  <div class="ticks">
-    for shipmate in people {
-      <label class="tick">
-        <input type="checkbox" value={shipmate.id} checked={edit @dinner.diners}/>
-        if shipmate.has_left { "{shipmate.name} (left)" } else { "{shipmate.name}" }
-      </label>
-    }
-  </div>
 }
 
 view DishField(edit dish: Draft<DishName>, menu: List<Text>, retired: List<Text>) {

@@ -7,6 +7,7 @@ import ../../share/shifts { Shift }
 import ../../src/crew { Shipmate }
 import ../../src/filling { Filled }
 import ../../src/plan { MenuItem, PlanDay, Run }
+import ./crew_ticks { TicksByShift }
 import ./figures { day_text, days }
 import ./layout { Field }
 
@@ -81,9 +82,6 @@ pub view ListDialog(
   var draft = Draft<List<Text>>.blank().preset((edit new) => new.set(people))
   live ticked = @draft.map(id => Text(id.text()))
 
-  // A tick is saved whether or not it's drawn, so someone who leaves meanwhile keeps their box.
-  live offered = shipmates.filter(it => not it.has_left or @ticked.has(it.id))
-
   // As in a crew change, relief crew stay as they are.
   fn tick_shift(shift: Shift) {
     chosen = shipmates.filter(
@@ -103,10 +101,8 @@ pub view ListDialog(
     >
       <h2>"Who is expected?"</h2>
       <RunFields run={run} within={within}/>
-      for shift in Shift.all {
-        members = @offered.filter(shipmate => shipmate.shift == shift)
-        if members.is_empty() { continue }
-        <div role="group" aria-label={shift.label}>
+      <TicksByShift shipmates={shipmates} ticked={@ticked}>
+        view heading(shift) {
           <div class="row shift-heading">
             <h3>{shift.label}</h3>
             if shift is not :relief {
@@ -115,16 +111,11 @@ pub view ListDialog(
               </button>
             }
           </div>
-          <div class="ticks">
-            for shipmate in members {
-              <label class="tick">
-                <input type="checkbox" value={shipmate.id} checked={edit @draft}/>
-                if shipmate.has_left { "{shipmate.name} (left)" } else { "{shipmate.name}" }
-              </label>
-            }
-          </div>
-        </div>
-      }
+        }
+        view checkbox(id) {
+          <input type="checkbox" value={id} checked={edit @draft}/>
+        }
+      </TicksByShift>
       <p class="muted">"This replaces those days' lists, and keeps their dishes."</p>
       <footer>
         <button class="primary">"Save"</button>
