@@ -1,4 +1,4 @@
-import test_tabs { css }
+import test_tabs { BrowserTab, css }
 import server/scenarios
 import ./dishes
 import ./ferry { hire_cook, rows, serve }
@@ -84,5 +84,30 @@ test "Stores and Fill refuse a run that's wrong in two ways for its first day ou
       expect cook.send(Server.stores.list(run(first, last))) fails e and e.message == reason
       expect cook.send(Server.plan.fill(run(first, last))) fails e and e.message == reason
     }
+  })
+}
+
+test "each pair of date fields offers just the days that it may have" with test_tabs {
+  play(() => {
+    tab = hire_cook().open_tab("/plan/stores")
+    expect day_fields(tab) == ["03-01 in 03-01..03-28", "03-14 in 03-01..03-28"]
+    tab.type("Last day", "2027-03-05")
+    tab.type("Last day", "")
+
+    // A field that's cleared changes nothing.
+    expect tab.address() == "/plan/stores?last=2027-03-05"
+    for button in ["Back to the plan", "Fill"] { tab.click(button) }
+    expect day_fields(tab) == ["03-01 in 03-01..03-28", "03-14 in 03-01..03-28"]
+    for button in ["Cancel", "Who is expected"] { tab.click(button) }
+    expect day_fields(tab) == ["03-02 in 03-02..03-28", "03-15 in 03-02..03-28"]
+    for button in ["Cancel", "Dinners", "Was ashore"] { tab.click(button) }
+    expect day_fields(tab) == [" in ..", " in .."]
+  })
+}
+
+fn day_fields(tab: BrowserTab) -> List<Text> {
+  ["First day", "Last day"].map(field => {
+    (least, most) = (tab.attribute(field, "min") else "", tab.attribute(field, "max") else "")
+    "{tab.value(field)} in {least}..{most}".replace("2027-", "")
   })
 }

@@ -4,7 +4,7 @@ import ../../src/ashore { TakenOff }
 import ../../src/crew { Shipmate }
 import ./crew_ticks { marked_name }
 import ./figures { day_text }
-import ./layout { Field }
+import ./run_fields { RunFields }
 
 pub view AshoreDialog(shipmates: List<Shipmate>, on.close) {
   var outcome: TakenOff? = none
@@ -27,10 +27,7 @@ pub view AshoreDialog(shipmates: List<Shipmate>, on.close) {
             }
           </select>
         </label>
-        <div class="run">
-          <Field label="First day" name="first" type="date" required/>
-          <Field label="Last day" name="last" type="date" required/>
-        </div>
+        <RunFields/>
         <p class="muted">
           "This takes them off the dinners of those days, both included. Their tick and the plan stay as they are."
         </p>

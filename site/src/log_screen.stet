@@ -15,23 +15,12 @@ view LogScreen(
   edit page: Int = 1,
   edit page_size: Int = 25,
 ) at "/dinners" in Shell {
-  live found = await Server.logbook.page(Query {
-    search: @search,
-    filter: @filter,
-    sort: @sort,
-    page: @page,
-    page_size: @page_size,
-  })
+  live query = query_of(@search, @filter, @sort, @page, @page_size)
 
+  // This can't use `query`, since it's sent before the screen is drawn.
+  live found = await Server.logbook.page(query_of(@search, @filter, @sort, @page, @page_size))
   live is_cook = await Server.account.is_cook()
   live shipmates = await Server.crew.list()
-  live query = Query {
-    search: @search,
-    filter: @filter,
-    sort: @sort,
-    page: @page,
-    page_size: @page_size,
-  }
 
   live columns = [
     data_table.column("dish", "Dish", sortable: false),
@@ -70,6 +59,10 @@ view LogScreen(
   if @is_ashore_open {
     <AshoreDialog shipmates={@shipmates} on.close={@is_ashore_open = false}/>
   }
+}
+
+fn query_of(search: Str, filter: Str, sort: Str, page: Int, page_size: Int) -> Query {
+  Query { search, filter, sort, page, page_size }
 }
 
 view LogCell(line: Line, field: Text) {

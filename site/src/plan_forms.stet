@@ -9,7 +9,7 @@ import ../../src/filling { Filled }
 import ../../src/plan { MenuItem, PlanDay, Run }
 import ./crew_ticks { TicksByShift }
 import ./figures { day_text, days }
-import ./layout { Field }
+import ./run_fields { fortnight_from, RunFields }
 
 pub view DishDialog(day: PlanDay, menu: List<MenuItem>, on.close) {
   var draft = Draft.of(day.planned?.dish.id)
@@ -41,34 +41,6 @@ pub view DishDialog(day: PlanDay, menu: List<MenuItem>, on.close) {
       </footer>
     </form>
   </dialog.Dialog>
-}
-
-// Stores are bought for a fortnight, so that's the run that a form starts with.
-pub fn fortnight_from(first: time.Date) -> Run {
-  Run { first, last: first.plus_days(13) else panic("the clock is far off") }
-}
-
-view RunFields(run: Run, within: Run) {
-  <div class="run">
-    <Field
-      label="First day"
-      name="first"
-      type="date"
-      value={run.first}
-      min="{within.first}"
-      max="{within.last}"
-      required
-    />
-    <Field
-      label="Last day"
-      name="last"
-      type="date"
-      value={run.last}
-      min="{within.first}"
-      max="{within.last}"
-      required
-    />
-  </div>
 }
 
 // `people` start ticked.

@@ -5,8 +5,9 @@ import ../../src/account
 import ../../src/crew
 import ../../src/plan { PlanDay, Run }
 import ./layout { Shell }
-import ./plan_forms { DishDialog, FillDialog, fortnight_from, ListDialog }
+import ./plan_forms { DishDialog, FillDialog, ListDialog }
 import ./planned_dish { PlannedDish, TooSoon }
+import ./run_fields { fortnight_from }
 
 type Form = dish(PlanDay) | list(run: Run, people: List<Text>) | fill
 
@@ -15,7 +16,8 @@ view PlanScreen() at "/plan" in Shell {
   live menu = await Server.plan.menu()
   live shipmates = await Server.crew.list()
   live is_cook = await Server.account.is_cook()
-  live ahead = Run { first: @days[1].date, last: @days[27].date }
+  live whole = Run { first: @days[0].date, last: @days[@days.size - 1].date }
+  live after_today = Run { ..@whole, first: @days[1].date }
   var open: Form? = none
 
   <title>"Plan"</title>
@@ -23,7 +25,7 @@ view PlanScreen() at "/plan" in Shell {
     <hgroup><h1>"Plan"</h1><p>"Dinners for today and the next 27 days."</p></hgroup>
     <a class="button" href="/plan/stores"><Icon name={icons.shopping_cart}/>"Stores"</a>
     if @is_cook {
-      <button on.click={@open = :list(fortnight_from(@ahead.first), [])}>
+      <button on.click={@open = :list(fortnight_from(@after_today.first), [])}>
         <Icon name={icons.users}/>"Who is expected"
       </button>
       <button class="primary" on.click={@open = :fill}>
@@ -53,15 +55,12 @@ view PlanScreen() at "/plan" in Shell {
     />
     some(:list(run, people)) => <ListDialog
       run={run}
-      within={@ahead}
+      within={@after_today}
       people={people}
       shipmates={@shipmates}
       on.close={@open = none}
     />
-    some(:fill) => <FillDialog
-      within={Run { ..@ahead, first: @days[0].date }}
-      on.close={@open = none}
-    />
+    some(:fill) => <FillDialog within={@whole} on.close={@open = none}/>
     none => {}
   }
 }

@@ -4,8 +4,8 @@ import time
 import extra/data_table { Query }
 import ../../src/plan { Run }
 import ../../src/stores { Order }
-import ./layout { Field, Shell }
-import ./plan_forms { fortnight_from }
+import ./layout { Shell }
+import ./run_fields { fortnight_from, RunPicker }
 
 view StoresScreen(
   edit first: time.Date? = none,
@@ -23,24 +23,7 @@ view StoresScreen(
     </hgroup>
     <a class="button" href="/plan">"Back to the plan"</a>
   </header>
-  <div class="run">
-    <Field
-      label="First day"
-      type="date"
-      value={@run.first}
-      min="{@span.first}"
-      max="{@span.last}"
-      on.change={@first = value}
-    />
-    <Field
-      label="Last day"
-      type="date"
-      value={@run.last}
-      min="{@span.first}"
-      max="{@span.last}"
-      on.change={@last = value}
-    />
-  </div>
+  <RunPicker run={@run} within={@span} on.first={@first = value} on.last={@last = value}/>
   if @needed.failure is some(error) {
     <p class="alert danger" role="alert">{error.message}</p>
   } else {
