@@ -134,8 +134,8 @@ view DinersField(edit diners: Draft<Diners>, saved: List<Text>?, shipmates: List
 
 view DishField(edit dish: Draft<DishName>, menu: List<Text>, retired: List<Text>) {
   live typed = @dish.text()
-  live found = closest(menu + retired, @typed)
-  live is_on_menu = @found is some(at) and at < menu.size
+  live found = closest(@typed, menu, retired)
+  live is_on_menu = @found is some(name) and menu.has(name)
 
   <div class="stack dish-field">
     <label for="dish">"Dish"</label>
