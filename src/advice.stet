@@ -1,10 +1,17 @@
 // Whether a dish suits the people who are aboard.
+import extra/text_order
+import ../share/scores { Average }
 import ./gaps { ate, Day }
 import ./tally { is_average_of }
 import ./track_record { TrackRecord }
 
 // A dish is well liked if its average is shown as 3.5 or more, which takes 3.45 before rounding.
-pub const well_liked_tenths = 35
+pub fn is_well_liked(liking: Average?) -> Bool { liking is some(liked) and liked.tenths >= 35 }
+
+// A key for sorting dishes: the best liked as shown comes first, and ties go by name.
+pub fn best_liked_first(liking: Average?, name: Str) -> (Int, Text) {
+  (-(liking?.tenths else 0), text_order.sort_key(name))
+}
 
 pub type Verdict =
   | suggested
@@ -43,8 +50,8 @@ pub fn verdict(record: TrackRecord, aboard: [Text], today: Day) -> Verdict {
     return if record.rest is :suffers(_) { :too_soon } else { :just_had }
   }
 
-  liking = record.liking else return :unrated
-  if liking.tenths >= well_liked_tenths { :suggested } else { :not_loved }
+  if record.liking is none { return :unrated }
+  if is_well_liked(record.liking) { :suggested } else { :not_loved }
 }
 
 // The same line, drawn in the scores themselves and not in their rounded average.

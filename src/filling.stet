@@ -1,6 +1,5 @@
 // Chooses dishes for the plan's empty days.
 import time
-import extra/text_order
 import ./access
 import ./advice
 import ./gaps { Day }
@@ -72,9 +71,9 @@ fn well_liked(db: State) -> List<TrackRecord> {
     .keys()
     .filter(id => not access.dish(db, id).is_retired)
     .map(id => TrackRecord(db, id))
-    .filter(record => record.liking is some(liking) and liking.tenths >= advice.well_liked_tenths)
+    .filter(record => advice.is_well_liked(record.liking))
     .sorted_by(
-      it => (-(it.liking?.tenths else 0), text_order.sort_key(access.dish(db, it.dish_id).name))
+      record => advice.best_liked_first(record.liking, access.dish(db, record.dish_id).name)
     )
 }
 

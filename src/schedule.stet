@@ -48,6 +48,7 @@ pub fn is_expected(db: State, today: Day, day: Day, person: Str) -> Bool {
   if day == today { member.status is :aboard } else { db.expected.has((person, day)) }
 }
 
+// For today, these are the people whom Tonight advises for.
 pub fn expected_on(db: State, today: Day, day: Day) -> List<Text> {
   claim every person: Text { result.has(person) == is_expected(db, today, day, person) }
 

@@ -1,11 +1,11 @@
 // Tonight's advice, for the crew who are ticked as aboard.
 import time
-import extra/text_order
 import server/backend { Now, User }
 import ./access
 import ./advice { Verdict }
 import ./gaps
 import ./reports { Appetite, Summary }
+import ./schedule
 import ./ship_time
 import ./state { Dish, State }
 import ./track_record { TrackRecord }
@@ -51,7 +51,7 @@ fn candidates(db: State, today: time.Date) -> List<Candidate> {
     }
   }
 
-  aboard = those_aboard(db)
+  aboard = schedule.expected_on(db, today.day_number(), today.day_number())
   if aboard.is_empty() { return [] }
 
   var found = List<Candidate>()
@@ -70,15 +70,7 @@ fn candidates(db: State, today: time.Date) -> List<Candidate> {
     found.push(judge(db, id, dish, aboard, today))
   }
 
-  found.sorted_by(it => (-(it.dish.liking?.tenths else 0), text_order.sort_key(it.dish.name)))
-}
-
-fn those_aboard(db: State) -> List<Text> {
-  claim if succeeds {
-    every person: Text { result.has(person) == is_aboard(db, person) }
-  }
-
-  db.crew.all().keys().filter(id => access.crew_member(db, id).status is :aboard)
+  found.sorted_by(it => advice.best_liked_first(it.dish.liking, it.dish.name))
 }
 
 fn judge(db: State, id: Str, dish: Dish, aboard: [Text], today: time.Date) -> Candidate {
