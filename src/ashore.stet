@@ -3,6 +3,7 @@ import calls
 import time
 import server/backend { Staff, Tx }
 import ./access
+import ./runs { Run }
 import ./ship_time
 import ./state { Dinner, State }
 
@@ -16,7 +17,8 @@ pub data StillListed { key id: Text, date: time.Date, dish: Text, reason: Hindra
 // How many dinners someone was taken off, and those that they couldn't be, oldest first.
 pub data TakenOff { name: Text, count: Int = 0, still_listed: List<StillListed> = [] }
 
-// Takes someone who was ashore off the dinners from `first` to `last`, both included.
+// Takes someone who was ashore off the dinners from `first` to `last`, both included. Those
+// stay two parameters, since a page that was opened before a deploy still sends them so.
 export mutation take_off(
   _cook: Staff,
   edit db: State,
@@ -25,21 +27,22 @@ export mutation take_off(
   first: time.Date,
   last: time.Date,
 ) -> TakenOff {
-  claim if succeeds { may_be_ashore(first, last, ship_time.today((old tx).now)) }
+  spec days = Run { first, last }
+  claim if succeeds { may_be_ashore(days, ship_time.today((old tx).now)) }
   claim identical(db, State { ..old db, dinners: db.dinners })
-  claim every id: Text { spares_the_rest(db, old db, id, person, first, last) }
+  claim every id: Text { spares_the_rest(db, old db, id, person, days) }
 
   // They stay listed just where a rule needs them, and the cook is told of each such dinner.
   claim if succeeds {
     every id: Text {
-      is_listed(db, id, person, first, last)
-        == (is_listed(old db, id, person, first, last) and must_stay(old db, id, person))
+      is_listed(db, id, person, days)
+        == (is_listed(old db, id, person, days) and must_stay(old db, id, person))
     }
   }
 
   claim if succeeds {
     every id: Text {
-      is_listed(db, id, person, first, last) == any kept in result.still_listed { kept.id == id }
+      is_listed(db, id, person, days) == any kept in result.still_listed { kept.id == id }
     }
   }
 
@@ -48,9 +51,10 @@ export mutation take_off(
     result.count == dinners_eaten(old db, person) - dinners_eaten(db, person)
   }
 
-  check_days_ashore(first, last, ship_time.today(tx.now))
+  run = Run { first, last }
+  check_days_ashore(run, ship_time.today(tx.now))
   name = access.crew_member(db, person).name
-  listed = dinners_listing(db, person, first, last)
+  listed = dinners_listing(db, person, run)
   var count = 0, still_listed = List<StillListed>()
   for at, id in listed {
     invariant identical(db, State { ..old db, dinners: db.dinners })
@@ -77,15 +81,15 @@ export mutation take_off(
 }
 
 // The ids of those days' dinners that list this person, oldest first.
-fn dinners_listing(db: State, person: Str, first: time.Date, last: time.Date) -> List<Text> {
-  claim every id: Text { result.has(id) == is_listed(db, id, person, first, last) }
+fn dinners_listing(db: State, person: Str, run: Run) -> List<Text> {
+  claim every id: Text { result.has(id) == is_listed(db, id, person, run) }
   claim every at, id in result { not result[..at].has(id) }
 
   var found = List<Text>()
-  for day in first.day_number()..=last.day_number() {
+  for day in run.first.day_number()..=run.last.day_number() {
     invariant every id: Text {
       found.has(id)
-        == (is_listed(db, id, person, first, last)
+        == (is_listed(db, id, person, run)
           and db.dinners.row(id) is some(dinner)
           and dinner.date.day_number() < day)
     }
@@ -128,19 +132,19 @@ fn unlist(edit db: State, id: Str, person: Str) -> StillListed? {
 
   // The rules keep this true of saved dinners, but their proof starts from any rows at all.
   if not others.all(diner => db.crew.has(diner)) { panic("no diner is ever forgotten") }
+
+  // allow(slow-guard): `Diners` checks again that nobody is listed twice. That's one pass over one
+  // dinner's diners, as the filter above is.
   db.dinners.put(id, Dinner { ..dinner, diners: others })
   none
 }
 
-fn check_days_ashore(first: time.Date, last: time.Date, today: time.Date) {
-  claim succeeds == may_be_ashore(first, last, today)
+fn check_days_ashore(run: Run, today: time.Date) {
+  claim succeeds == may_be_ashore(run, today)
 
-  if last < first {
-    fail calls.invalid("The last day can't be before the first.")
-  }
-
-  if last > today { fail calls.invalid("The last day hasn't come yet.") }
-  count = time.days_between(first, last) + 1
+  run.check_is_forwards()
+  if run.last > today { fail calls.invalid("The last day hasn't come yet.") }
+  count = time.days_between(run.first, run.last) + 1
   if count > most_days_ashore {
     fail calls.invalid("That's {count} days. Choose {most_days_ashore} or fewer.")
   }
@@ -148,21 +152,14 @@ fn check_days_ashore(first: time.Date, last: time.Date, today: time.Date) {
 
 // ## What the claims above mean, in terms of the saved rows
 
-spec fn may_be_ashore(first: time.Date, last: time.Date, today: time.Date) -> Bool {
-  first <= last <= today and last.day_number() - first.day_number() < 28
+spec fn may_be_ashore(run: Run, today: time.Date) -> Bool {
+  run.first <= run.last <= today and run.last.day_number() - run.first.day_number() < 28
 }
 
 // Outside those days a dinner doesn't change, and within them only that person's place may.
-spec fn spares_the_rest(
-  db: State,
-  was: State,
-  id: Str,
-  person: Str,
-  first: time.Date,
-  last: time.Date,
-) -> Bool {
+spec fn spares_the_rest(db: State, was: State, id: Str, person: Str, run: Run) -> Bool {
   if was.dinners.row(id) is some(before)
-      and first.day_number() <= before.date.day_number() <= last.day_number() {
+      and run.first.day_number() <= before.date.day_number() <= run.last.day_number() {
     db.dinners.row(id) is some(after)
       and after.date == before.date
       and after.dish_id == before.dish_id
@@ -188,9 +185,9 @@ spec fn is_without(saved: Dinner?, was: Dinner?, person: Str) -> Bool {
     }
 }
 
-spec fn is_listed(db: State, id: Str, person: Str, first: time.Date, last: time.Date) -> Bool {
+spec fn is_listed(db: State, id: Str, person: Str, run: Run) -> Bool {
   db.dinners.row(id) is some(dinner)
-    and first.day_number() <= dinner.date.day_number() <= last.day_number()
+    and run.first.day_number() <= dinner.date.day_number() <= run.last.day_number()
     and dinner.diners.has(person)
 }
 

@@ -6,13 +6,12 @@ import server/backend { Now, Staff, Tx, User }
 import ./access
 import ./filling { Filled }
 import ./gaps { Day }
+import ./runs { Run }
 import ./schedule { is_current, is_too_soon }
 import ./ship_time
 import ./state { State }
 import ./tonight { Served }
 import ./track_record { TrackRecord }
-
-pub type Run = schedule.Run
 
 pub data Guest { key id: Text, name: Text }
 pub data MenuItem { key id: Text, name: Text, is_retired: Bool }
@@ -40,7 +39,7 @@ export query days(_user: User, db: State, now: Now) -> List<PlanDay> {
   date = ship_time.today(now)
   today = date.day_number()
   var found = List<PlanDay>(), records = Map<Text, TrackRecord>()
-  for day in schedule.whole_plan(date).days(today) {
+  for day in schedule.days_in_plan(schedule.whole_plan(date), today) {
     invariant every row in found { is_sound(row.planned, db, today, row.date.day_number()) }
     invariant every id, record in records { record.dish_id == id and is_current(record, db) }
 
@@ -134,7 +133,7 @@ export mutation set_expected(
   claim schedule.only_the_plan_differs(db, old db)
 
   today = ship_time.today(tx.now).day_number()
-  chosen = run.days(today)
+  chosen = schedule.days_in_plan(run, today)
   if chosen.has(today) {
     fail calls.invalid("Today goes by who is ticked aboard, so its list can't be set.")
   }
@@ -205,7 +204,7 @@ export mutation fill(_cook: Staff, edit db: State, edit tx: Tx, run: Run) -> Fil
   }
 
   today = ship_time.today(tx.now).day_number()
-  chosen = run.days(today)
+  chosen = schedule.days_in_plan(run, today)
   filled = filling.fill(edit db, today, chosen)
   spec with_past = db
   schedule.drop_past(edit db, today)

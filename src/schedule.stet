@@ -2,30 +2,25 @@
 import calls
 import time
 import ./gaps { ate, Day }
+import ./runs { Run }
 import ./state { days_ahead, State }
 import ./track_record { TrackRecord }
-
-// A run of days, which includes both ends.
-pub data Run { first: time.Date, last: time.Date }
 
 pub fn whole_plan(today: time.Date) -> Run {
   Run { first: today, last: today.plus_days(days_ahead) else panic("the clock is far off") }
 }
 
 // Returns the run's days in order, or refuses it if it isn't all in the plan.
-pub fn Run.days(self, today: Day) -> List<Day> {
-  claim succeeds == (today <= @first.day_number() <= @last.day_number() <= today + 27)
+pub fn days_in_plan(run: Run, today: Day) -> List<Day> {
+  claim succeeds == (today <= run.first.day_number() <= run.last.day_number() <= today + 27)
   claim if succeeds {
     every day: Day {
-      result.has(day) == (@first.day_number() <= day <= @last.day_number())
+      result.has(day) == (run.first.day_number() <= day <= run.last.day_number())
     }
   }
 
-  (first, last) = (day_in_plan(@first, today), day_in_plan(@last, today))
-  if last < first {
-    fail calls.invalid("The last day can't be before the first.")
-  }
-
+  (first, last) = (day_in_plan(run.first, today), day_in_plan(run.last, today))
+  run.check_is_forwards()
   List.filled_by(last - first + 1, at => Day(first + at))
 }
 

@@ -8,7 +8,8 @@ import ./dishes
 import ./ferry { days_ago, feed, hire_cook, hire_shifts, Sailor }
 import ./filling { Filled }
 import ./logbook
-import ./plan { PlanDay, Run }
+import ./plan { PlanDay }
+import ./runs { Run }
 
 // Shift A is Liv, Ola and Per, and shift B is Eva, Jon and Siv.
 pub data Spell { cook: TestClient, a: List<Sailor>, b: List<Sailor> }

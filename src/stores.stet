@@ -4,7 +4,7 @@ import time
 import extra/text_order
 import server/backend { Now, User }
 import ./access
-import ./plan { Run }
+import ./runs { Run }
 import ./schedule
 import ./ship_time
 import ./state { State }
@@ -20,7 +20,7 @@ pub data Stores { orders: List<Order>, without_dish: List<time.Date> }
 export query list(_user: User, db: State, now: Now, run: Run) -> Stores {
   today = ship_time.today(now).day_number()
   var portions = Map<Text, Int>(), without_dish = List<time.Date>()
-  for day in run.days(today) {
+  for day in schedule.days_in_plan(run, today) {
     people = schedule.expected_on(db, today, day)
     if schedule.dish_on(db, today, day) is some(dish_id) {
       portions.get_or_insert(dish_id, 0) += people.size

@@ -5,6 +5,7 @@ import ./ferry { hire_cook, rows, serve }
 import ./main { play }
 import ./setups { SickLeave }
 import ./spell { run, Spell }
+import ./plan
 
 with scenarios
 

@@ -6,7 +6,8 @@ import widgets/dialog
 import ../../share/shifts { Shift }
 import ../../src/crew { Shipmate }
 import ../../src/filling { Filled }
-import ../../src/plan { MenuItem, PlanDay, Run }
+import ../../src/plan { MenuItem, PlanDay }
+import ../../src/runs { Run }
 import ./crew_ticks { TicksByShift }
 import ./figures { day_text, days }
 import ./run_fields { fortnight_from, RunFields }

@@ -3,7 +3,8 @@ import icons { Icon }
 import locale
 import ../../src/account
 import ../../src/crew
-import ../../src/plan { PlanDay, Run }
+import ../../src/plan { PlanDay }
+import ../../src/runs { Run }
 import ./layout { Shell }
 import ./plan_forms { DishDialog, FillDialog, ListDialog }
 import ./planned_dish { PlannedDish, TooSoon }

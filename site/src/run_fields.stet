@@ -1,6 +1,6 @@
 // The two date fields that choose a run of days.
 import time
-import ../../src/plan { Run }
+import ../../src/runs { Run }
 import ./layout { Field }
 
 table End | label: Str {

@@ -2,7 +2,7 @@
 import locale
 import time
 import extra/data_table { Query }
-import ../../src/plan { Run }
+import ../../src/runs { Run }
 import ../../src/stores { Order }
 import ./layout { Shell }
 import ./run_fields { fortnight_from, RunPicker }
