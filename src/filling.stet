@@ -1,4 +1,5 @@
 // Chooses dishes for the plan's empty days.
+import json { Json }
 import time
 import ./access
 import ./advice
@@ -16,9 +17,12 @@ const far_enough = 14
 // How many days got a dish, and which stayed empty.
 pub data Filled {
   count: Int = 0,
-  without_dish: List<time.Date> = [],
+  none_qualified: List<time.Date> = [],
   without_people: List<time.Date> = [],
 }
+
+// A page that was opened before a deploy still reads the reply by its earlier name.
+pub Filled is Json { none_qualified as "without_dish" }
 
 pub fn fill(edit db: State, today: Day, days: [Day]) -> Filled {
   proved require every day in days { day >= today }
@@ -48,7 +52,7 @@ pub fn fill(edit db: State, today: Day, days: [Day]) -> Filled {
       db.planned.put(day, dish_id)
       filled.count += 1
     } else {
-      filled.without_dish.push(time.Date.from_day_number(day))
+      filled.none_qualified.push(time.Date.from_day_number(day))
     }
   }
 

@@ -418,7 +418,7 @@ fn Notebook.fill(edit self, days: [Int]) {
       @planned[day] = dish
       outcome.count += 1
     } else {
-      outcome.without_dish.push(days_ago(-day))
+      outcome.none_qualified.push(days_ago(-day))
     }
   }
 

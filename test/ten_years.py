@@ -55,7 +55,7 @@ def check_a_whole_plan(admin):
     everyone = [person["id"] for person in call(admin, "crew/list")]
     timed(admin, "plan/set_expected", people=everyone, run=run)
     assert timed(admin, "stores/list", run=run)["without_dish"] == dates
-    assert timed(admin, "plan/fill", run=run)["count"] == 26
+    assert timed(admin, "plan/fill", run=run) == {"count": 26, "without_dish": [], "without_people": []}
     planned = [day["planned"] for day in timed(admin, "plan/days") if day["date"] in dates]
     assert len(planned) == 26 and not any(it.get("warning") for it in planned)
     stores = timed(admin, "stores/list", run=run)

@@ -105,7 +105,7 @@ pub view FillDialog(within: Run, on.close) {
     if @outcome is some(filled) {
       <div class="stack filled" role="status">
         <p>"Planned {days(filled.count)}."</p>
-        <StayedEmpty reason="No dish qualifies for" dates={filled.without_dish}/>
+        <StayedEmpty reason="No dish qualifies for" dates={filled.none_qualified}/>
         <StayedEmpty reason="Nobody is expected on" dates={filled.without_people}/>
         <footer><button class="primary" autofocus on.click={on.close()}>"Done"</button></footer>
       </div>
