@@ -73,7 +73,20 @@ pub fn deletion_of(db: State, id: Str) -> Deletion {
 export mutation delete(_cook: Staff, edit db: State, seen: Seen<Deletion>) {
   id = seen.value.id
   seen.check_unchanged(deletion_of(db, id))
-  for diner in access.dinner(db, id).diners { db.ratings.remove((id, diner)) }
+  diners = access.dinner(db, id).diners
+  for at, diner in diners {
+    // For the rules about ratings: just this dinner's are removed.
+    invariant every key: (Text, Text) {
+      if key.0 == id and diners[..at].has(key.1) {
+        db.ratings.row(key) is none
+      } else {
+        identical(db.ratings.row(key), (old db).ratings.row(key))
+      }
+    }
+
+    db.ratings.remove((id, diner))
+  }
+
   db.dinners.remove(id)
 }
 

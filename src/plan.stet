@@ -145,6 +145,11 @@ export mutation set_expected(
 
   schedule.drop_past(edit db, today)
   for id in db.crew.all().keys() {
+    // For the rule about lists: only the run's days gain anyone.
+    invariant every key: (Text, Day) {
+      db.expected.row(key) is none or (old db).expected.row(key) is not none or chosen.has(key.1)
+    }
+
     for day in chosen {
       if people.has(id) { db.expected.put((id, day), ()) } else { db.expected.remove((id, day)) }
     }

@@ -120,131 +120,178 @@ pub State is saved_state.Stored {
   staff_role = Role.cook.rank()  // The lowest rank for an export that takes `Staff`.
 
   // This runs after every change, whichever mutation or job made it. If a rule is broken, nothing
-  // is saved. state.tests breaks each one on purpose.
+  // is saved. state.tests breaks each one on purpose. A `proved require` has to be right here, and
+  // not in a helper, to be proved of every mutation.
   fn rules(before: State, after: State, edit tx: saved_state.Tx) {
     // A new table won't compile until it's listed here. Give it a rule, or write `name: _`.
-    State { crew, dishes, dinners, ratings, planned, expected } = after
+    State { crew, dishes, dinners, ratings: _, planned, expected } = after
     is_cook = tx.role >= Role.cook.rank()
 
+    // The crew and the menu
     only_own_row = crew.all_changes(before.crew, (id, _, _) => id == tx.user_id)
     kept_crew =
       tx.keeps_rule("only a cook can rename, move or tick someone else", is_cook or only_own_row)
     proved require kept_crew
-
-    // A cook ticks diners by name, so two of the same name would be given each other's dinners.
-    are_told_apart = crew.all_changes(before.crew, (id, old_member, new_member) => {
-      member = new_member else return true
-      member.status is :left
-        or (old_member is some(was) and was.status is not :left and was.name == member.name)
-        or not after.has_namesake(id, member.name)
-    })
-
-    kept_apart = tx.keeps_rule("nobody gets a current shipmate's name", are_told_apart)
+    kept_apart =
+      tx.keeps_rule("nobody gets a current shipmate's name", crew_are_told_apart(before, after))
     proved require kept_apart
-
-    are_legible = crew.all_new_values(before.crew, it => it.name, name => objection(name) is none)
-      and dishes.all_new_values(before.dishes, it => it.name, name => objection(name) is none)
-    tx.guard_rule("a new name shows, and doesn't change the text's direction", are_legible)
-
+    tx.guard_rule(
+      "a new name shows, and doesn't change the text's direction",
+      names_are_legible(before, after),
+    )
     same_menu = dishes.all_changes(before.dishes, (_, _, _) => false)
     kept_menu = tx.keeps_rule("only a cook can change the menu", is_cook or same_menu)
     proved require kept_menu
 
+    // Dinners
     same_log = dinners.all_changes(before.dinners, (_, _, _) => false)
     kept_log = tx.keeps_rule("only a cook can log, correct or delete a dinner", is_cook or same_log)
     proved require kept_log
-
-    have_come = dinners.all_new_values(
-      before.dinners,
-      dinner => dinner.date,
-      date => date <= ship_time.today(tx.now),
-    )
-    kept_dates = tx.keeps_rule("no dinner is in the future", have_come)
+    kept_dates =
+      tx.keeps_rule("no dinner is in the future", dinners_have_come(before, after, tx.now))
     proved require kept_dates
-
-    are_known = dinners.all_changes(before.dinners, (_, _, new_dinner) => {
-      dinner = new_dinner else return true
-      dishes.has(dinner.dish_id) and dinner.diners.all(diner => crew.has(diner))
-    })
-
-    kept_known = tx.keeps_rule("a dinner's dish and diners are known", are_known)
+    kept_known = tx.keeps_rule(
+      "a dinner's dish and diners are known",
+      dish_and_diners_are_known(before, after),
+    )
     proved require kept_known
-
-    all_stay = dishes.all_changes(before.dishes, (_, _, dish) => dish is not none)
-      and crew.all_changes(before.crew, (_, _, member) => member is not none)
-    kept_names = tx.keeps_rule("no dish or person is forgotten", all_stay)
+    kept_names =
+      tx.keeps_rule("no dish or person is forgotten", nothing_is_forgotten(before, after))
     proved require kept_names
 
-    by_diners = ratings.all_changes(before.ratings, ((dinner_id, diner), _, new_rating) => {
-      rating = new_rating else return true
-      diner == tx.user_id
-        and rating.owner == diner
-        and dinners.get(dinner_id) is some(dinner)
-        and dinner.diners.has(diner)
-    })
-
-    kept_raters = tx.keeps_rule("only someone listed at a dinner can rate it", by_diners)
+    // Ratings
+    kept_raters = tx.keeps_rule(
+      "only someone listed at a dinner can rate it",
+      ratings_are_by_diners(before, after, tx.user_id),
+    )
     proved require kept_raters
-
-    // The only thing that can happen to a rating is to be deleted with its dinner.
-    are_final = ratings.all_changes(before.ratings, ((dinner_id, _), old_rating, new_rating) => {
-      old_rating is none or (new_rating is none and not dinners.has(dinner_id))
-    })
-
-    kept_final = tx.keeps_rule("a rating is final", are_final)
+    kept_final = tx.keeps_rule("a rating is final", ratings_are_final(before, after))
     proved require kept_final
-
-    still_fit = dinners.all_changes(before.dinners, (id, old_dinner, new_dinner) => {
-      logged = old_dinner else return true
-      logged.diners.all(
-        diner => not ratings.has((id, diner))
-          or (new_dinner is some(dinner)
-            and dinner.dish_id == logged.dish_id
-            and dinner.diners.has(diner))
-      )
-    })
-
-    kept_fit = tx.keeps_rule("a rating keeps its dinner, its dish and its diner", still_fit)
+    kept_fit = tx.keeps_rule(
+      "a rating keeps its dinner, its dish and its diner",
+      ratings_still_fit(before, after),
+    )
     proved require kept_fit
 
+    // The plan
     same_plan = planned.all_changes(before.planned, (_, _, _) => false)
       and expected.all_changes(before.expected, (_, _, _) => false)
     kept_plan = tx.keeps_rule("only a cook can change the plan", is_cook or same_plan)
     proved require kept_plan
-
-    are_in_plan = planned.all_changes(before.planned, (day, _, dish_id) => {
-      dish_id is none or 0 <= day - ship_time.today(tx.now).day_number() <= days_ahead
-    })
-
-    kept_in_plan = tx.keeps_rule("a dish is planned for today or the next 27 days", are_in_plan)
-    proved require kept_in_plan
-
-    are_on_menu = planned.all_new_values(
-      before.planned,
-      dish_id => dish_id,
-      dish_id => dishes.get(dish_id) is some(dish) and not dish.is_retired,
+    kept_in_plan = tx.keeps_rule(
+      "a dish is planned for today or the next 27 days",
+      dishes_are_in_plan(before, after, tx.now),
     )
-
-    kept_on_menu = tx.keeps_rule("a dish is planned from the menu", are_on_menu)
+    proved require kept_in_plan
+    kept_on_menu =
+      tx.keeps_rule("a dish is planned from the menu", plan_is_from_menu(before, after))
     proved require kept_on_menu
-
-    are_ahead = expected.all_changes(before.expected, ((_, day), _, listed) => {
-      listed is none or 1 <= day - ship_time.today(tx.now).day_number() <= days_ahead
-    })
-
-    kept_ahead = tx.keeps_rule("a list is for one of the next 27 days", are_ahead)
+    kept_ahead =
+      tx.keeps_rule("a list is for one of the next 27 days", lists_are_ahead(before, after, tx.now))
     proved require kept_ahead
-
-    are_current = expected.all_changes(before.expected, ((id, _), _, listed) => {
-      listed is none or (crew.get(id) is some(member) and member.status is not :left)
-    })
-
-    leavers_are_off = crew.all_changes(before.crew, (id, old_member, new_member) => {
-      new_member?.status != :left or old_member?.status == :left or expected.count_under(id) == 0
-    })
-
     kept_current =
-      tx.keeps_rule("only the current crew are expected", are_current and leavers_are_off)
+      tx.keeps_rule("only the current crew are expected", lists_have_no_leavers(before, after))
     proved require kept_current
   }
+}
+
+// ## The rules about the crew and the menu
+
+// A cook ticks diners by name, so two of the same name would be given each other's dinners.
+fn crew_are_told_apart(before: State, after: State) -> Bool {
+  after.crew.all_changes(before.crew, (id, old_member, new_member) => {
+    member = new_member else return true
+    member.status is :left
+      or (old_member is some(was) and was.status is not :left and was.name == member.name)
+      or not after.has_namesake(id, member.name)
+  })
+}
+
+fn names_are_legible(before: State, after: State) -> Bool {
+  after.crew.all_new_values(before.crew, it => it.name, name => objection(name) is none)
+    and after.dishes.all_new_values(before.dishes, it => it.name, name => objection(name) is none)
+}
+
+// ## The rules about dinners
+
+fn dinners_have_come(before: State, after: State, now: Moment) -> Bool {
+  after.dinners.all_new_values(before.dinners, it => it.date, date => date <= ship_time.today(now))
+}
+
+fn dish_and_diners_are_known(before: State, after: State) -> Bool {
+  after.dinners.all_changes(before.dinners, (_, _, new_dinner) => {
+    dinner = new_dinner else return true
+    after.dishes.has(dinner.dish_id) and dinner.diners.all(diner => after.crew.has(diner))
+  })
+}
+
+fn nothing_is_forgotten(before: State, after: State) -> Bool {
+  after.dishes.all_changes(before.dishes, (_, _, dish) => dish is not none)
+    and after.crew.all_changes(before.crew, (_, _, member) => member is not none)
+}
+
+// ## The rules about ratings
+
+fn ratings_are_by_diners(before: State, after: State, user_id: Str) -> Bool {
+  after.ratings.all_changes(before.ratings, ((dinner_id, diner), _, new_rating) => {
+    rating = new_rating else return true
+    diner == user_id
+      and rating.owner == diner
+      and after.dinners.get(dinner_id) is some(dinner)
+      and dinner.diners.has(diner)
+  })
+}
+
+// The only thing that can happen to a rating is to be deleted with its dinner.
+fn ratings_are_final(before: State, after: State) -> Bool {
+  after.ratings.all_changes(before.ratings, ((dinner_id, _), old_rating, new_rating) => {
+    old_rating is none or (new_rating is none and not after.dinners.has(dinner_id))
+  })
+}
+
+fn ratings_still_fit(before: State, after: State) -> Bool {
+  after.dinners.all_changes(before.dinners, (id, old_dinner, new_dinner) => {
+    logged = old_dinner else return true
+    logged.diners.all(
+      diner => not after.ratings.has((id, diner))
+        or (new_dinner is some(dinner)
+          and dinner.dish_id == logged.dish_id
+          and dinner.diners.has(diner))
+    )
+  })
+}
+
+// ## The rules about the plan
+
+fn dishes_are_in_plan(before: State, after: State, now: Moment) -> Bool {
+  after.planned.all_changes(before.planned, (day, _, dish_id) => {
+    dish_id is none or 0 <= day - ship_time.today(now).day_number() <= days_ahead
+  })
+}
+
+fn plan_is_from_menu(before: State, after: State) -> Bool {
+  after.planned.all_new_values(
+    before.planned,
+    dish_id => dish_id,
+    dish_id => after.dishes.get(dish_id) is some(dish) and not dish.is_retired,
+  )
+}
+
+fn lists_are_ahead(before: State, after: State, now: Moment) -> Bool {
+  after.expected.all_changes(before.expected, ((_, day), _, listed) => {
+    listed is none or 1 <= day - ship_time.today(now).day_number() <= days_ahead
+  })
+}
+
+// No leaver is put on a list, and nobody who leaves stays on one.
+fn lists_have_no_leavers(before: State, after: State) -> Bool {
+  none_added = after.expected.all_changes(before.expected, ((id, _), _, listed) => {
+    listed is none or (after.crew.get(id) is some(member) and member.status is not :left)
+  })
+
+  none_added and after.crew.all_changes(before.crew, (id, old_member, new_member) => {
+    new_member?.status != :left
+      or old_member?.status == :left
+      or after.expected.count_under(id) == 0
+  })
 }
