@@ -7,12 +7,17 @@ import ../share/scores { Score }
 import ./evidence {
   are_neighbors, at_least, between, counted_gap, falls, has_step, is_best_step, is_fine_after,
   is_found_by_searches, is_halfway, lead_to, rested_for, Side, strength, strength_at, suffers_under,
-  under,
+  under, without_next_day,
 }
 import ./tally { Tally }
 
 // One rating, and the days since its author had last had the dish. That's none the first time.
 pub data Tasting { gap: Int?, score: Score } where (gap else 1) >= 1
+
+// A first serving counts as fully rested, and no gap counts as longer than that.
+fn Tasting.days_rested(self) -> Int { min(@gap else full_rest, full_rest) }
+
+fn Tasting.is_next_day(self) -> Bool { @gap == 1 }
 
 // The ratings whose gaps were from `shortest` to `longest` days.
 pub data Band { shortest: Int, longest: Int, tally: Tally }
@@ -23,7 +28,7 @@ pub fn Band.joined(self, later: Band) -> Band {
 
 pub fn learn(tastings: [Tasting]) -> Rest {
   // No convincing drop is missed, and none is imagined.
-  claim (result is :suffers(_)) == (has_step(tastings) or has_step(rested_for(tastings, 2)))
+  claim (result is :suffers(_)) == (has_step(tastings) or has_step(without_next_day(tastings)))
 
   // The next-day ratings are only left out if there's no step with them.
   claim if result is :suffers(finding) {
@@ -31,7 +36,7 @@ pub fn learn(tastings: [Tasting]) -> Rest {
       and (if has_step(tastings) {
         lead_to(tastings, finding)
       } else {
-        lead_to(rested_for(tastings, 2), finding)
+        lead_to(without_next_day(tastings), finding)
       })
       and at_least(tastings, finding.days).averages(finding.rested)
   }
@@ -50,17 +55,17 @@ pub fn learn(tastings: [Tasting]) -> Rest {
     every days in 1..=7 { not is_fine_after(tastings, days) }
   }
 
-  splits = splits_of(tastings)
-  if search(splits, tastings) is some(finding) { return :suffers(finding) }
+  if search(tastings) is some(finding) { return :suffers(finding) }
 
   // Leftovers can be liked though a repeat a few days later isn't, and would then hide the drop.
-  others = tastings.filter(it => it.gap != 1)
-  proof evidence.only_next_day_is_left_out(tastings, others)
-  if search(splits_of(others), others) is some(finding) {
-    proof evidence.longer_rest_is_enough(tastings, 2, finding.days)
+  others = tastings.filter(it => not it.is_next_day())
+  prove identical(others, without_next_day(tastings))
+  if others.size < tastings.size and search(others) is some(finding) {
+    proof evidence.next_day_is_never_rested(tastings, finding.days)
     return :suffers(Finding { ..finding, leaves_out_next_day: true })
   }
 
+  splits = splits_of(tastings)
   proof splits_show_where_it_is_fine(splits, tastings)
   harmless = splits.first_where(split => holds_up(split.soon, splits))
   prove every other in splits {
@@ -72,9 +77,9 @@ pub fn learn(tastings: [Tasting]) -> Rest {
   if harmless is some(split) { :holds_up(split.soon.longest) } else { :unknown }
 }
 
-// Returns the rest that these ratings call for, if any step among them convinces.
-fn search(splits: [Split], tastings: [Tasting]) -> Finding? {
-  proved require are_splits_up_to(splits, tastings, 42)
+// Returns the rest that these ratings call for, if any step among them convinces. A dish can
+// recover in stages, so the ratings after each step are searched for another.
+fn search(tastings: [Tasting]) -> Finding? {
   claim (result is not none) == has_step(tastings)
   claim if result is some(finding) {
     lead_to(tastings, finding)
@@ -82,37 +87,34 @@ fn search(splits: [Split], tastings: [Tasting]) -> Finding? {
       and not finding.leaves_out_next_day
   }
 
-  proof every_drop_is_at_a_split(splits, tastings)
-  best = try most_convincing(splits)
-  proof middle_stands_for_split(best, tastings)
-  prove is_best_step(tastings, best.middle())
-  last = last_step(best, tastings)
-  last.finding()
-}
-
-// A dish can recover in stages, so the ratings after each step are searched for another.
-fn last_step(first: Split, tastings: [Tasting]) -> Split {
-  proved require first.is_step_of(tastings)
-  claim result.is_step_of(tastings)
-  claim not has_step(rested_for(tastings, result.middle()))
-
-  var step = first
+  var step = try best_step(tastings)
   loop {
     // Each later step is joined to the ones before it, so it still divides all the ratings.
     invariant step.is_step_of(tastings)
 
-    days = step.finding().days
-    rested = tastings.filter(it => min(it.gap else full_rest, full_rest) >= days)
-    prove identical(rested, rested_for(tastings, days))
-    splits = splits_of(rested)
-    proof every_drop_is_at_a_split(splits, rested)
-    later = most_convincing(splits) else return step
-    proof middle_stands_for_split(later, rested)
-    prove is_best_step(rested, later.middle())
+    finding = step.finding()
+    proof middle_stands_for_split(step, tastings)
+    rested = tastings.filter(it => it.days_rested() >= finding.days)
+    prove identical(rested, rested_for(tastings, finding.days))
+    later = best_step(rested) else return finding
     both = Split { soon: step.soon.joined(later.soon), rested: later.rested }
     proof steps_join(step, later, both, tastings)
     step = both
   }
+}
+
+fn best_step(tastings: [Tasting]) -> Split? {
+  claim (result is not none) == has_step(tastings)
+  claim if result is some(best) {
+    best.is_step_of(tastings) and is_best_step(tastings, best.middle())
+  }
+
+  splits = splits_of(tastings)
+  proof every_drop_is_at_a_split(splits, tastings)
+  best = try most_convincing(splits)
+  proof middle_stands_for_split(best, tastings)
+  prove is_best_step(tastings, best.middle())
+  best
 }
 
 fn most_convincing(splits: [Split]) -> Split? {
@@ -151,21 +153,22 @@ fn holds_up(soon: Band, splits: [Split]) -> Bool {
 pub fn bands_of(tastings: [Tasting]) -> List<Band> {
   claim are_bands_of(result, tastings)
 
-  var scores = Map<Int, List<Score>>()
+  var tallies = Map<Int, Tally>()
   for at, tasting in tastings {
-    invariant every gap, given in scores { 1 <= gap <= 42 and given.size > 0 }
-    invariant every earlier in tastings[..at] { scores.has(counted_gap(earlier)) }
+    invariant every gap, tally in tallies { 1 <= gap <= 42 and tally.count > 0 }
+    invariant every earlier in tastings[..at] { tallies.has(counted_gap(earlier)) }
     invariant every gap: Int {
-      between(tastings[..at], gap, gap) == match scores.get(gap) {
-        some(given) => Side { total: given.sum(score => Int(score)), count: given.size }
+      between(tastings[..at], gap, gap) == match tallies.get(gap) {
+        some(tally) => Side { total: tally.total, count: tally.count }
         none => Side { total: 0, count: 0 }
       }
     }
 
-    scores.get_or_insert(min(tasting.gap else full_rest, full_rest), []).push(tasting.score)
+    edit tally = tallies.get_or_insert(tasting.days_rested(), Tally {})
+    tally = tally.plus(Tally { total: tasting.score, count: 1 })
   }
 
-  bands = scores.map((gap, given) => Band { shortest: gap, longest: gap, tally: Tally.of(given) })
+  bands = tallies.map((gap, tally) => Band { shortest: gap, longest: gap, tally })
   bands.sorted_by(band => band.shortest)
 }
 
@@ -259,14 +262,13 @@ pub proof fn a_clear_drop_is_never_missed(tastings: [Tasting], days: Int) {
 
 // However good its leftovers are, they don't clear a dish that would suffer without them.
 pub proof fn leftovers_never_hide_a_drop(tastings: [Tasting], others: [Tasting]) {
-  require identical(others, tastings.filter(it => it.gap != 1))
+  require identical(others, without_next_day(tastings))
 
   claim if learn(others) returns without and learn(tastings) returns learned {
     if without is :suffers(_) { learned is :suffers(_) }
   }
 
-  evidence.only_next_day_is_left_out(tastings, others)
-  evidence.longer_rest_is_enough(tastings, 2, 2)
+  evidence.next_day_only_goes_once(tastings)
 }
 
 // A dish isn't accused if it's always given the same score, however it has been served.
@@ -280,7 +282,7 @@ pub proof fn a_steady_dish_is_never_accused(tastings: [Tasting], score: Score) {
     evidence.steady_total(tastings, score, days, 42)
   }
 
-  spec others = rested_for(tastings, 2)
+  spec others = without_next_day(tastings)
   prove every days in 2..=42 { not falls(under(others, days), at_least(others, days)) } by {
     evidence.steady_total(others, score, 1, days - 1)
     evidence.steady_total(others, score, days, 42)

@@ -37,20 +37,20 @@ pub proof fn rested_sides(tastings: [Tasting], days: Int, shortest: Int, longest
   }
 }
 
-pub proof fn only_next_day_is_left_out(tastings: [Tasting], others: [Tasting]) {
-  require identical(others, tastings.filter(it => it.gap != 1))
+// A rest is longer than a day, so the ratings after it are the same without the leftovers.
+pub proof fn next_day_is_never_rested(tastings: [Tasting], days: Int) {
+  require days > 1
 
-  claim identical(others, rested_for(tastings, 2))
+  claim identical(rested_for(without_next_day(tastings), days), rested_for(tastings, days))
+  claim at_least(without_next_day(tastings), days) == at_least(tastings, days)
+
+  if tastings.size > 0 { next_day_is_never_rested(tastings[..tastings.size - 1], days) }
 }
 
-pub proof fn longer_rest_is_enough(tastings: [Tasting], shorter: Int, longer: Int) {
-  require shorter <= longer
+pub proof fn next_day_only_goes_once(tastings: [Tasting]) {
+  claim identical(without_next_day(without_next_day(tastings)), without_next_day(tastings))
 
-  claim identical(rested_for(rested_for(tastings, shorter), longer), rested_for(tastings, longer))
-
-  if tastings.size > 0 {
-    longer_rest_is_enough(tastings[..tastings.size - 1], shorter, longer)
-  }
+  if tastings.size > 0 { next_day_only_goes_once(tastings[..tastings.size - 1]) }
 }
 
 pub spec fn Side.plus(self, other: Side) -> Side {
