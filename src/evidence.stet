@@ -63,7 +63,9 @@ pub spec fn rested_for(tastings: [Tasting], days: Int) -> [Tasting] {
 }
 
 // The ratings apart from those of next-day leftovers.
-pub spec fn without_next_day(tastings: [Tasting]) -> [Tasting] { tastings.filter(it => it.gap != 1) }
+pub spec fn without_next_day(tastings: [Tasting]) -> [Tasting] {
+  tastings.filter(it => it.gap != 1)
+}
 
 pub spec fn has_step(tastings: [Tasting]) -> Bool {
   any days in 2..=42 { suffers_under(tastings, days) }

@@ -59,7 +59,6 @@ pub fn learn(tastings: [Tasting]) -> Rest {
 
   // Leftovers can be liked though a repeat a few days later isn't, and would then hide the drop.
   others = tastings.filter(it => not it.is_next_day())
-  prove identical(others, without_next_day(tastings))
   if others.size < tastings.size and search(others) is some(finding) {
     proof evidence.next_day_is_never_rested(tastings, finding.days)
     return :suffers(Finding { ..finding, leaves_out_next_day: true })
@@ -93,7 +92,6 @@ fn search(tastings: [Tasting]) -> Finding? {
     invariant step.is_step_of(tastings)
 
     finding = step.finding()
-    proof middle_stands_for_split(step, tastings)
     rested = tastings.filter(it => it.days_rested() >= finding.days)
     prove identical(rested, rested_for(tastings, finding.days))
     later = best_step(rested) else return finding

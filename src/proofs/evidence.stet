@@ -44,7 +44,9 @@ pub proof fn next_day_is_never_rested(tastings: [Tasting], days: Int) {
   claim identical(rested_for(without_next_day(tastings), days), rested_for(tastings, days))
   claim at_least(without_next_day(tastings), days) == at_least(tastings, days)
 
-  if tastings.size > 0 { next_day_is_never_rested(tastings[..tastings.size - 1], days) }
+  if tastings.size > 0 {
+    next_day_is_never_rested(tastings[..tastings.size - 1], days)
+  }
 }
 
 pub proof fn next_day_only_goes_once(tastings: [Tasting]) {
