@@ -1,7 +1,7 @@
 import calls { Edit }
 import tasks
 import test_tabs { css }
-import server/scenarios { wait }
+import server/scenarios
 import ./ferry { feed, hire_cook, serve }
 import ./main { play }
 import ./plan

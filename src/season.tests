@@ -2,7 +2,7 @@
 // screens for a look at them:
 // `stet eval src/main.stet 'a_season().0.open_tab("/").screenshot("a")'`.
 import random
-import server/scenarios { TestClient, wait }
+import server/scenarios { TestClient }
 import ./crew
 import ./ferry { hire, hire_cook, Sailor, serve }
 import ./main { play }
